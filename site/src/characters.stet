@@ -1,0 +1,88 @@
+// What becomes of each character that can be typed or pasted.
+import unicode
+
+// The words that stand for a punctuation mark or a symbol. Each word counts as a group.
+pub table mark_name(c: Char) -> Str? {
+  '.'               => "PERIOD"
+  ','               => "COMMA"
+  '?'               => "QUERY"
+  '!'               => "EXCLAMATION"
+  ':'               => "COLON"
+  ';'               => "SEMICOLON"
+  '-'               => "DASH"
+  '—'               => "DASH"
+  '/'               => "SLASH"
+  '\\'              => "BACKSLASH"
+  '(' or '[' or '{' => "PAREN"
+  ')' or ']' or '}' => "UNPAREN"
+  '"'               => "QUOTE"
+  '\''              => "APOSTROPHE"
+  '…'               => "ELLIPSIS"
+  '•'               => "BULLET"
+  '&'               => "AND"
+  '@'               => "AT"
+  '#'               => "HASH"
+  '*'               => "ASTERISK"
+  '_'               => "UNDERSCORE"
+  '~'               => "TILDE"
+  '%'               => "PERCENT"
+  '+'               => "PLUS"
+  '±'               => "PLUS OR MINUS"
+  '×'               => "TIMES"
+  '='               => "EQUALS"
+  '<'               => "LESS THAN"
+  '>'               => "MORE THAN"
+  '°'               => "DEGREES"
+  '²'               => "SQUARED"
+  '³'               => "CUBED"
+  '\u{b5}'          => "MICRO"
+  '$'               => "DOLLARS"
+  '€'               => "EUROS"
+  '£'               => "POUNDS"
+  else              => none
+}
+
+pub fn is_latin_letter(c: Char) -> Bool { c is 'A'..='Z' | 'a'..='z' }
+
+// Whether a character can be part of a word, in any alphabet.
+pub fn is_letter(c: Char) -> Bool {
+  mark_name(c) is none and (unicode.is_letter(c) or unicode.mark_category(c) is not none)
+}
+
+// Gives one spelling to characters that are the same on the air, such as curly and straight quotes.
+pub fn simplify(text: Str) -> Text {
+  chars = unicode.nfc(text).char_list()
+  var simple = ""
+  for i, c in chars {
+    // A Greek mu looks like an M in capitals, which would turn micrograms into milligrams.
+    is_micro = c == '\u{3bc}' and is_latin_letter(chars.get(i + 1) else ' ')
+    simple.add(if is_micro { "\u{b5}" } else { simplify_char(c) })
+  }
+
+  simple
+}
+
+fn simplify_char(c: Char) -> Text {
+  if unicode.is_default_ignorable(c) { return "" }
+  if unicode.digit_value(c) is some(digit) { return "{digit}" }
+  match c {
+    '‘' | '’' | 'ʼ' => "'"
+    '“' | '”' | '«' | '»' => "\""
+    '‐' | '‑' | '–' | '−' => "-"
+    // The spaces keep 1½ from becoming 11/2.
+    '¼'..='¾' | '⅐'..='⅞' => " {unicode.nfkd("{c}").replace("\u{2044}", "/")} "
+    else => if unicode.trim("{c}").is_empty() { " " } else { without_accent(c) }
+  }
+}
+
+// The phonetic alphabet has no accents, so José is sent as JOSE.
+fn without_accent(c: Char) -> Text {
+  base = unicode.nfkd("{c}").char_list().filter(is_latin_letter)
+  if is_letter(c) and not base.is_empty() { text_of(base) } else { "{c}" }
+}
+
+pub fn text_of(chars: [Char]) -> Text {
+  var text = ""
+  for c in chars { text.push_char(c) }
+  text
+}

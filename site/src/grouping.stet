@@ -1,0 +1,117 @@
+// Splits what an operator types into groups. Nothing that can be seen is left out, apart from
+// accents and the dots in initials such as U.N.
+import unicode
+import ./characters { is_latin_letter, is_letter, mark_name, text_of }
+import ./group { Group, is_figure_sign }
+
+// These are read letter by letter however they're typed.
+const known_initials = "AED CPR EMS EMT EOC ETA ETD ICU ID IV NGO ORS PPE SAR SOS UHF UN USB UTC"
+
+// In capitals, these are far likelier to be stressed than to be initials.
+const stressed_words = """
+  ALL AND ARE AT DEAD DO DOWN FIRE GO HELP IN IS MUST NEED NO NONE NOT NOW OF OFF ON ONLY OPEN OR OUT
+  ROAD SAFE SEND STOP THE TO UP USE VERY WAIT YES
+  """
+
+pub fn split(typed: Str) -> List<Group> {
+  chars = characters.simplify(typed).char_list()
+  has_lower_case = chars.any(unicode.is_lower)
+  var groups = List<Group>(), at = 0
+  while at < chars.size {
+    if chars[at] == ' ' {
+      at += 1
+    } else if dotted_initials_end(chars, at) is some(end) {
+      groups.push(Group(text_of(chars[at..end].filter(is_latin_letter)).upper_ascii(), :initials))
+      at = end
+    } else if word_end(chars, at) is some(end) {
+      groups.push(word_group(text_of(chars[at..end]), has_lower_case))
+      at = end
+    } else {
+      groups.append(mark_groups(chars, at))
+      at += 1
+    }
+  }
+
+  groups
+}
+
+// The text is treated as if it had spaces on both sides.
+fn char_at(chars: [Char], at: Int) -> Char { chars.get(at) else ' ' }
+
+fn is_letter_or_digit(c: Char) -> Bool { is_letter(c) or c.is_digit() }
+
+// Where the word or figure that starts here ends, if one does start here.
+fn word_end(chars: [Char], start: Int) -> Int? {
+  var end = start
+  while is_in_word(char_at(chars, end - 1), char_at(chars, end), char_at(chars, end + 1)) {
+    end += 1
+  }
+
+  if end > start { end } else { none }
+}
+
+fn is_in_word(before: Char, c: Char, after: Char) -> Bool {
+  if c == '\'' { return is_letter(before) and is_letter(after) }
+  if is_figure_sign(c) and after.is_digit() {
+    // Taking the point in ".5" for a period would make a dose ten times too large.
+    return before.is_digit() or (c == '.' and can_precede_figure(before))
+  }
+
+  is_letter_or_digit(c)
+}
+
+fn can_precede_figure(c: Char) -> Bool {
+  not is_letter_or_digit(c) and c is not '.' | ')' | '%' | '°'
+}
+
+// Where initials such as "U.N." or "p.m." end, if some start here.
+fn dotted_initials_end(chars: [Char], start: Int) -> Int? {
+  if not is_lone_letter(chars, start) { return none }
+  var end = start + 1
+  while char_at(chars, end) == '.' and is_lone_letter(chars, end + 1) { end += 2 }
+  if end == start + 1 { return none }
+  if char_at(chars, end) == '.' and not may_start_sentence(chars[end + 1..]) {
+    end + 1
+  } else {
+    end
+  }
+}
+
+fn is_lone_letter(chars: [Char], at: Int) -> Bool {
+  is_latin_letter(char_at(chars, at)) and word_end(chars, at) == at + 1
+}
+
+fn may_start_sentence(rest: [Char]) -> Bool {
+  rest.first_where(c => c != ' ') is some(next) and (unicode.is_upper(next) or next.is_digit())
+}
+
+fn word_group(typed: Str, has_lower_case: Bool) -> Group {
+  text = unicode.upper(typed)
+
+  // Capitals only mean something in a message that isn't all in capitals.
+  stands_out = has_lower_case and typed == text
+  Group(text, if looks_like_initials(text, stands_out) { :initials } else { :word })
+}
+
+fn looks_like_initials(text: Str, stands_out: Bool) -> Bool {
+  letters = text.char_list()
+  if not letters.all(is_latin_letter) { return false }
+  letters.size == 1
+    or not letters.any(c => c is 'A' | 'E' | 'I' | 'O' | 'U' | 'Y')
+    or known_initials.words().any(word => word == text)
+    or (stands_out and letters.size <= 4 and not stressed_words.words().any(word => word == text))
+}
+
+// A symbol that has no name stays as it is, so that the operator sees it and can reword it.
+fn mark_groups(chars: [Char], at: Int) -> List<Group> {
+  if is_minus(chars, at) { return [Group("MINUS", :punctuation)] }
+  name = mark_name(chars[at]) else return [Group("{chars[at]}", :punctuation)]
+  name.words().list().map(word => Group(word, :punctuation))
+}
+
+fn is_minus(chars: [Char], at: Int) -> Bool {
+  first_digit = if char_at(chars, at + 1) == '.' { at + 2 } else { at + 1 }
+  chars[at] == '-'
+    and char_at(chars, at - 1) is ' ' | '(' | ':' | '=' | ','
+    and char_at(chars, first_digit).is_digit()
+}

@@ -1,0 +1,73 @@
+import ./group { texts }
+
+fn grouped(typed: Str) -> Text { texts(split(typed)).join(" ") }
+
+fn kinds(typed: Str) -> Text { split(typed).map(group => group.kind.name).join(" ") }
+
+test "spaces of every kind only separate groups" {
+  expect split("").is_empty() and split(" \n\t\u{a0}\u{200b}").is_empty()
+  expect texts(split("  need\u{a0}clean\r\n\nwater ")) == ["NEED", "CLEAN", "WATER"]
+}
+
+test "punctuation is spelled out, a group to a word" {
+  expect grouped("Bridge out. Fuel, food?") == "BRIDGE OUT PERIOD FUEL COMMA FOOD QUERY"
+  expect grouped("first-aid (50%)") == "FIRST DASH AID PAREN 50 PERCENT UNPAREN"
+  expect texts(split("<5")) == ["LESS", "THAN", "5"]
+}
+
+test "a sign between digits stays in its figure" {
+  expect grouped("2.5 1,500 14:30 1/2 10-15") == "2.5 1,500 14:30 1/2 10-15"
+  expect kinds("2.5 1,500 N95 2.5kg") == "figures figures mixed mixed"
+  expect grouped("Send 2. 5 are hurt, 3, 4.") == "SEND 2 PERIOD 5 ARE HURT COMMA 3 COMMA 4 PERIOD"
+}
+
+test "an amount never turns into another" {
+  expect grouped("give .5 mg") == "GIVE .5 MG"
+  expect grouped("Arrived.5 hurt") == "ARRIVED PERIOD 5 HURT"
+  expect grouped("1½ tons") == "1 1/2 TONS"
+  expect grouped("10² m³") == "10 SQUARED M CUBED"
+  expect grouped("50\u{b5}g 50 \u{3bc}g") == "50 MICRO G 50 MICRO G"
+  expect grouped("-5° −.5 B-12 - 5") == "MINUS 5 DEGREES MINUS .5 B DASH 12 DASH 5"
+  expect grouped("44.05,-123.09") == "44.05 COMMA MINUS 123.09"
+  expect grouped("١٥ １５") == "15 15"
+}
+
+test "words keep their apostrophes and lose their accents" {
+  expect grouped("We’ll meet José, Jose\u{301}") == "WE'LL MEET JOSE COMMA JOSE"
+  expect grouped("nurses' tent") == "NURSES APOSTROPHE TENT"
+}
+
+test "what has no name is kept" { expect texts(split("вода🚑now")) == ["ВОДА", "🚑", "NOW"] }
+
+test "initials are told from words" {
+  expect kinds("b kg eta WHO who") == "initials initials initials initials word"
+  expect kinds("do NOT drink, URGENT") == "word word word punctuation word"
+  expect kinds("WHO HAS ORS") == "word word initials"
+}
+
+test "dotted initials are one group, and keep a dot that may end the sentence" {
+  expect grouped("the U.N. truck") == "THE UN TRUCK"
+  expect grouped("by 5 p.m. Send more") == "BY 5 PM PERIOD SEND MORE"
+  expect kinds("a.m.") == "initials"
+  expect grouped("plan B.Go") == "PLAN B PERIOD GO"
+}
+
+const keys = "aAbIx019 .,:-/'\"(?<%".char_list()
+
+fn typed_with(presses: [u8]) -> Text { text_of(presses.map(n => keys[Int(n) % keys.size])) }
+
+test "every letter and digit is in a group, in order" (presses: List<u8>) {
+  typed = typed_with(presses)
+  kept = texts(split(typed).filter(group => group.kind != :punctuation)).join("")
+  expect kept.char_list().filter(is_letter_or_digit)
+    == typed.upper_ascii().char_list().filter(is_letter_or_digit)
+}
+
+test "a station that copies the groups counts the same ones" (presses: List<u8>) {
+  typed = typed_with(presses)
+  expect texts(split(grouped(typed))) == texts(split(typed))
+}
+
+test "no group is empty or has a space in it" (typed: Text) {
+  expect split(typed).all(group => not group.text.is_empty() and not group.text.has(' '))
+}
