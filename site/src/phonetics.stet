@@ -1,0 +1,27 @@
+// The names by which letters, digits and signs are said on the air.
+
+const letter_names: [Str; 26] = [
+  "Alfa", "Bravo", "Charlie", "Delta", "Echo", "Foxtrot", "Golf", "Hotel", "India", "Juliett",
+  "Kilo", "Lima", "Mike", "November", "Oscar", "Papa", "Quebec", "Romeo", "Sierra", "Tango",
+  "Uniform", "Victor", "Whiskey", "X-ray", "Yankee", "Zulu",
+]
+
+const digit_names: [Str; 10] = [
+  "zero", "one", "two", "three", "four", "five", "six", "seven", "eight", "niner",
+]
+
+// A character that has no name, such as a letter of another alphabet, is left for the operator to
+// say.
+pub fn name(c: Char) -> Text {
+  match c {
+    'A'..='Z' => letter_names[Int(c) - Int('A')]
+    '0'..='9' => digit_names[Int(c) - Int('0')]
+    '.' => "decimal"
+    ',' => "comma"
+    ':' => "colon"
+    '/' => "slash"
+    '-' => "dash"
+    '\'' => "apostrophe"
+    else => "{c}"
+  }
+}

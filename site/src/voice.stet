@@ -1,0 +1,66 @@
+// What an operator says to send one group.
+import ./group { Group, has_digit }
+import ./phonetics
+
+// A cue tells the other station what's coming. It's said, but never written down or counted.
+pub table Cue | words: Str {
+  figure      | "figure"
+  figures     | "figures"
+  initial     | "initial"
+  initials    | "initials"
+  mixed_group | "mixed group"
+  i_spell     | "I spell"
+}
+
+// Something that's said whole.
+pub type Word { pub readonly text: Text }
+  // So wherever a figure is in a script, the only way to say it is a character at a time.
+  claim not has_digit(@text)
+
+pub type Spoken = cue(Cue) | word(Word) | character(Char)
+
+pub fn Spoken.aloud(self) -> Text {
+  match self {
+    :cue(cue) => cue.words
+    :word(word) => word.text
+    :character(c) => phonetics.name(c)
+  }
+}
+
+pub fn aloud(parts: [Spoken]) -> Text { parts.map(part => part.aloud()).join(" ") }
+
+pub fn one_by_one(text: Str) -> List<Spoken> { text.char_list().map(c => Spoken.character(c)) }
+
+// Whether these parts name each character of the text, in order, and nothing else.
+pub spec fn spells(parts: [Spoken], text: Str) -> Bool {
+  parts.size == text.char_list().size
+    and every i, c in text.char_list() { parts[i] == :character(c) }
+}
+
+// Whether someone who hears these parts, and leaves out the cues, writes down exactly this text.
+pub spec fn conveys(parts: [Spoken], text: Str) -> Bool {
+  match parts {
+    [:word(word)] => word.text == text
+    [:word(word), :cue(:i_spell), ..] => word.text == text and spells(parts[2..], text)
+    [:cue(_), ..] => spells(parts[1..], text)
+    else => false
+  }
+}
+
+pub fn speak(group: Group) -> List<Spoken> {
+  claim conveys(result, group.text)
+
+  // A group with a digit in it is a cue, and then its characters one by one.
+  claim if has_digit(group.text) { result[0] is :cue(_) and spells(result[1..], group.text) }
+
+  is_single = group.text.char_count() == 1
+  lead: List<Spoken> = match group.kind {
+    :word | :punctuation => return [:word(Word { text: group.text })]
+    :spelled => [:word(Word { text: group.text }), :cue(:i_spell)]
+    :initials => [:cue(if is_single { :initial } else { :initials })]
+    :figures => [:cue(if is_single { :figure } else { :figures })]
+    :mixed => [:cue(:mixed_group)]
+  }
+
+  lead + one_by_one(group.text)
+}
