@@ -10,6 +10,8 @@ const digit_names: [Str; 10] = [
   "zero", "one", "two", "three", "four", "five", "six", "seven", "eight", "niner",
 ]
 
+const named_characters = "ABCDEFGHIJKLMNOPQRSTUVWXYZ0123456789.,:/-'".char_list()
+
 // A character that has no name, such as a letter of another alphabet, is left for the operator to
 // say.
 pub fn name(c: Char) -> Text {
@@ -23,5 +25,17 @@ pub fn name(c: Char) -> Text {
     '-' => "dash"
     '\'' => "apostrophe"
     else => "{c}"
+  }
+}
+
+// The character that a name stands for, in any case and in its other usual spellings.
+pub fn character_named(word: Str) -> Char? {
+  match word.upper_ascii() {
+    "ALPHA" => 'A'
+    "JULIET" => 'J'
+    "WHISKY" => 'W'
+    "XRAY" => 'X'
+    "NINE" => '9'
+    else => named_characters.first_where(c => name(c).equals_no_case_ascii(word))
   }
 }

@@ -1,0 +1,35 @@
+import ./grouping { split }
+
+fn warned(typed: Str) -> List<Text> {
+  warnings(split(typed)).map(it => "{it.group.text} ×{it.times} {it.hazard.warning()}")
+}
+
+test "sound-alikes are listed once each, in order" {
+  expect warned("Fifteen cots to go to fifty homes") == [
+    "FIFTEEN ×1 sounds like fifty",
+    "TO ×2 sounds like too or two",
+    "FIFTY ×1 sounds like fifteen",
+  ]
+}
+
+test "so are words that sound like procedure, and symbols that have no name" {
+  expect warned("water over hotel 🚑") == [
+    "OVER ×1 could be taken for a cue",
+    "HOTEL ×1 could be taken for the letter H",
+    "🚑 ×1 can't be spelled on the air, so try other words",
+  ]
+}
+
+test "figures, initials and punctuation are safe as they are" {
+  expect warned("Send 15 kg, 50 N95 masks & 2.5 tons.").is_empty()
+}
+
+test "a word that could be misheard is spelled, if it can be" {
+  expect split("two cots вода").map(group => with_care(group).kind) == [:spelled, :word, :word]
+}
+
+test "every listed word is on one line, and is found when it's typed" {
+  words = sound_alike_file.words().list()
+  expect sound_alikes.size == words.size
+  for word in words { expect warnings(split(word.lower_ascii())).size == 1 }
+}
