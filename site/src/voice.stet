@@ -3,13 +3,23 @@ import ./group { Group, has_digit }
 import ./phonetics
 
 // A cue tells the other station what's coming. It's said, but never written down or counted.
-pub table Cue | words: Str {
-  figure      | "figure"
-  figures     | "figures"
-  initial     | "initial"
-  initials    | "initials"
-  mixed_group | "mixed group"
-  i_spell     | "I spell"
+pub table Cue    | words: Str {
+  figure         | "figure"
+  figures        | "figures"
+  initial        | "initial"
+  initials       | "initials"
+  mixed_group    | "mixed group"
+  i_spell        | "I spell"
+  this_is        | "this is"
+  message_number | "message number"
+  routine        | "routine"
+  welfare        | "welfare"
+  priority       | "priority"
+  emergency      | "emergency"
+  group_count    | "group count"
+  text_break     | "break"
+  read_back      | "read back"
+  over           | "over"
 }
 
 // Something that's said whole.

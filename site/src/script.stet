@@ -1,0 +1,59 @@
+// The whole script for sending a message, from the call to "over".
+import ./group { Group }
+import ./message { Message }
+import ./voice { Cue, Spoken, conveys, one_by_one, speak, spells }
+
+pub type Role = procedure | count | group(number: Int)
+
+// What's said between two pauses.
+pub data Line { role: Role, parts: List<Spoken> }
+
+pub fn Line.is_group(self) -> Bool { @role is :group(_) }
+
+pub spec fn states_count(line: Line, count: Int) -> Bool {
+  line.parts.first() == some(:cue(:group_count)) and spells(line.parts[1..], "{count}")
+}
+
+pub fn for_message(message: Message, groups: [Group]) -> List<Line> {
+  // The count is stated once, and is the number of groups that the script goes on to read.
+  claim result.count(line => line.role == :count) == 1
+  claim every line in result {
+    if line.role == :count { states_count(line, groups.size) }
+  }
+
+  spec text = result.filter(line => line.is_group())
+  claim text.size == groups.size
+
+  // However many cues a line has, the other station writes down just its group.
+  claim every i, group in groups {
+    text[i].role == :group(i + 1) and conveys(text[i].parts, group.text)
+  }
+
+  opening = heading(message).map(procedure) + [count_line(groups.size), cues([:text_break])]
+  body = List.filled_by(groups.size, i => Line { role: :group(i + 1), parts: speak(groups[i]) })
+  opening + body + [cues([:text_break]), cues([:read_back, :over])]
+}
+
+pub fn count_line(count: Size) -> Line {
+  claim result.role == :count and states_count(result, count)
+
+  Line { role: :count, parts: [Spoken.cue(:group_count)] + one_by_one("{count}") }
+}
+
+pub fn procedure(parts: List<Spoken>) -> Line { Line { role: :procedure, parts } }
+
+pub fn cues(said: [Cue]) -> Line { procedure(said.map(cue => Spoken.cue(cue))) }
+
+// A station that's left blank isn't called.
+fn heading(message: Message) -> List<List<Spoken>> {
+  called = message.groups_of(message.to).flat_map(speak)
+  caller = message.groups_of(message.from).flat_map(speak)
+  var lines = List<List<Spoken>>()
+  if not called.is_empty() { lines.push(called) }
+  if not caller.is_empty() { lines.push([Spoken.cue(:this_is)] + caller) }
+  lines.push([Spoken.cue(:message_number)] + one_by_one("{message.number}"))
+  lines.push([:cue(message.precedence.cue)])
+  lines
+}
+
+pub fn as_text(lines: [Line]) -> Text { lines.map(line => voice.aloud(line.parts)).join("\n") }
