@@ -1,0 +1,95 @@
+// Compares a read-back with the message, and works out what the other station has to change.
+import diff
+import ./group { Group, texts }
+import ./places { Place, Versions, says_which, start_of }
+
+// One stretch that differs. `at` is its position in the message, and either list may be empty.
+pub data Fix { at: Int, heard: List<Text>, sent: List<Group>, place: Place }
+
+// What a listener's copy says once they've made a fix, or none if they can't tell where it goes.
+// They're only told the place, how many groups to strike, and what to write.
+spec fn after_fix(copied: [Text], fix: Fix) -> [Text]? {
+  from = try start_of(fix.place, fix.heard.size, copied)
+  to = from + fix.heard.size
+  if from < 0 or to > copied.size { return none }
+  copied[..from] + fix.sent.map(group => group.text) + copied[to..]
+}
+
+// A listener makes each fix before they hear the next.
+spec fn after_fixes(copied: [Text], fixes: [Fix]) -> [Text]? {
+  if fixes.is_empty() { return copied }
+  after_fix(try after_fixes(copied, fixes[..fixes.size - 1]), fixes[fixes.size - 1])
+}
+
+pub fn compare(groups: [Group], heard: [Text]) -> List<Fix> {
+  // Following the fixes turns what was heard into exactly the message.
+  claim after_fixes(heard, result) == some(texts(groups)[..])
+  claim result.is_empty() == (heard == texts(groups))
+  claim every fix in result {
+    says_which(fix.place, texts(groups)) and says_which(fix.place, heard)
+  }
+
+  sent = texts(groups)
+  if heard == sent { return [] }
+  var fixes = List<Fix>(), copied: List<Text> = heard
+  for stretch in stretches(sent, heard) {
+    invariant after_fixes(heard, fixes) == some(copied[..])
+
+    // The library's comparison isn't proved, so a stretch is only used if it fits.
+    if not stretch.fits(sent, copied) { break }
+    fixes.push(make_fix(edit copied, stretch, groups, heard))
+  }
+
+  if copied != sent {
+    all = Stretch { at: 0, sent: sent.size, heard: copied.size }
+    fixes.push(make_fix(edit copied, all, groups, heard))
+  }
+
+  fixes
+}
+
+// Where a difference starts in the message, and how many groups each side has there.
+type Stretch { at: Int, sent: Int = 0, heard: Int = 0 }
+
+// Whether the stretch is inside both texts, and has the same neighbors in each.
+fn Stretch.fits(self, sent: [Text], copied: [Text]) -> Bool {
+  @at >= 0
+    and 0 <= @sent <= sent.size - @at
+    and 0 <= @heard <= copied.size - @at
+    and sent.get(@at - 1) == copied.get(@at - 1)
+    and sent.get(@at + @sent) == copied.get(@at + @heard)
+}
+
+// Words a fix, and makes it in `copied` as the listener will.
+fn make_fix(edit copied: List<Text>, stretch: Stretch, groups: [Group], heard: [Text]) -> Fix {
+  proved require stretch.fits(texts(groups), copied)
+  claim after_fix(old copied, result) == some(copied[..])
+  claim says_which(result.place, texts(groups)) and says_which(result.place, heard)
+
+  (at, sent_end, heard_end) = (stretch.at, stretch.at + stretch.sent, stretch.at + stretch.heard)
+  sent = texts(groups)
+  place = places.describe(
+    Versions { sent, heard, copied },
+    at,
+    heard_end,
+    groups.get(at - 1),
+    groups.get(sent_end),
+  )
+  fix = Fix { at, heard: copied[at..heard_end], sent: groups[at..sent_end], place }
+  copied = copied[..at] + texts(fix.sent) + copied[heard_end..]
+  fix
+}
+
+fn stretches(sent: [Text], heard: [Text]) -> List<Stretch> {
+  var found: List<Stretch> = [Stretch { at: 0 }]
+  for change in diff.items(heard, sent) {
+    last = found.size - 1
+    match change {
+      :same(_, at) => found.push(Stretch { at: at + 1 })
+      :removed(_) => found[last].heard += 1
+      :added(_) => found[last].sent += 1
+    }
+  }
+
+  found.filter(stretch => stretch.sent + stretch.heard > 0)
+}

@@ -1,0 +1,59 @@
+import ./grouping { split }
+
+fn compared(sent: Str, heard: Str) -> List<Text> {
+  compare(split(sent), texts(split(heard)))
+    .map(fix => "{where_is(fix.place)}: {fix.heard.join(" ")}>{texts(fix.sent).join(" ")}")
+}
+
+fn where_is(place: Place) -> Text {
+  landmark = place.landmark() else return "all"
+  which = landmark.which.map(n => " #{n}") else ""
+  "{if place is :after(_) { "after" } else { "before" }} {landmark.group.text}{which}"
+}
+
+test "case and spelled-out punctuation aren't differences" {
+  expect compared("Send cots.", "SEND cots period").is_empty()
+}
+
+test "a wrong, a missing and an extra group are each found by the word before" {
+  expect compared("send 15 cots and clean water today", "send 50 cots and water today please")
+    == ["after SEND: 50>15", "after AND: >CLEAN", "after TODAY: PLEASE>"]
+}
+
+test "the word that follows is used at the start, or if it's clearer" {
+  expect compared("send cots", "lend cots") == ["before COTS: LEND>SEND"]
+  expect compared("send cots send fuel today", "send cots send food today")
+    == ["before TODAY: FOOD>FUEL"]
+  expect compared("go to mill road", "go to hill road") == ["before ROAD: HILL>MILL"]
+}
+
+test "a repeated word says which one" {
+  expect compared("send cots send fuel", "send cots send food") == ["after SEND #2: FOOD>FUEL"]
+}
+
+test "so does a word that's only repeated in the read-back" {
+  expect compared("fuel is low send cots", "send is low send pots")
+    == ["before IS: SEND>FUEL", "after SEND #1: POTS>COTS"]
+}
+
+test "texts with nothing in common have no landmark" {
+  expect compared("send cots", "lend pots") == ["all: LEND POTS>SEND COTS"]
+}
+
+type Supply = water | fuel | cots | rice
+
+test "each fix holds its own stretch of the message and of the read-back" (
+  sent: List<Supply>,
+  heard: List<Supply>,
+) {
+  groups = sent.map(supply => Group(supply.name))
+  words: List<Text> = heard.map(supply => "{supply.name}")
+  var rebuilt = List<Text>(), done = 0
+  for fix in compare(groups, words) {
+    expect fix.at >= done and fix.sent == groups[fix.at..fix.at + fix.sent.size]
+    rebuilt += texts(groups[done..fix.at]) + fix.heard
+    done = fix.at + fix.sent.size
+  }
+
+  expect rebuilt + texts(groups[done..]) == words
+}
