@@ -30,8 +30,12 @@ pub fn for_message(message: Message, groups: [Group]) -> List<Line> {
   }
 
   opening = heading(message).map(procedure) + [count_line(groups.size), cues([:text_break])]
-  body = List.filled_by(groups.size, i => Line { role: :group(i + 1), parts: speak(groups[i]) })
-  opening + body + [cues([:text_break]), cues([:read_back, :over])]
+  opening + group_lines(groups, 0) + [cues([:text_break]), cues([:read_back, :over])]
+}
+
+// `at` is the position in the message of the first of these groups.
+pub fn group_lines(groups: [Group], at: Int) -> List<Line> {
+  List.filled_by(groups.size, i => Line { role: :group(at + i + 1), parts: speak(groups[i]) })
 }
 
 pub fn count_line(count: Size) -> Line {

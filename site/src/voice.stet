@@ -3,7 +3,7 @@ import ./group { Group, has_digit }
 import ./phonetics
 
 // A cue tells the other station what's coming. It's said, but never written down or counted.
-pub table Cue    | words: Str {
+pub table Cue    | phrase: Str {
   figure         | "figure"
   figures        | "figures"
   initial        | "initial"
@@ -20,6 +20,15 @@ pub table Cue    | words: Str {
   text_break     | "break"
   read_back      | "read back"
   over           | "over"
+  correction     | "correction"
+  word           | "word"
+  words          | "words"
+  after          | "after"
+  before         | "before"
+  should_read    | "should read"
+  insert         | "insert"
+  strike         | "strike"
+  say_again      | "I say again the whole text"
 }
 
 // Something that's said whole.
@@ -27,13 +36,21 @@ pub type Word { pub readonly text: Text }
   // So wherever a figure is in a script, the only way to say it is a character at a time.
   claim not has_digit(@text)
 
-pub type Spoken = cue(Cue) | word(Word) | character(Char)
+// `which` picks out one of a repeated word, as "the second" does.
+pub type Spoken = cue(Cue) | word(Word) | character(Char) | which(Int)
+
+const ordinals: [Str; 9] = [
+  "first", "second", "third", "fourth", "fifth", "sixth", "seventh", "eighth", "ninth",
+]
 
 pub fn Spoken.aloud(self) -> Text {
   match self {
-    :cue(cue) => cue.words
+    :cue(cue) => cue.phrase
     :word(word) => word.text
     :character(c) => phonetics.name(c)
+    :which(n) if 1 <= n <= ordinals.size => "the {ordinals[n - 1]}"
+    // "Thirteenth" could be heard as "thirtieth".
+    :which(n) => "occurrence {"{n}".char_list().map(phonetics.name).join(" ")} of"
   }
 }
 
