@@ -12,13 +12,14 @@ const cue_words: List<Text> = [
   "OVER", "SPELL", "STRIKE",
 ]
 
-pub type Hazard = sounds_like(List<Text>) | sounds_like_cue | sounds_like_letter(Char) | has_no_name
+pub type Hazard = sounds_like(List<Text>) | sounds_like_cue | names_character(Char) | has_no_name
 
 pub fn Hazard.warning(self) -> Text {
   match self {
     :sounds_like(words) => "sounds like {words.join(" or ").lower_ascii()}"
     :sounds_like_cue => "could be taken for a cue"
-    :sounds_like_letter(letter) => "could be taken for the letter {letter}"
+    :names_character(c) =>
+      "could be taken for the {if c.is_digit() { "digit" } else { "letter" }} {c}"
     :has_no_name => "can't be spelled on the air, so try other words"
   }
 }
@@ -28,8 +29,8 @@ pub fn find(group: Group) -> Hazard? {
   if not group.is_letters() { return none }
   if cue_words.has(group.text) { return :sounds_like_cue }
   if sound_alikes.get(group.text) is some(others) { return :sounds_like(others) }
-  letter = try phonetics.character_named(group.text)
-  if letter is 'A'..='Z' { :sounds_like_letter(letter) } else { none }
+  c = try phonetics.character_named(group.text)
+  if c is 'A'..='Z' | '0'..='9' { :names_character(c) } else { none }
 }
 
 pub fn can_be_spelled(text: Str) -> Bool { text.char_list().all(c => phonetics.name(c) != "{c}") }

@@ -33,3 +33,7 @@ test "every listed word is on one line, and is found when it's typed" {
   expect sound_alikes.size == words.size
   for word in words { expect warnings(split(word.lower_ascii())).size == 1 }
 }
+
+test "a digit's name is marked, since after a figure it would be heard as one more digit" {
+  expect warned("15 seven") == ["SEVEN ×1 could be taken for the digit 7"]
+}
