@@ -2,14 +2,7 @@
 // mark.
 
 // How a group is read aloud.
-pub table Kind | label: Str {
-  word         | "word"
-  spelled      | "spelled"
-  initials     | "initials"
-  figures      | "figures"
-  mixed        | "mixed"
-  punctuation  | "punctuation"
-}
+pub type Kind = word | spelled | initials | figures | mixed | punctuation
 
 pub type Group { pub readonly text: Text, pub readonly kind: Kind }
   // Nothing that has a digit in it can pass for a word, whatever the operator chooses.
