@@ -40,3 +40,6 @@ mark {
   background: var(--marker);
   color: var(--foreground);
 }
+
+.toolbar { display: flex; flex-wrap: wrap; align-items: center; gap: 0.5rem }
+.toolbar > :first-child { flex: 1 1 11rem }

@@ -1,6 +1,8 @@
 import icons { Icon }
+import widgets/toasts
 import ./group_grid { GroupGrid }
 import ./message_form { MessageForm }
+import ./script_panel { ScriptPanel }
 
 view Page() {
   <div class="page">
@@ -16,6 +18,10 @@ view Page() {
         <MessageForm/>
         <GroupGrid/>
       </div>
+      <section class="radio dark" aria-label="On the air">
+        <ScriptPanel/>
+      </section>
     </main>
+    <toasts.ToastList/>
   </div>
 }

@@ -20,3 +20,38 @@ test "the boxes and the count follow the text" {
   tab.type("Message", "  ")
   expect tab.texts(css("#count")) == ["0 groups"] and tab.count(css("#groups")) == 0
 }
+
+test "the script has the heading, the count and every group" {
+  tab = open_tab("/")
+  tab.type("Number", "42")
+  tab.type("Precedence", "Emergency")
+  tab.type("From station", "Camp 3")
+  tab.type("To station", "Base")
+  tab.type("Message", "Two 15 kg?")
+  said: List<Text> = [
+    "BASE",
+    "this is CAMP figure three",
+    "message number four two",
+    "emergency",
+    "group count four",
+    "break",
+    "TWO I spell Tango Whiskey Oscar",
+    "figures one five",
+    "initials Kilo Golf",
+    "QUERY",
+    "break",
+    "read back over",
+  ]
+  expect tab.texts(css("#script .phrase")) == said
+  expect tab.texts(css("#script .margin")).join(",") == ",,,,,,1,2,3,4,,"
+
+  tab.click("Copy the script")
+  expect tab.copied() == said.join("\n")
+}
+
+test "an empty message has no script" {
+  tab = open_tab("/")
+  tab.type("Message", "")
+  expect tab.count(css("#script")) == 0
+  expect tab.is_visible("Type a message, and the words to say will appear here.")
+}

@@ -1,5 +1,6 @@
 // The page's state: the message that's being worked on, and all that follows from it.
 import ./message { Message, Number, Precedence }
+import ./script
 
 const example = Message {
   precedence: :priority,
@@ -10,6 +11,7 @@ const example = Message {
 
 pub var current = example
 pub live groups = @current.groups()
+pub live lines = script.for_message(@current, @groups)
 
 pub fn set_number(number: Number) { @current.number = number }
 
