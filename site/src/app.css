@@ -29,18 +29,6 @@ main { display: grid; grid-template-columns: minmax(0, 1fr); align-items: start;
   box-shadow: 0 0 0 1px var(--rule), 0 8px 24px -14px #0005;
 }
 
-.radio {
-  container-type: inline-size;
-  display: flex;
-  flex-direction: column;
-  overflow: hidden;
-  border-radius: 14px;
-  background: var(--radio);
-  color: #f4f1e8;
-  box-shadow: 0 0 0 1px var(--radio-rule), 0 12px 28px -14px #000a;
-}
-
 @media screen and (width >= 58rem) {
   main { grid-template-columns: minmax(0, 1.1fr) minmax(0, 1fr) }
-  .radio { position: sticky; top: 1rem; height: calc(100dvh - 5.5rem) }
 }

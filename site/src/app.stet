@@ -2,7 +2,7 @@ import icons { Icon }
 import widgets/toasts
 import ./group_grid { GroupGrid }
 import ./message_form { MessageForm }
-import ./script_panel { ScriptPanel }
+import ./radio { Radio }
 
 view Page() {
   <div class="page">
@@ -18,9 +18,7 @@ view Page() {
         <MessageForm/>
         <GroupGrid/>
       </div>
-      <section class="radio dark" aria-label="On the air">
-        <ScriptPanel/>
-      </section>
+      <Radio/>
     </main>
     <toasts.ToastList/>
   </div>

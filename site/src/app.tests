@@ -40,7 +40,7 @@ test "the script has the heading, the count and every group" {
     "initials Kilo Golf",
     "QUERY",
     "break",
-    "read back over",
+    "read back, over",
   ]
   expect tab.texts(css("#script .phrase")) == said
   expect tab.texts(css("#script .margin")).join(",") == ",,,,,,1,2,3,4,,"

@@ -12,6 +12,9 @@ const few_fixes = 3
 // A fix with up to this many groups spells them all. A longer one is a passage that was lost.
 const few_groups = 2
 
+// What's said when there's nothing to correct.
+pub const confirmation: List<Line> = [cues([:correct])]
+
 pub fn for_fixes(groups: [Group], fixes: [Fix]) -> List<Line> {
   // The count that ends a correction is the message's, and not the read-back's.
   claim result.size >= 2 and states_count(result[result.size - 2], groups.size)
@@ -19,7 +22,7 @@ pub fn for_fixes(groups: [Group], fixes: [Fix]) -> List<Line> {
   var lines = fixes.flat_map(say_fix)
   whole = say_again(groups)
   if fixes.size > few_fixes and length(whole) < length(lines) { lines = whole }
-  lines + [count_line(groups.size), cues([:read_back, :over])]
+  lines + [count_line(groups.size), cues([:read_back])]
 }
 
 fn length(lines: [Line]) -> Int { lines.sum(line => line.parts.size) }

@@ -13,7 +13,7 @@ test "a correction locates the mistake, resends it, and gives the true count" {
     "correction two words after SEND should read",
     "figures one five",
     "group count three",
-    "read back over",
+    "read back, over",
   ]
 }
 
@@ -39,7 +39,7 @@ test "a repeated landmark says which one, digit by digit if that's ten or more" 
 test "a text that's wrong all through is sent again, since that's shorter" {
   said = corrected("rice and fuel and cots and soap", "ice and gruel and pots and rope")
   expect said.join(", ")
-    == "correction I say again the whole text, RICE, AND, FUEL, AND, COTS, AND, SOAP, group count seven, read back over"
+    == "correction I say again the whole text, RICE, AND, FUEL, AND, COTS, AND, SOAP, group count seven, read back, over"
 }
 
 // The rest of this file plays the other station, which has only its own copy and the spoken words.

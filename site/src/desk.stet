@@ -1,17 +1,12 @@
 // The page's state: the message that's being worked on, and all that follows from it.
+import ./example
 import ./message { Message, Number, Precedence }
 import ./script
 
-const example = Message {
-  precedence: :priority,
-  from: "K7RLF",
-  to: "County EOC",
-  text: "Send fifteen cots and 200 N95 masks to Mill school. Send 2.5 kg ORS to Mill clinic.",
-}
-
-pub var current = example
+pub var current = example.request
 pub live groups = @current.groups()
 pub live lines = script.for_message(@current, @groups)
+pub live verdict = @current.verdict()
 
 pub fn set_number(number: Number) { @current.number = number }
 
@@ -22,3 +17,5 @@ pub fn set_from(station: Text) { @current.from = station }
 pub fn set_to(station: Text) { @current.to = station }
 
 pub fn set_text(text: Text) { @current.text = text }
+
+pub fn set_read_back(text: Text) { @current.read_back = text }

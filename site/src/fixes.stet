@@ -93,3 +93,23 @@ fn stretches(sent: [Text], heard: [Text]) -> List<Stretch> {
 
   found.filter(stretch => stretch.sent + stretch.heard > 0)
 }
+
+pub type Piece = same(Text) | wrong(Text) | wanted(Text)
+
+// The read-back as a proofreader would mark it, with each mistake followed by what it should be.
+pub fn marked_up(groups: [Group], fixes: [Fix]) -> List<Piece> {
+  var pieces = List<Piece>(), done = 0
+  for fix in fixes {
+    pieces += groups[done..fix.at].map(group => Piece.same(group.text))
+    if not fix.heard.is_empty() { pieces.push(:wrong(fix.heard.join(" "))) }
+    if not fix.sent.is_empty() { pieces.push(:wanted(texts(fix.sent).join(" "))) }
+    done = fix.at + fix.sent.size
+  }
+
+  pieces + groups[done..].map(group => Piece.same(group.text))
+}
+
+// How many groups the other station has.
+pub fn heard_count(groups: [Group], fixes: [Fix]) -> Int {
+  groups.size + fixes.sum(fix => fix.heard.size - fix.sent.size)
+}

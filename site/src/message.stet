@@ -1,8 +1,10 @@
 // A message as the operator has filled it in. Its groups and its count are always worked out from
 // the text, and never stored, so they can't fall behind it.
-import ./group { Group, Kind }
+import ./fixes { Fix }
+import ./group { Group, Kind, texts }
 import ./grouping
 import ./hazards
+import ./read_back
 import ./voice { Cue }
 
 pub type Number = Int where 1 <= it <= 9999, "Use a number from 1 to 9999."
@@ -22,6 +24,7 @@ pub data Message {
   text: Text = "",
   // How the operator wants certain words read. A choice follows its word as the text is edited.
   readings: Map<Text, Kind> = Map(),
+  read_back: Text = "",
 }
 
 pub fn Message.groups(self) -> List<Group> { @groups_of(@text) }
@@ -40,4 +43,14 @@ fn Message.as_read(self, group: Group) -> Group {
   } else {
     hazards.with_care(group)
   }
+}
+
+pub type Verdict = unchecked | confirmed | differs(List<Fix>)
+
+pub fn Message.verdict(self) -> Verdict {
+  groups = @groups()
+  heard = read_back.copied(@read_back, texts(groups))
+  if groups.is_empty() or heard.is_empty() { return :unchecked }
+  found = fixes.compare(groups, heard)
+  if found.is_empty() { :confirmed } else { :differs(found) }
 }

@@ -30,7 +30,7 @@ pub fn for_message(message: Message, groups: [Group]) -> List<Line> {
   }
 
   opening = heading(message).map(procedure) + [count_line(groups.size), cues([:text_break])]
-  opening + group_lines(groups, 0) + [cues([:text_break]), cues([:read_back, :over])]
+  opening + group_lines(groups, 0) + [cues([:text_break]), cues([:read_back])]
 }
 
 // `at` is the position in the message of the first of these groups.

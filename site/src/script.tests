@@ -22,7 +22,7 @@ test "a message is called, counted, read and handed over" {
     GYM
     PERIOD
     break
-    read back over
+    read back, over
     """
 }
 

@@ -18,8 +18,8 @@ pub table Cue    | phrase: Str {
   emergency      | "emergency"
   group_count    | "group count"
   text_break     | "break"
-  read_back      | "read back"
-  over           | "over"
+  read_back      | "read back, over"
+  correct        | "that is correct, over"
   correction     | "correction"
   word           | "word"
   words          | "words"

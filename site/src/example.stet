@@ -1,0 +1,11 @@
+// What a first visit opens on.
+import ./message { Message }
+
+pub const request = Message {
+  precedence: :priority,
+  from: "K7RLF",
+  to: "County EOC",
+  text: "Send fifteen cots and 200 N95 masks to Mill school. Send 2.5 kg ORS to Mill clinic.",
+}
+
+pub const garbled = "Send fifty cots and 200 masks to Mill school. Send 2.5 kg ORS to Mill creek."

@@ -1,0 +1,36 @@
+.radio {
+  container-type: inline-size;
+  display: flex;
+  flex-direction: column;
+  overflow: hidden;
+  border-radius: 14px;
+  background: var(--radio);
+  color: #f4f1e8;
+  box-shadow: 0 0 0 1px var(--radio-rule), 0 12px 28px -14px #000a;
+}
+
+.steps { flex: none; gap: 0; margin: 0; border-color: var(--radio-rule); background: #0c1716 }
+
+.steps :global([role="tab"]) {
+  flex: 1;
+  justify-content: center;
+  min-height: 3rem;
+  font-weight: 600;
+}
+
+.steps :global([aria-selected="true"]) { border-color: var(--cue); color: var(--cue) }
+
+.panel {
+  display: grid;
+  grid-template-columns: minmax(0, 1fr);
+  align-content: start;
+  gap: 0.9rem;
+  flex: 1;
+  margin: 0;
+  padding: 1rem clamp(0.75rem, 2vw, 1.25rem);
+  overflow-y: auto;
+}
+
+@media screen and (width >= 58rem) {
+  .radio { position: sticky; top: 1rem; height: calc(100dvh - 5.5rem) }
+}

@@ -1,0 +1,48 @@
+// The dark panel, which has all that happens on the air.
+import icons { Icon }
+import widgets/tabs
+import ./desk
+import ./read_back_panel { ReadBackPanel }
+import ./spoken_lines { CopyButton, SpokenLines }
+
+table Step | label: Str {
+  send     | "Script"
+  check    | "Read-back"
+}
+
+pub view Radio() {
+  var step = Step.send
+
+  <section class="radio dark" aria-label="On the air">
+    <tabs.Tabs
+      id="steps"
+      class="steps"
+      aria-label="Steps"
+      items={Step.all}
+      selected={@step}
+      on.select={@step = value}
+    >
+      view label(item) {
+        <Icon name={if item == :send { icons.mic } else { icons.ear }}/>
+        {item.label}
+      }
+    </tabs.Tabs>
+    <tabs.Panel id="steps" class="panel" key={@step}>
+      if desk.groups.is_empty() {
+        <p class="empty">"Type a message, and the words to say will appear here."</p>
+      } else if @step == :send {
+        <ScriptPanel/>
+      } else {
+        <ReadBackPanel/>
+      }
+    </tabs.Panel>
+  </section>
+}
+
+view ScriptPanel() {
+  <div class="toolbar">
+    <p class="hint">"Say it all, and pause after each line. Only the numbered lines count."</p>
+    <CopyButton label="Copy the script" lines={desk.lines}/>
+  </div>
+  <SpokenLines id="script" lines={desk.lines}/>
+}

@@ -1,0 +1,74 @@
+import icons { Icon }
+import ./correction
+import ./desk
+import ./example
+import ./fixes { Fix }
+import ./spoken_lines { CopyButton, SpokenLines }
+
+pub view ReadBackPanel() {
+  <label>
+    <span class="caption">"What they read back"</span>
+    <textarea
+      id="read-back"
+      spellcheck="false"
+      autocapitalize="off"
+      autocorrect="off"
+      value={desk.current.read_back}
+      on.input={desk.set_read_back(value)}
+    ></textarea>
+  </label>
+  <p id="verdict" role="status" class.confirmed={desk.verdict == :confirmed}><Summary/></p>
+  match desk.verdict {
+    :unchecked => <Instructions/>
+    :confirmed => <SpokenLines id="reply" lines={correction.confirmation}/>
+    :differs(found) => <Differences found={found}/>
+  }
+}
+
+view Summary() {
+  match desk.verdict {
+    :unchecked => {}
+    :confirmed => {
+      <Icon name={icons.circle_check}/>
+      "Their copy matches, with {desk.groups.size.with_noun("group", "groups")}."
+    }
+    :differs(found) => {
+      theirs = fixes.heard_count(desk.groups, found).with_noun("group", "groups")
+      <Icon name={icons.triangle_alert}/>
+      "{found.size.with_noun("difference", "differences")}. "
+      "They have {theirs}, and you sent {desk.groups.size}."
+    }
+  }
+}
+
+view Instructions() {
+  <p class="hint">
+    "Type the text that you hear between the two breaks. You can write “200 cots.” or put it as "
+    "they say it, “figures two zero zero cots period”."
+  </p>
+  if desk.current.text == example.request.text {
+    <div>
+      <button on.click={desk.set_read_back(example.garbled)}>"Try a garbled read-back"</button>
+    </div>
+  }
+}
+
+view Differences(found: [Fix]) {
+  live lines = correction.for_fixes(desk.groups, found)
+
+  <p id="comparison">
+    for i, piece in fixes.marked_up(desk.groups, found) key i {
+      match piece {
+        :same(text) => <span>{text}</span>
+        :wrong(text) => <del>{text}</del>
+        :wanted(text) => <ins>{text}</ins>
+      }
+      " "
+    }
+  </p>
+  <div class="toolbar">
+    <h2 class="caption">"Say this to correct it"</h2>
+    <CopyButton label="Copy the correction" lines={@lines}/>
+  </div>
+  <SpokenLines id="reply" lines={@lines}/>
+}

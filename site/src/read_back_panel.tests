@@ -1,0 +1,45 @@
+import test_tabs { css, open_tab }
+
+with test_tabs
+
+test "a garbled read-back is marked up and corrected" {
+  tab = open_tab("/")
+  tab.click("Read-back")
+  tab.click("Try a garbled read-back")
+  expect tab.texts(css("#verdict")) == ["3 differences. They have 18 groups, and you sent 19."]
+  expect tab.texts(css("del")) == ["FIFTY", "CREEK"]
+  expect tab.texts(css("ins")) == ["FIFTEEN", "N95", "CLINIC"]
+  said: List<Text> = [
+    "correction word before COTS should read",
+    "FIFTEEN I spell Foxtrot India Foxtrot Tango Echo Echo November",
+    "correction after figures two zero zero insert",
+    "mixed group November niner five",
+    "correction word after the second MILL should read",
+    "CLINIC I spell Charlie Lima India November India Charlie",
+    "group count one niner",
+    "read back, over",
+  ]
+  expect tab.texts(css("#reply .phrase")) == said
+  expect tab.texts(css("#reply .group .margin")) == ["2", "6", "18"]
+
+  tab.click("Copy the correction")
+  expect tab.copied() == said.join("\n")
+}
+
+test "a good read-back is confirmed, until the message changes" {
+  tab = open_tab("/")
+  tab.type("Message", "200 cots.")
+  tab.click("Read-back")
+  expect tab.texts(css("#verdict")) == [""] and not tab.is_visible("Try a garbled read-back")
+
+  tab.type("What they read back", "figures two zero zero cots period")
+  expect tab.texts(css("#verdict")) == ["Their copy matches, with 3 groups."]
+  expect tab.texts(css("#reply .phrase")) == ["that is correct, over"]
+
+  tab.type("Message", "200 beds.")
+  expect tab.texts(css("#verdict")) == ["1 difference. They have 3 groups, and you sent 3."]
+  expect tab.texts(css("#comparison")) == ["200 COTS BEDS PERIOD"]
+
+  tab.type("What they read back", " ")
+  expect tab.count(css("#reply")) == 0
+}
