@@ -3,6 +3,7 @@ import widgets/toasts
 import ./group_grid { GroupGrid }
 import ./message_form { MessageForm }
 import ./radio { Radio }
+import ./warning_list { WarningList }
 
 view Page() {
   <div class="page">
@@ -17,6 +18,7 @@ view Page() {
       <div class="paper">
         <MessageForm/>
         <GroupGrid/>
+        <WarningList/>
       </div>
       <Radio/>
     </main>

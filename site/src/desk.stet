@@ -1,5 +1,6 @@
 // The page's state: the message that's being worked on, and all that follows from it.
 import ./example
+import ./group { Kind }
 import ./message { Message, Number, Precedence }
 import ./script
 
@@ -19,3 +20,5 @@ pub fn set_to(station: Text) { @current.to = station }
 pub fn set_text(text: Text) { @current.text = text }
 
 pub fn set_read_back(text: Text) { @current.read_back = text }
+
+pub fn set_reading(word: Text, kind: Kind) { @current.readings[word] = kind }

@@ -45,3 +45,8 @@ li { display: grid; margin: 0; box-shadow: 0 0 0 1px var(--rule) }
 .kind-figures, .kind-mixed { color: var(--figure) }
 .kind-initials { color: var(--letter) }
 .kind-punctuation { color: var(--muted-foreground); font-weight: 400 }
+
+button.box { width: 100% }
+button.box:hover, button.box[aria-expanded="true"] { background: var(--desk) }
+
+.reading { display: grid; max-width: 17rem; padding-block: 0.2rem; white-space: normal }

@@ -1,0 +1,27 @@
+import test_tabs { css, open_tab }
+
+with test_tabs
+
+test "a sound-alike is spelled until that's turned off, and the count doesn't move" {
+  tab = open_tab("/")
+  tab.type("Message", "to camp to rest")
+  expect tab.texts(css("#warnings p")) == ["TO ×2 sounds like too or two"]
+  expect tab.is_checked("Spell TO") and tab.is_visible("group count four")
+
+  tab.click("Spell TO")
+  expect tab.texts(css("#script .group .phrase")) == ["TO", "CAMP", "TO", "REST"]
+  expect tab.texts(css("#groups mark")) == ["TO", "TO"] and tab.is_visible("group count four")
+}
+
+test "a choice from a word's menu follows it when the text changes" {
+  tab = open_tab("/")
+  tab.type("Message", "Ada at who")
+  tab.click("Group 1, ADA, word")
+  tab.click("Say it and spell it")
+  tab.click("Group 3, WHO, word")
+  tab.click("Read it as initials")
+  tab.type("Message", "Ask Ada at who")
+  expect tab.texts(css("#script .group .phrase"))
+    == ["ASK", "ADA I spell Alfa Delta Alfa", "AT", "initials Whiskey Hotel Oscar"]
+  expect tab.count(css("#warnings li")) == 0
+}
