@@ -1,5 +1,6 @@
 import ./desk
 import ./hazards { Warning }
+import ./number_words
 
 pub view WarningList() {
   live warnings = hazards.warnings(desk.groups)
@@ -25,6 +26,11 @@ view WarningRow(warning: Warning) {
       if warning.times > 1 { <small class="muted">" ×{warning.times}"</small> }
       " {warning.hazard.warning()}"
     </p>
+    if number_words.as_figure(desk.current.text, word) is some(rewrite) {
+      <button class="small" on.click={desk.set_text(rewrite.text)}>
+        "Write it as {rewrite.figure}"
+      </button>
+    }
     if warning.hazard != :has_no_name {
       <label>
         <input

@@ -25,3 +25,11 @@ test "a choice from a word's menu follows it when the text changes" {
     == ["ASK", "ADA I spell Alfa Delta Alfa", "AT", "initials Whiskey Hotel Oscar"]
   expect tab.count(css("#warnings li")) == 0
 }
+
+test "a number word can be turned into a figure" {
+  tab = open_tab("/")
+  tab.type("Message", "Fifteen cots")
+  tab.click("Write it as 15")
+  expect tab.value("Message") == "15 cots"
+  expect tab.texts(css("#script .group .phrase")) == ["figures one five", "COTS"]
+}

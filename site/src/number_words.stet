@@ -1,0 +1,63 @@
+// Rewrites a number word as a figure, since "one five" is quicker and safer than spelling fifteen.
+import unicode
+import ./characters { is_letter }
+import ./group { has_digit, texts }
+import ./grouping
+
+const small_numbers = """
+  ZERO ONE TWO THREE FOUR FIVE SIX SEVEN EIGHT NINE TEN
+  ELEVEN TWELVE THIRTEEN FOURTEEN FIFTEEN SIXTEEN SEVENTEEN EIGHTEEN NINETEEN
+  """
+
+const tens = "TWENTY THIRTY FORTY FIFTY SIXTY SEVENTY EIGHTY NINETY"
+
+pub data Rewrite { figure: Int, text: Text }
+
+// The text with `word` written as a figure wherever it appears. It's none if that could change an
+// amount, as it would in "twenty five".
+pub fn as_figure(typed: Str, word: Str) -> Rewrite? {
+  figure = try value_of(word)
+  var expected = texts(grouping.split(typed))
+  if is_in_longer_number(expected, word) { return none }
+  for edit each_text in expected {
+    if each_text == word { each_text = "{figure}" }
+  }
+
+  // A figure can run into its neighbor where a word didn't, so the groups are checked again.
+  text = replace_word(typed, word, "{figure}")
+  if texts(grouping.split(text)) == expected { Rewrite { figure, text } } else { none }
+}
+
+fn value_of(word: Str) -> Int? {
+  if small_numbers.words().list().find(word) is some(value) { return value }
+  tens.words().list().find(word).map(index => 20 + 10 * index)
+}
+
+fn is_in_longer_number(groups: [Text], word: Str) -> Bool {
+  rest = groups.filter(text => text is not "DASH" | "POINT" | "DECIMAL" | "OH")
+  for i in 1..rest.size {
+    pair = rest[i - 1..=i]
+    if pair.any(text => text == word) and pair.all(text => is_numeric(text)) { return true }
+  }
+
+  false
+}
+
+fn is_numeric(text: Str) -> Bool {
+  has_digit(text)
+    or value_of(text) is not none
+    or text is "DOZEN" | "HUNDRED" | "THOUSAND" | "MILLION"
+}
+
+fn replace_word(typed: Str, word: Str, replacement: Str) -> Text {
+  var text = "", rest = typed
+  while not rest.is_empty() {
+    (letters, after_letters) = unicode.split_prefix_where(rest, is_letter)
+    (gap, after_gap) = unicode.split_prefix_where(after_letters, c => not is_letter(c))
+    text.add(if letters.equals_no_case_ascii(word) { replacement } else { letters })
+    text.add(gap)
+    rest = after_gap
+  }
+
+  text
+}
