@@ -2,6 +2,7 @@
 import icons { Icon }
 import widgets/tabs
 import ./desk
+import ./prompter { PrompterButton }
 import ./read_back_panel { ReadBackPanel }
 import ./spoken_lines { CopyButton, SpokenLines }
 
@@ -31,7 +32,12 @@ pub view Radio() {
       if desk.groups.is_empty() {
         <p class="empty">"Type a message, and the words to say will appear here."</p>
       } else if @step == :send {
-        <ScriptPanel/>
+        <ScriptPanel
+          on.finish={
+            @step = :check
+            Window.focus("read-back")
+          }
+        />
       } else {
         <ReadBackPanel/>
       }
@@ -39,10 +45,11 @@ pub view Radio() {
   </section>
 }
 
-view ScriptPanel() {
+view ScriptPanel(on.finish) {
   <div class="toolbar">
     <p class="hint">"Say it all, and pause after each line. Only the numbered lines count."</p>
     <CopyButton label="Copy the script" lines={desk.lines}/>
+    <PrompterButton lines={desk.lines} count={desk.groups.size} on.finish={on.finish()}/>
   </div>
   <SpokenLines id="script" lines={desk.lines}/>
 }

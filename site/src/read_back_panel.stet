@@ -3,6 +3,7 @@ import ./correction
 import ./desk
 import ./example
 import ./fixes { Fix }
+import ./prompter { PrompterButton }
 import ./spoken_lines { CopyButton, SpokenLines }
 
 pub view ReadBackPanel() {
@@ -69,6 +70,7 @@ view Differences(found: [Fix]) {
   <div class="toolbar">
     <h2 class="caption">"Say this to correct it"</h2>
     <CopyButton label="Copy the correction" lines={@lines}/>
+    <PrompterButton lines={@lines} count={desk.groups.size} on.finish={Window.focus("read-back")}/>
   </div>
   <SpokenLines id="reply" lines={@lines}/>
 }

@@ -1,0 +1,91 @@
+// Shows a script a line at a time, in large type, for an operator who has one hand on the
+// microphone.
+import icons { Icon }
+import widgets/dialog
+import ./script { Line }
+import ./spoken_lines { Phrase }
+
+// `count` is the number of groups in the whole message.
+pub view PrompterButton(lines: [Line], count: Int, on.finish) {
+  var is_open = false
+
+  <button class="on-air" on.click={@is_open = true}>
+    <Icon name={icons.play}/>
+    "Read line by line"
+  </button>
+  if @is_open {
+    <Prompter
+      lines={lines}
+      count={count}
+      on.close={
+        @is_open = false
+        if value { on.finish() }
+      }
+    />
+  }
+}
+
+// `on.close` is told whether the script was read to its end.
+view Prompter(lines: [Line], count: Int, on.close: Bool) {
+  // These are copies, so that an edit in another tab can't change a script that's half read.
+  var said: List<Line> = lines
+  var total = count
+  var at = 0
+  live is_last = @at == @said.size - 1
+
+  fn move(by: Int) { @at = (@at + by).clamp(0, @said.size - 1) }
+
+  <dialog.AlertDialog
+    class="prompter dark"
+    aria-label="Prompter"
+    on.close={on.close(false)}
+    on.keydown={
+      match event.key {
+        "ArrowRight" | "ArrowDown" | "PageDown" => move(1)
+        "ArrowLeft" | "ArrowUp" | "PageUp" => move(-1)
+        else => return
+      }
+      event.prevent_default()
+    }
+  >
+    <div class="top">
+      <p id="progress" class="caption">
+        if @said[@at].role is :group(number) { "Group {number} of {@total}" } else { "Not counted" }
+      </p>
+      <progress aria-label="Lines read" max={@said.size} value={@at + 1}></progress>
+      <button class="ghost icon" aria-label="Close" on.click={on.close(false)}>
+        <Icon name={icons.x}/>
+      </button>
+    </div>
+    <div class="lines">
+      <p id="previous-line">
+        if @said.get(@at - 1) is some(line) { <Phrase parts={line.parts}/> }
+      </p>
+      <p id="this-line" aria-live="polite"><Phrase parts={@said[@at].parts}/></p>
+      <p id="next-line">
+        if @said.get(@at + 1) is some(line) { <Phrase parts={line.parts}/> }
+      </p>
+    </div>
+    <div class="bottom">
+      // The focus goes back to Next, so that Space always goes forward.
+      <button
+        disabled={@at == 0}
+        on.click={
+          move(-1)
+          Window.focus("next")
+        }
+      >
+        "Back"
+      </button>
+      <p class="hint wide-only">"Space or → goes on, and ← goes back."</p>
+      <button
+        id="next"
+        class="on-air"
+        autofocus
+        on.click={if @is_last { on.close(true) } else { move(1) }}
+      >
+        if @is_last { "Done" } else { "Next" }
+      </button>
+    </div>
+  </dialog.AlertDialog>
+}
