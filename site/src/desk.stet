@@ -1,24 +1,82 @@
-// The page's state: the message that's being worked on, and all that follows from it.
+// The page's state: the log, the message that's open, and all that follows from it.
+import page
+import storage
 import ./example
 import ./group { Kind }
+import ./logbook { Entry }
 import ./message { Message, Number, Precedence }
 import ./script
 
-pub var current = example.request
+live log = storage.records<Entry>("messages")
+
+// Each tab remembers its own open message.
+live chosen = storage.slot<Text>("open", "", area: :session)
+
+pub live is_loading = @log.is_loading
+pub live entries = @log.all
+
+// It's none when the log is empty. The page then shows the example, which is saved once it's
+// edited.
+pub live open_id: Text? = if @entries.has(@chosen.value) {
+  @chosen.value
+} else {
+  @entries.keys().max_by(id => @entries[id].started)
+}
+
+pub live current: Message = if @open_id is some(id) {
+  @entries[id].message
+} else {
+  example.request
+}
+
 pub live groups = @current.groups()
 pub live lines = script.for_message(@current, @groups)
 pub live verdict = @current.verdict()
 
-pub fn set_number(number: Number) { @current.number = number }
+// Without this, a message that's started in another tab would take the place of the one on screen.
+task hold_open_message {
+  restart on @open_id
 
-pub fn set_precedence(precedence: Precedence) { @current.precedence = precedence }
+  if @open_id is some(id) { open(id) }
+}
 
-pub fn set_from(station: Text) { @current.from = station }
+pub fn open(id: Text) { @chosen.set(id) }
 
-pub fn set_to(station: Text) { @current.to = station }
+pub fn set_number(number: Number) { save(Message { ..@current, number }) }
 
-pub fn set_text(text: Text) { @current.text = text }
+pub fn set_precedence(precedence: Precedence) { save(Message { ..@current, precedence }) }
 
-pub fn set_read_back(text: Text) { @current.read_back = text }
+pub fn set_from(from: Text) { save(Message { ..@current, from }) }
 
-pub fn set_reading(word: Text, kind: Kind) { @current.readings[word] = kind }
+pub fn set_to(to: Text) { save(Message { ..@current, to }) }
+
+pub fn set_text(text: Text) { save(Message { ..@current, text }) }
+
+pub fn set_read_back(read_back: Text) { save(Message { ..@current, read_back }) }
+
+pub fn set_reading(word: Text, kind: Kind) {
+  var changed = copy @current
+  changed.readings[word] = kind
+  save(changed)
+}
+
+// A new message is between the same stations as the open one. If that has no text, it will do.
+pub fn start_message() {
+  if @open_id is none {
+    add(Message {})
+  } else if not @groups.is_empty() {
+    number = logbook.next_number(@entries.values().map(entry => entry.message.number))
+    add(Message { number, from: @current.from, to: @current.to })
+  }
+}
+
+fn save(changed: Message) {
+  id = @open_id else return add(changed)
+  @log.change(id, entry => entry.message = changed)
+}
+
+fn add(fresh: Message) {
+  id = "{page.uuid()}"
+  @log.set(id, Entry { started: Clock.now(), message: fresh })
+  open(id)
+}

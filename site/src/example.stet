@@ -3,7 +3,7 @@ import ./message { Message }
 
 pub const request = Message {
   precedence: :priority,
-  from: "K7RLF",
+  from: "Relief 4",
   to: "County EOC",
   text: "Send fifteen cots and 200 N95 masks to Mill school. Send 2.5 kg ORS to Mill clinic.",
 }

@@ -1,5 +1,6 @@
 // A message as the operator has filled it in. Its groups and its count are always worked out from
 // the text, and never stored, so they can't fall behind it.
+import json { Json }
 import ./fixes { Fix }
 import ./group { Group, Kind, texts }
 import ./grouping
@@ -26,6 +27,8 @@ pub data Message {
   readings: Map<Text, Kind> = Map(),
   read_back: Text = "",
 }
+
+pub Message is Json
 
 pub fn Message.groups(self) -> List<Group> { @groups_of(@text) }
 

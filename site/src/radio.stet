@@ -14,6 +14,13 @@ table Step | label: Str {
 pub view Radio() {
   var step = Step.send
 
+  // Each message opens at the step that it has reached.
+  task follow_open_message {
+    restart on desk.open_id
+
+    @step = if desk.current.read_back.is_empty() { :send } else { :check }
+  }
+
   <section class="radio dark" aria-label="On the air">
     <tabs.Tabs
       id="steps"

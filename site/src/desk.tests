@@ -1,0 +1,66 @@
+import test_tabs { css, open_tab, wait }
+
+with test_tabs
+
+test "a message, its choices and its read-back outlast a reload" {
+  tab = open_tab("/")
+  tab.type("Message", "go to camp")
+  tab.click("Spell TO")
+  tab.click("Read-back")
+  tab.type("What they read back", "go to ramp")
+  tab.reload()
+  expect tab.value("Message") == "go to camp" and not tab.is_checked("Spell TO")
+  expect tab.texts(css("del")) == ["RAMP"]
+}
+
+test "the first new message takes nothing from the example" {
+  tab = open_tab("/")
+  tab.click("New message")
+  expect tab.value("Number") == "1" and tab.value("From station") == ""
+  expect tab.value("Message") == "" and tab.is_focused("Message")
+}
+
+test "a later one keeps the stations and takes one number, however often New is pressed" {
+  tab = open_tab("/")
+  tab.type("Number", "41")
+  tab.click("Read-back")
+  tab.click("Try a garbled read-back")
+  tab.click("New message")
+  tab.click("New message")
+  tab.type("Message", "water")
+  expect tab.value("Number") == "42" and tab.value("Precedence") == "routine"
+  expect tab.value("From station") == "Relief 4" and tab.value("To station") == "County EOC"
+  expect tab.is_visible("message number four two")
+  tab.click("Read-back")
+  expect tab.value("What they read back") == ""
+}
+
+test "a number that isn't one is turned down" {
+  tab = open_tab("/")
+  tab.type("Number", each("", "0", "abc", "10000"))
+  tab.focus("Message")
+  expect tab.is_visible("message number one") and tab.value("Number") == "1"
+}
+
+test "two tabs can work on different messages at once" {
+  first = open_tab("/")
+  first.type("Message", "water")
+  second = open_tab("/")
+  wait(1s)
+  first.click("New message")
+  expect second.value("Message") == "water"
+
+  first.type("Message", "fuel")
+  second.type("Message", "clean water")
+  first.reload()
+  second.reload()
+  expect first.value("Message") == "fuel" and second.value("Message") == "clean water"
+}
+
+test "a message can still be sent when it can't be saved" {
+  tab = open_tab("/")
+  tab.set_storage_full(true)
+  tab.type("Message", "15 cots")
+  wait(1s)
+  expect tab.texts(css("#script .group .phrase")) == ["figures one five", "COTS"]
+}
