@@ -2,11 +2,14 @@ import icons { Icon }
 import widgets/toasts
 import ./desk
 import ./group_grid { GroupGrid }
+import ./log_dialog { LogDialog }
 import ./message_form { MessageForm }
 import ./radio { Radio }
 import ./warning_list { WarningList }
 
 view Page() {
+  var shows_log = false
+
   if desk.is_loading { return }
   <div class="page">
     <header>
@@ -15,6 +18,7 @@ view Page() {
         <h1>"Say Again"</h1>
         <p class="hint wide-only">"Messages for voice radio, counted and ready to read aloud"</p>
       </hgroup>
+      <button on.click={@shows_log = true}><Icon name={icons.notebook_text}/>"Log"</button>
       <button
         class="primary"
         aria-label="New message"
@@ -35,6 +39,7 @@ view Page() {
       </div>
       <Radio/>
     </main>
+    if @shows_log { <LogDialog on.close={@shows_log = false}/> }
     <toasts.ToastList/>
   </div>
 }

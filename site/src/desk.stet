@@ -1,6 +1,7 @@
 // The page's state: the log, the message that's open, and all that follows from it.
 import page
 import storage
+import widgets/toasts
 import ./example
 import ./group { Kind }
 import ./logbook { Entry }
@@ -67,6 +68,16 @@ pub fn start_message() {
   } else if not @groups.is_empty() {
     number = logbook.next_number(@entries.values().map(entry => entry.message.number))
     add(Message { number, from: @current.from, to: @current.to })
+  }
+}
+
+pub action delete(id: Text) {
+  overlap if running
+
+  entry = copy @entries.get(id) else return
+  @log.remove(id)
+  if await toasts.show_with_button("Message {entry.message.number} deleted.", "Undo") {
+    @log.set(id, entry)
   }
 }
 

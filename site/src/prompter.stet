@@ -6,34 +6,35 @@ import ./script { Line }
 import ./spoken_lines { Phrase }
 
 // `count` is the number of groups in the whole message.
-pub view PrompterButton(lines: [Line], count: Int, on.finish) {
-  var is_open = false
+data Transmission { lines: List<Line>, count: Int }
 
-  <button class="on-air" on.click={@is_open = true}>
+// This is a copy, so that an edit in another tab can't change a script that's half read.
+var on_air: Transmission? = none
+
+pub view PrompterButton(lines: [Line], count: Int) {
+  <button class="on-air" on.click={@on_air = Transmission { lines, count }}>
     <Icon name={icons.play}/>
     "Read line by line"
   </button>
-  if @is_open {
-    <Prompter
-      lines={lines}
-      count={count}
-      on.close={
-        @is_open = false
-        if value { on.finish() }
-      }
-    />
+}
+
+// Draws nothing until a PrompterButton is pressed.
+pub view Prompter(on.finish) {
+  fn close(is_finished: Bool) {
+    @on_air = none
+    if is_finished { on.finish() }
+  }
+
+  if @on_air is some(on_air) {
+    <LineByLine said={on_air.lines} total={on_air.count} on.close={close(value)}/>
   }
 }
 
-// `on.close` is told whether the script was read to its end.
-view Prompter(lines: [Line], count: Int, on.close: Bool) {
-  // These are copies, so that an edit in another tab can't change a script that's half read.
-  var said: List<Line> = lines
-  var total = count
+view LineByLine(said: [Line], total: Int, on.close: Bool) {
   var at = 0
-  live is_last = @at == @said.size - 1
+  live is_last = @at == said.size - 1
 
-  fn move(by: Int) { @at = (@at + by).clamp(0, @said.size - 1) }
+  fn move(by: Int) { @at = (@at + by).clamp(0, said.size - 1) }
 
   <dialog.AlertDialog
     class="prompter dark"
@@ -50,20 +51,20 @@ view Prompter(lines: [Line], count: Int, on.close: Bool) {
   >
     <div class="top">
       <p id="progress" class="caption">
-        if @said[@at].role is :group(number) { "Group {number} of {@total}" } else { "Not counted" }
+        if said[@at].role is :group(number) { "Group {number} of {total}" } else { "Not counted" }
       </p>
-      <progress aria-label="Lines read" max={@said.size} value={@at + 1}></progress>
+      <progress aria-label="Lines read" max={said.size} value={@at + 1}></progress>
       <button class="ghost icon" aria-label="Close" on.click={on.close(false)}>
         <Icon name={icons.x}/>
       </button>
     </div>
     <div class="lines">
       <p id="previous-line">
-        if @said.get(@at - 1) is some(line) { <Phrase parts={line.parts}/> }
+        if said.get(@at - 1) is some(line) { <Phrase parts={line.parts}/> }
       </p>
-      <p id="this-line" aria-live="polite"><Phrase parts={@said[@at].parts}/></p>
+      <p id="this-line" aria-live="polite"><Phrase parts={said[@at].parts}/></p>
       <p id="next-line">
-        if @said.get(@at + 1) is some(line) { <Phrase parts={line.parts}/> }
+        if said.get(@at + 1) is some(line) { <Phrase parts={line.parts}/> }
       </p>
     </div>
     <div class="bottom">

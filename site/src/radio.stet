@@ -2,7 +2,7 @@
 import icons { Icon }
 import widgets/tabs
 import ./desk
-import ./prompter { PrompterButton }
+import ./prompter { Prompter, PrompterButton }
 import ./read_back_panel { ReadBackPanel }
 import ./spoken_lines { CopyButton, SpokenLines }
 
@@ -19,6 +19,11 @@ pub view Radio() {
     restart on desk.open_id
 
     @step = if desk.current.read_back.is_empty() { :send } else { :check }
+  }
+
+  fn ask_for_read_back() {
+    @step = :check
+    Window.focus("read-back")
   }
 
   <section class="radio dark" aria-label="On the air">
@@ -39,24 +44,20 @@ pub view Radio() {
       if desk.groups.is_empty() {
         <p class="empty">"Type a message, and the words to say will appear here."</p>
       } else if @step == :send {
-        <ScriptPanel
-          on.finish={
-            @step = :check
-            Window.focus("read-back")
-          }
-        />
+        <ScriptPanel/>
       } else {
         <ReadBackPanel/>
       }
     </tabs.Panel>
   </section>
+  <Prompter on.finish={ask_for_read_back()}/>
 }
 
-view ScriptPanel(on.finish) {
+view ScriptPanel() {
   <div class="toolbar">
     <p class="hint">"Say it all, and pause after each line. Only the numbered lines count."</p>
     <CopyButton label="Copy the script" lines={desk.lines}/>
-    <PrompterButton lines={desk.lines} count={desk.groups.size} on.finish={on.finish()}/>
+    <PrompterButton lines={desk.lines} count={desk.groups.size}/>
   </div>
   <SpokenLines id="script" lines={desk.lines}/>
 }

@@ -70,7 +70,7 @@ view Differences(found: [Fix]) {
   <div class="toolbar">
     <h2 class="caption">"Say this to correct it"</h2>
     <CopyButton label="Copy the correction" lines={@lines}/>
-    <PrompterButton lines={@lines} count={desk.groups.size} on.finish={Window.focus("read-back")}/>
+    <PrompterButton lines={@lines} count={desk.groups.size}/>
   </div>
   <SpokenLines id="reply" lines={@lines}/>
 }

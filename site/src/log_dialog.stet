@@ -1,0 +1,107 @@
+import fields
+import icons { Icon }
+import locale
+import extra/data_table { DataTable, column }
+import widgets/dialog
+import ./desk
+import ./logbook { Entry }
+import ./message { Verdict }
+
+data Row {
+  id: Text,
+  number: Int,
+  text: Text,
+  to: Text,
+  precedence: Text,
+  groups: Int,
+  status: Text,
+  started: Moment,
+}
+
+Row is fields.Fields
+
+table status_of(verdict: Verdict) -> Str {
+  :unchecked  => "Not read back"
+  :differs(_) => "Needs correction"
+  :confirmed  => "Confirmed"
+}
+
+fn row_for(id: Text, entry: Entry) -> Row {
+  sent = entry.message
+  Row {
+    id,
+    number: sent.number,
+    text: if sent.text.is_blank() { "(no text yet)" } else { sent.text },
+    to: sent.to,
+    precedence: sent.precedence.label,
+    groups: sent.groups().size,
+    status: status_of(sent.verdict()),
+    started: entry.started,
+  }
+}
+
+pub view LogDialog(on.close) {
+  live rows = desk.entries.map(row_for)
+  live columns = [
+    column("text", "Message"),
+    column("number", "No.", numeric: true),
+    column("to", "To"),
+    column("precedence", "Precedence"),
+    column("groups", "Groups", numeric: true),
+    column("status", "Status", filter: true),
+    column("started", "Started"),
+    data_table.actions_column("Actions"),
+  ]
+  live table = data_table.table(@rows, row => row.id, @columns, default_sort: "-started")
+
+  <dialog.Dialog class="log" aria-label="Message log" on.close={on.close()}>
+    <div class="toolbar">
+      <div>
+        <h2>"Message log"</h2>
+        <p class="hint">"Messages are saved as you type, in this browser only."</p>
+      </div>
+      <button class="ghost icon" aria-label="Close" on.click={on.close()}>
+        <Icon name={icons.x}/>
+      </button>
+    </div>
+    <DataTable table={@table} label="Messages" empty="There are no messages yet.">
+      view cell(row, field) {
+        match field {
+          "text" => <button
+            class="link text"
+            on.click={
+              desk.open(row.id)
+              on.close()
+            }
+          >
+            {row.text}
+          </button>
+          "status" => <Status status={row.status}/>
+          "started" => "{locale.date_time(row.started)}"
+          "actions" => <DeleteButton row={row}/>
+          else => "{@table.cell_text(row, field)}"
+        }
+      }
+    </DataTable>
+  </dialog.Dialog>
+}
+
+view Status(status: Str) {
+  <span
+    class="badge"
+    class.success={status == status_of(:confirmed)}
+    class.danger={status == status_of(:differs([]))}
+  >
+    {status}
+  </span>
+}
+
+view DeleteButton(row: Row) {
+  <button
+    class="ghost icon"
+    aria-label="Delete message {row.number}"
+    on.click={desk.delete(row.id)}
+  >
+    <Icon name={icons.trash}/>
+  </button>
+}

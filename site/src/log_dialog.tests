@@ -1,0 +1,50 @@
+import test_tabs { css, open_tab, wait }
+
+with test_tabs
+
+test "the log lists messages newest first, and opens one" {
+  tab = open_tab("/")
+  for (text, heard) in [("water", "water"), ("15 cots, now", "50 cots"), ("fuel low", "")] {
+    tab.click("New message")
+    tab.type("To station", "Base")
+    tab.type("Message", text)
+    tab.click("Read-back")
+    tab.type("What they read back", heard)
+    wait(1m)
+  }
+
+  tab.click("Log")
+  expect tab.texts(css("tbody td:nth-child(-n+6)")).chunks(6).map(cells => cells.join("|")) == [
+    "fuel low|3|Base|Routine|2|Not read back",
+    "15 cots, now|2|Base|Routine|4|Needs correction",
+    "water|1|Base|Routine|1|Confirmed",
+  ]
+
+  tab.click("15 cots, now")
+  expect tab.value("Number") == "2" and tab.texts(css("del")) == ["50"]
+}
+
+test "a deleted message can be brought back" {
+  tab = open_tab("/")
+  tab.type("Message", "need water")
+  tab.click("Log")
+  tab.click("Delete message 1")
+  expect tab.is_visible("There are no messages yet.")
+  tab.click("Undo")
+  tab.reload()
+  expect tab.value("Message") == "need water"
+}
+
+test "a script that's being read doesn't change when another tab edits or deletes its message" {
+  reader = open_tab("/")
+  reader.type("Message", "need water")
+  other = open_tab("/")
+  reader.click("Read line by line")
+  for _ in 0..7 { reader.click("Next") }
+
+  other.type("Message", "")
+  other.click("Log")
+  other.click("Delete message 1")
+  expect reader.texts(css("#this-line")) == ["WATER"]
+  expect reader.texts(css("#progress")) == ["Group 2 of 2"]
+}
