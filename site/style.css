@@ -23,6 +23,8 @@
 
 body { background: var(--desk) }
 
+.dark button:not([class], [role]) { background: var(--radio-rule) }
+
 .caption {
   margin: 0;
   color: var(--muted-foreground);
@@ -42,4 +44,4 @@ mark {
 }
 
 .toolbar { display: flex; flex-wrap: wrap; align-items: center; gap: 0.5rem }
-.toolbar > :first-child { flex: 1 1 11rem }
+.toolbar > :first-child { flex: 1 1 15rem }

@@ -1,6 +1,7 @@
 .page { max-width: 84rem; margin: 0 auto; padding: 0 clamp(0.5rem, 2vw, 1.5rem) 1rem }
 
 header { display: flex; align-items: center; gap: 0.6rem; min-height: 4.5rem }
+header button:not(.primary) { background: var(--paper); box-shadow: 0 0 0 1px var(--rule) }
 hgroup { display: block; flex: 1 }
 h1 { margin: 0; font-size: 1.3rem; font-weight: 800; line-height: 1.2; white-space: nowrap }
 

@@ -33,6 +33,9 @@ view Page() {
     </header>
     <main>
       <div class="paper">
+        if desk.open_id is none {
+          <p class="hint">"This is an example. Type over it, or start a new message."</p>
+        }
         <MessageForm/>
         <GroupGrid/>
         <WarningList/>

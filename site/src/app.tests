@@ -55,3 +55,20 @@ test "an empty message has no script" {
   expect tab.count(css("#script")) == 0
   expect tab.is_visible("Type a message, and the words to say will appear here.")
 }
+
+test "the page fits a small phone, even with a very long word" {
+  set_time_limit(120s)
+  tab = open_tab("/")
+  tab.resize(340, 700)
+  tab.type("Message", "fifteen {"chlorination".repeat(6)} tablets")
+  expect not tab.overflows_horizontally(css("html"))
+  expect not tab.overflows_horizontally(css("[role=tabpanel]"))
+  tab.click("Read-back")
+  tab.type("What they read back", "fifty")
+  expect not tab.overflows_horizontally(css("[role=tabpanel]"))
+}
+
+test "random use doesn't break the page" {
+  set_time_limit(120s)
+  open_tab("/").run_random_steps(150)
+}

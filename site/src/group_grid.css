@@ -41,7 +41,12 @@ li { display: grid; margin: 0; box-shadow: 0 0 0 1px var(--rule) }
 
 .position { justify-self: start; padding-inline-start: 0.2rem }
 
-.text { font: 700 clamp(0.72rem, 2.8cqi, 1.05rem) / 1.25 var(--mono); overflow-wrap: anywhere }
+/* A long word shrinks to fit its box, and only wraps once it would be too small to read. */
+.text {
+  font: 700 clamp(0.6rem, 27cqi / max(var(--length), 7), 1.05rem) / 1.25 var(--mono);
+  overflow-wrap: anywhere;
+}
+
 .kind-figures, .kind-mixed { color: var(--figure) }
 .kind-initials { color: var(--letter) }
 .kind-punctuation { color: var(--muted-foreground); font-weight: 400 }

@@ -53,7 +53,7 @@ view Reading(group: Group, kind: Kind, label: Str) {
 
 view BoxContent(number: Int, group: Group) {
   <span class="position">"{number}"</span>
-  <span class="text kind-{group.kind.name}">
+  <span class="text kind-{group.kind.name}" style.--length="{group.text.char_count()}">
     if hazards.find(group) is none { {group.text} } else { <mark>{group.text}</mark> }
   </span>
   <span class="kind">

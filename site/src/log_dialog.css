@@ -6,6 +6,7 @@ h2 { margin: 0 }
 .text {
   display: -webkit-box;
   overflow: hidden;
+  color: inherit;
   text-align: start;
   white-space: normal;
   overflow-wrap: anywhere;

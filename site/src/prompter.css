@@ -19,7 +19,7 @@
 
 .top, .bottom { display: flex; align-items: center; justify-content: space-between; gap: 1rem }
 .top p { min-width: 8.5rem }
-progress { flex: 1; min-width: 0; --primary: var(--cue) }
+progress { flex: 1; min-width: 0 }
 
 .bottom button {
   flex: 0 1 12rem;

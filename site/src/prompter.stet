@@ -58,7 +58,7 @@ view LineByLine(said: [Line], total: Int, on.close: Bool) {
         <Icon name={icons.x}/>
       </button>
     </div>
-    <div class="lines">
+    <div class="lines" on.pointerup={Window.focus("next")}>
       <p id="previous-line">
         if said.get(@at - 1) is some(line) { <Phrase parts={line.parts}/> }
       </p>

@@ -48,6 +48,7 @@ test "a correction can be prompted too" {
   tab.click("Try a garbled read-back")
   tab.click("Read line by line")
   expect tab.texts(css("#this-line")) == ["correction word before COTS should read"]
-  tab.click("Next")
+  tab.click(css("#this-line"))
+  tab.press("space")
   expect tab.texts(css("#progress")) == ["Group 2 of 19"]
 }

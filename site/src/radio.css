@@ -18,7 +18,7 @@
   font-weight: 600;
 }
 
-.steps :global([aria-selected="true"]) { border-color: var(--cue); color: var(--cue) }
+.steps :global([aria-selected="true"]) { color: var(--cue) }
 
 .panel {
   display: grid;

@@ -45,7 +45,7 @@ view Summary() {
 view Instructions() {
   <p class="hint">
     "Type the text that you hear between the two breaks. You can write “200 cots.” or put it as "
-    "they say it, “figures two zero zero cots period”."
+    "they say it, “figures two zero zero cots period”. Any punctuation that you type counts."
   </p>
   if desk.current.text == example.request.text {
     <div>
