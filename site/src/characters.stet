@@ -32,6 +32,8 @@ pub table mark_name(c: Char) -> Str? {
   '='               => "EQUALS"
   '<'               => "LESS THAN"
   '>'               => "MORE THAN"
+  '≤'               => "AT MOST"
+  '≥'               => "AT LEAST"
   '°'               => "DEGREES"
   '²'               => "SQUARED"
   '³'               => "CUBED"
@@ -69,6 +71,7 @@ fn simplify_char(c: Char) -> Text {
     '‘' | '’' | 'ʼ' => "'"
     '“' | '”' | '«' | '»' => "\""
     '‐' | '‑' | '–' | '−' => "-"
+    'º' | '˚' => "°"
     // The spaces keep 1½ from becoming 11/2.
     '¼'..='¾' | '⅐'..='⅞' => " {unicode.nfkd("{c}").replace("\u{2044}", "/")} "
     else => if unicode.trim("{c}").is_empty() { " " } else { without_accent(c) }

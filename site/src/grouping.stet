@@ -5,7 +5,8 @@ import ./characters { is_latin_letter, is_letter, mark_name, text_of }
 import ./group { Group, is_figure_sign }
 
 // These are read letter by letter however they're typed.
-const known_initials = "AED CPR EMS EMT EOC ETA ETD ICU ID IV NGO ORS PPE SAR SOS UHF UN USB UTC"
+const known_initials =
+  "AED CPR EMS EMT EOC ETA ETD HWY ICU ID IV NGO ORS PPE SAR SOS UHF UN USB UTC"
 
 // In capitals, these are far likelier to be stressed than to be initials.
 const stressed_words = """
@@ -112,6 +113,6 @@ fn mark_groups(chars: [Char], at: Int) -> List<Group> {
 fn is_minus(chars: [Char], at: Int) -> Bool {
   first_digit = if char_at(chars, at + 1) == '.' { at + 2 } else { at + 1 }
   chars[at] == '-'
-    and char_at(chars, at - 1) is ' ' | '(' | ':' | '=' | ','
+    and char_at(chars, at - 1) is ' ' | '(' | ':' | '=' | ',' | '<' | '>' | '≤' | '≥' | '~'
     and char_at(chars, first_digit).is_digit()
 }

@@ -29,6 +29,7 @@ test "an amount never turns into another" {
   expect grouped("50\u{b5}g 50 \u{3bc}g") == "50 MICRO G 50 MICRO G"
   expect grouped("-5° −.5 B-12 - 5") == "MINUS 5 DEGREES MINUS .5 B DASH 12 DASH 5"
   expect grouped("44.05,-123.09") == "44.05 COMMA MINUS 123.09"
+  expect grouped("39ºC ≥2 <-5") == "39 DEGREES C AT LEAST 2 LESS THAN MINUS 5"
   expect grouped("١٥ １５") == "15 15"
 }
 
