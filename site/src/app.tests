@@ -72,3 +72,16 @@ test "random use doesn't break the page" {
   set_time_limit(120s)
   open_tab("/").run_random_steps(150)
 }
+
+test "a long message is counted and corrected" {
+  set_time_limit(120s)
+  sentence = "Send fifteen cots to 200 camps. "
+  tab = open_tab("/")
+  tab.click("New message")
+  tab.paste("Message", sentence.repeat(50))
+  expect tab.is_visible("group count three five zero")
+  tab.click("Read-back")
+  tab.paste("What they read back", sentence.repeat(50))
+  tab.press("x")
+  expect tab.is_visible("correction strike word after occurrence five zero of PERIOD")
+}

@@ -57,3 +57,10 @@ test "each fix holds its own stretch of the message and of the read-back" (
 
   expect rebuilt + texts(groups[done..]) == words
 }
+
+test "one misheard group gets one fix, beside a landmark" (start: List<Supply>, end: List<Supply>) {
+  (before, after) = (start.map(it => it.name).join(" "), end.map(it => it.name).join(" "))
+  found = compared("{before} soap {after}", "{before} rope {after}")
+  expect found.size == 1 and found[0].ends_with(": ROPE>SOAP")
+  expect found[0].starts_with("all") == (start.is_empty() and end.is_empty())
+}

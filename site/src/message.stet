@@ -51,6 +51,10 @@ fn Message.as_read(self, group: Group) -> Group {
 pub type Verdict = unchecked | confirmed | differs(List<Fix>)
 
 pub fn Message.verdict(self) -> Verdict {
+  // A copy that differs from the message in any group is never confirmed.
+  spec sent = texts(@groups())
+  claim if result == :confirmed { read_back.copied(@read_back, sent) == sent }
+
   groups = @groups()
   heard = read_back.copied(@read_back, texts(groups))
   if groups.is_empty() or heard.is_empty() { return :unchecked }
