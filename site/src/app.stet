@@ -1,4 +1,5 @@
 import icons { Icon }
+import site
 import widgets/toasts
 import ./desk
 import ./group_grid { GroupGrid }
@@ -6,6 +7,9 @@ import ./log_dialog { LogDialog }
 import ./message_form { MessageForm }
 import ./radio { Radio }
 import ./warning_list { WarningList }
+
+// The page is for when phones are down, so after one visit it has to open without a network.
+const config = site.Config { offline: site.Offline { files: ["icon.svg"] } }
 
 view Page() {
   var shows_log = false
