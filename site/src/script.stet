@@ -30,7 +30,14 @@ pub fn for_message(message: Message, groups: [Group]) -> List<Line> {
   }
 
   opening = heading(message).map(procedure) + [count_line(groups.size), cues([:text_break])]
-  opening + group_lines(groups, 0) + [cues([:text_break]), cues([:read_back])]
+  body = group_lines(groups, 0)
+  closing: List<Line> = [cues([:text_break]), cues([:read_back])]
+
+  // Only the body has groups. Without these steps, the proof takes a long search.
+  prove opening.filter(line => line.is_group()).is_empty()
+  prove identical(body.filter(line => line.is_group()), body)
+  prove closing.filter(line => line.is_group()).is_empty()
+  opening + body + closing
 }
 
 // `at` is the position in the message of the first of these groups.
