@@ -34,3 +34,23 @@
 @media screen and (width >= 58rem) {
   .radio { position: sticky; top: 1rem; height: calc(100dvh - 5.5rem) }
 }
+
+@media print {
+  .radio {
+    --cue: #8a4b00;
+    --radio: white;
+    --letter: #1c6b45;
+    --figure: #0b5c8a;
+    --wrong: #b3261e;
+    --muted-foreground: #555;
+    display: block;
+    overflow: visible;
+    color: black;
+    box-shadow: none;
+    print-color-adjust: exact;
+  }
+
+  .panel { display: block; overflow: visible }
+  .steps, .panel :global(.toolbar), .panel :global(label) { display: none }
+  .panel :global(del) { background: none }
+}
