@@ -58,7 +58,8 @@ leaves out "which one" only if its word is in the message once and in the read-b
 listener who makes the fixes in order finds every place and ends up with exactly the message
 (`fixes.stet`, `places.stet`). Naming a landmark is proved to keep its "which one". The rest of the
 wording is only tested, against a simulated listener who has just the spoken words. That fixes are
-short, and use a neighboring word when there is one, is only tested too.
+short, and use a neighboring word when there is one, is only tested too. They start from
+a library's comparison, which is checked on every call, and if it's wrong the whole text is resent.
 
 It's also proved that a copy is only confirmed if its groups equal the message's. Working out that
 copy from the typed read-back is only tested.

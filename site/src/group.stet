@@ -26,9 +26,17 @@ pub fn Group.new(text: Str, wanted: Kind = :word) -> Group {
 // Whether the operator has a choice of how it's read.
 pub fn Group.is_letters(self) -> Bool { @kind is :word | :spelled | :initials }
 
-pub fn has_digit(text: Str) -> Bool { text.char_list().any(c => c.is_digit()) }
+pub fn has_digit(text: Str) -> Bool {
+  claim result == any c in text.char_list() { '0' <= c <= '9' }
+
+  text.char_list().any(c => c.is_digit())
+}
 
 // These stay inside a figure when they're between two digits, as in 2.5, 1,500 or 14:30.
 pub fn is_figure_sign(c: Char) -> Bool { c is '.' | ',' | ':' | '/' | '-' }
 
-pub fn texts(groups: [Group]) -> List<Text> { groups.map(group => group.text) }
+pub fn texts(groups: [Group]) -> List<Text> {
+  claim result.size == groups.size and every i, group in groups { result[i] == group.text }
+
+  groups.map(group => group.text)
+}

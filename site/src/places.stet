@@ -60,10 +60,10 @@ pub fn describe(versions: Versions, from: Int, to: Int, previous: Group?, next: 
 
 // A place only leaves out "which one" if its word is in this text exactly once.
 pub spec fn says_which(place: Place, text: [Text]) -> Bool {
-  if place.landmark() is some(landmark) and landmark.which is none {
-    text.count_of(landmark.group.text) == 1
-  } else {
-    true
+  match place {
+    :after(landmark) | :before(landmark) =>
+      landmark.which is not none or text.count_of(landmark.group.text) == 1
+    :whole_text => true
   }
 }
 
