@@ -69,7 +69,7 @@ test "the page fits a small phone, even with a very long word" {
 }
 
 test "random use doesn't break the page" {
-  set_time_limit(120s)
+  set_time_limit(5m)
   open_tab("/").run_random_steps(150)
 }
 

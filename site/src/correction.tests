@@ -42,6 +42,12 @@ test "a text that's wrong all through is sent again, since that's shorter" {
     == "correction I say again the whole text, RICE, AND, FUEL, AND, COTS, AND, SOAP, group count seven, read back, over"
 }
 
+test "the same mistakes in a long text are fixed one by one" {
+  rest = " and more".repeat(30)
+  said = corrected("rice and fuel and cots and soap{rest}", "ice and gruel and pots and rope{rest}")
+  expect said.count(line => line.starts_with("correction word ")) == 4
+}
+
 // The rest of this file plays the other station, which has only its own copy and the spoken words.
 
 type Supply = water | fuel | cots | rice | soap
