@@ -1,3 +1,5 @@
+import ./message { Precedence }
+
 fn said(message: Message) -> Text { as_text(for_message(message, message.groups())) }
 
 test "a message is called, counted, read and handed over" {
@@ -40,4 +42,10 @@ test "the operator's choices change how words are read, but not figures or punct
   message.readings["COMMA"] = :spelled
   expect message.groups().map(group => group.kind)
     == [:word, :initials, :spelled, :figures, :punctuation]
+}
+
+test "each precedence is said by its own name" {
+  expect Precedence.all.map(precedence => "{said(Message { precedence }).lines()[1]}")
+    == ["routine", "welfare", "priority", "emergency"]
+  expect Precedence.all.all(it => it.label.lower_ascii() == it.cue.phrase)
 }

@@ -29,3 +29,20 @@ test "initials use the phonetic alphabet" {
   expect said("RSTUVWXYZ", :initials)
     == "initials Romeo Sierra Tango Uniform Victor Whiskey X-ray Yankee Zulu"
 }
+
+test "each of a repeated word has its own name" {
+  expect List.filled_by(11, i => Spoken.which(i + 1).aloud()) == [
+    "the first",
+    "the second",
+    "the third",
+    "the fourth",
+    "the fifth",
+    "the sixth",
+    "the seventh",
+    "the eighth",
+    "the ninth",
+    "occurrence one zero of",
+    "occurrence one one of",
+  ]
+  expect Spoken.which(209).aloud() == "occurrence two zero niner of"
+}
