@@ -11,10 +11,12 @@ const small_numbers = """
 
 const tens = "TWENTY THIRTY FORTY FIFTY SIXTY SEVENTY EIGHTY NINETY"
 
+const unit_ordinals = "FIRST SECOND THIRD FOURTH FIFTH SIXTH SEVENTH EIGHTH NINTH"
+
 pub data Rewrite { figure: Int, text: Text }
 
 // The text with `word` written as a figure wherever it appears. It's none if that could change an
-// amount, as it would in "twenty five".
+// amount, as it would in "twenty five" or "fifty-second".
 pub fn as_figure(typed: Str, word: Str) -> Rewrite? {
   figure = try value_of(word)
   var expected = texts(grouping.split(typed))
@@ -37,16 +39,20 @@ fn is_in_longer_number(groups: [Text], word: Str) -> Bool {
   rest = groups.filter(text => text is not "DASH" | "POINT" | "DECIMAL" | "OH")
   for i in 1..rest.size {
     pair = rest[i - 1..=i]
-    if pair.any(text => text == word) and pair.all(text => is_numeric(text)) { return true }
+    is_one_number = pair.all(text => is_numeric(text))
+      or (is_listed(pair[0], tens) and is_listed(pair[1], unit_ordinals))
+    if is_one_number and pair.any(text => text == word) { return true }
   }
 
   false
 }
 
+fn is_listed(text: Str, list: Str) -> Bool { list.words().any(word => word == text) }
+
 fn is_numeric(text: Str) -> Bool {
   has_digit(text)
     or value_of(text) is not none
-    or text is "DOZEN" | "HUNDRED" | "THOUSAND" | "MILLION"
+    or text is "DOZEN" | "HUNDRED" | "THOUSAND" | "MILLION" | "BILLION"
 }
 
 fn replace_word(typed: Str, word: Str, replacement: Str) -> Text {

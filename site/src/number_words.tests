@@ -13,3 +13,33 @@ test "it isn't offered where the amount could change" {
     expect as_figure(typed, "FIVE") is none
   }
 }
+
+test "each number word becomes its own figure" {
+  words = """
+    nineteen eighteen seventeen sixteen fifteen fourteen thirteen twelve eleven ten nine eight seven
+    six five four three two one zero ninety eighty seventy sixty fifty forty thirty twenty
+    """
+  rewritten = words.words().list().filter_map(word => as_figure(word, word.upper_ascii())?.text)
+  expect rewritten.join(" ")
+    == "19 18 17 16 15 14 13 12 11 10 9 8 7 6 5 4 3 2 1 0 90 80 70 60 50 40 30 20"
+}
+
+test "it isn't offered for any part of a longer number" {
+  typed = each(
+    "fifty dozen",
+    "fifty thousand",
+    "fifty million",
+    "two billion fifty",
+    "nine oh fifty",
+    "one decimal fifty",
+    "cots for 2 fifty",
+  )
+  expect as_figure(typed, "FIFTY") is none
+}
+
+test "fifty-second street doesn't become 50 second street" {
+  unit = each("first", "second", "third", "fourth", "fifth", "sixth", "seventh", "eighth", "ninth")
+  expect as_figure("fifty{each(" ", "-")}{unit} street", "FIFTY") is none
+  expect as_figure("the {unit} fifty cots", "FIFTY")?.text == "the {unit} 50 cots"
+  expect as_figure("six {unit} aid kits", "SIX")?.text == "6 {unit} aid kits"
+}
