@@ -1,5 +1,7 @@
 import ./group { texts }
 import ./grouping { split }
+import ./message { Message }
+import ./other_station { Notes, every_piece, take_correction, typed_from }
 
 fn corrected(sent: Str, heard: Str) -> List<Text> {
   groups = split(sent)
@@ -48,56 +50,16 @@ test "the same mistakes in a long text are fixed one by one" {
   expect said.count(line => line.starts_with("correction word ")) == 4
 }
 
-// The rest of this file plays the other station, which has only its own copy and the spoken words.
+// The rest of this file reads corrections to a station that has only its own copy.
+
+fn is_put_right(sent: Str, heard: Str) -> Bool {
+  groups = Message { text: sent }.groups()
+  copied = texts(split(heard))
+  said = for_fixes(groups, fixes.compare(groups, copied)).map(line => voice.aloud(line.parts))
+  take_correction(copied, said) == Notes { groups: texts(groups), count: groups.size }
+}
 
 type Supply = water | fuel | cots | rice | soap
-
-const digits = "zero one two three four five six seven eight niner"
-const positions = "first second third fourth fifth sixth seventh eighth ninth"
-
-fn number_in(words: [Str]) -> Int? {
-  for word in words {
-    if positions.words().list().find(word) is some(index) { return index + 1 }
-  }
-
-  words.filter_map(word => digits.words().list().find(word)).map(n => "{n}").join("").to_int()
-}
-
-// Strikes what an instruction says to, and returns where to write next.
-fn obey(edit copied: List<Text>, words: [Str]) -> Int {
-  side = words.find_where(word => word is "after" | "before") else {
-    copied.clear()
-    return 0
-  }
-
-  landmark = words.first_where(word => word == word.upper_ascii()) else panic("no landmark")
-  var found = List<Int>()
-  for i, word in copied {
-    if word == landmark { found.push(i) }
-  }
-
-  which = number_in(words[side..])
-  if which is none and found.size != 1 { panic("which {landmark}?") }
-  size = if words.has("insert") { 0 } else { number_in(words[..side]) else 1 }
-  at = found[(which else 1) - 1] + if words[side] == "after" { 1 } else { -size }
-  copied.remove_range(at, at + size)
-  at
-}
-
-fn listen(heard: Str, said: [Text]) -> Text {
-  var copied = texts(split(heard)), pen = 0
-  for line in said[..said.size - 2] {
-    words = line.words().list()
-    if words[0] == "correction" {
-      pen = obey(edit copied, words)
-    } else {
-      copied.insert(pen, words[0])
-      pen += 1
-    }
-  }
-
-  copied.join(" ")
-}
 
 fn written(supplies: [Supply]) -> Text { supplies.map(it => it.name.upper_ascii()).join(" ") }
 
@@ -105,5 +67,52 @@ test "a station that does as it's told ends up with the message" (
   sent: List<Supply>,
   heard: List<Supply>,
 ) {
-  expect listen(written(heard), corrected(written(sent), written(heard))) == written(sent)
+  expect is_put_right(written(sent), written(heard))
+}
+
+type Mishap = lost(at: u8) | added(at: u8, pick: u8) | misheard(at: u8, pick: u8)
+
+test "so it does after mishaps to groups of any kind" (picks: List<u8>, mishaps: List<Mishap>) {
+  var heard = copy picks
+  for mishap in mishaps {
+    if heard.is_empty() { break }
+    match mishap {
+      :lost(at) => _ = heard.remove(Int(at) % heard.size)
+      :added(at, pick) => heard.insert(Int(at) % (heard.size + 1), pick)
+      :misheard(at, pick) => heard[Int(at) % heard.size] = pick
+    }
+  }
+
+  expect is_put_right(typed_from(picks), typed_from(heard))
+}
+
+test "any group can be resent, and can be a landmark" {
+  for piece in every_piece().words() {
+    for (sent, heard) in [
+      ("soap {piece}", "soap"),
+      ("soap {piece}", "soap rope"),
+      ("{piece} soap", "{piece} rope"),
+      ("soap {piece}", "{piece}"),
+      ("{piece}", "{piece} rope"),
+      ("{piece} {piece} soap", "{piece} {piece} rope"),
+    ] {
+      expect is_put_right(sent, heard)
+    }
+  }
+}
+
+test "a lost passage and a whole text are resent with every kind of group" {
+  expect is_put_right("soap {every_piece()}", "soap") and is_put_right(every_piece(), "rope")
+
+  (sent, heard) = ("15 and 2.5 and N95 and , and EOC", "50 and 25 and N9 and . and EOD")
+  expect first_line(sent, heard) == "correction I say again the whole text"
+  expect is_put_right(sent, heard)
+}
+
+test "the station finds the right one of a repeated word, and strikes the right number" {
+  for times in 1..=21 {
+    (start, end) = ("go ".repeat(times), " go".repeat(22 - times))
+    expect is_put_right("{start}up{end}", "{start}down{end}")
+    expect is_put_right("soap water", "soap {start}water")
+  }
 }

@@ -1,4 +1,5 @@
 import ./message { Precedence }
+import ./other_station { Notes, every_piece, take_message, typed_from }
 
 fn said(message: Message) -> Text { as_text(for_message(message, message.groups())) }
 
@@ -49,3 +50,15 @@ test "each precedence is said by its own name" {
     == ["routine", "welfare", "priority", "emergency"]
   expect Precedence.all.all(it => it.label.lower_ascii() == it.cue.phrase)
 }
+
+fn is_taken_down(text: Str) -> Bool {
+  message = Message { from: "Camp 3", to: "EOC", text }
+  groups = group.texts(message.groups())
+  take_message(said(message).lines().map(line => "{line}")) == Notes { groups, count: groups.size }
+}
+
+test "the other station writes down every group, and as many as it's told" (picks: List<u8>) {
+  expect is_taken_down(typed_from(picks))
+}
+
+test "it does so for every kind of group" { expect is_taken_down(every_piece()) }
