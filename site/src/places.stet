@@ -14,25 +14,24 @@ pub fn Place.landmark(self) -> Landmark? {
   }
 }
 
-// Whether a listener takes the landmark to mean this position in their copy. A repeated word that
+// Whether a listener takes a landmark to mean this position in their copy. A repeated word that
 // doesn't say which one means nothing to them.
-spec fn means(landmark: Landmark, copied: [Text], at: Int) -> Bool {
-  word = landmark.group.text
-  0 <= at < copied.size and copied[at] == word and match landmark.which {
+spec fn means(word: Text, which: Int?, copied: [Text], at: Int) -> Bool {
+  0 <= at < copied.size and copied[at] == word and match which {
     none => copied.count_of(word) == 1
-    some(which) => copied[..at].count_of(word) == which - 1
+    some(number) => copied[..at].count_of(word) == number - 1
   }
 }
 
-spec fn position_of(landmark: Landmark, copied: [Text]) -> Int? {
-  range_list(0, copied.size).find_where(at => means(landmark, copied, at))
+pub spec fn position_of(word: Text, which: Int?, copied: [Text]) -> Int? {
+  range_list(0, copied.size).find_where(at => means(word, which, copied, at))
 }
 
 // Where a listener finds the first of `size` groups, when they're told this place.
 pub spec fn start_of(place: Place, size: Int, copied: [Text]) -> Int? {
   match place {
-    :after(landmark) => (try position_of(landmark, copied)) + 1
-    :before(landmark) => (try position_of(landmark, copied)) - size
+    :after(landmark) => (try position_of(landmark.group.text, landmark.which, copied)) + 1
+    :before(landmark) => (try position_of(landmark.group.text, landmark.which, copied)) - size
     :whole_text => if size == copied.size { 0 } else { none }
   }
 }
@@ -69,16 +68,15 @@ pub spec fn says_which(place: Place, text: [Text]) -> Bool {
 
 fn landmark_at(versions: Versions, at: Int, group: Group) -> Landmark {
   proved require 0 <= at < versions.copied.size and versions.copied[at] == group.text
-  claim position_of(result, versions.copied) == some(at)
+  claim position_of(result.group.text, result.which, versions.copied) == some(at)
 
   word = group.text
   is_only_one = times(word, versions.sent) == 1
     and times(word, versions.heard) == 1
     and times(word, versions.copied) == 1
   which: Int? = if is_only_one { none } else { times(word, versions.copied[..at]) + 1 }
-  landmark = Landmark { group, which }
-  proof is_found(landmark, versions.copied, at)
-  landmark
+  proof is_found(word, which, versions.copied, at)
+  Landmark { group, which }
 }
 
 fn times(word: Str, text: [Text]) -> Int { text.count(other => other == word) }
@@ -90,13 +88,13 @@ fn effort(place: Place) -> Int {
 }
 
 // A landmark means at most one position, so a listener can't stop at an earlier one.
-proof fn is_found(landmark: Landmark, copied: [Text], at: Int) {
-  require means(landmark, copied, at)
-  claim position_of(landmark, copied) == some(at)
+proof fn is_found(word: Text, which: Int?, copied: [Text], at: Int) {
+  require means(word, which, copied, at)
+  claim position_of(word, which, copied) == some(at)
 
-  prove every earlier in 0..at { not means(landmark, copied, earlier) } by {
-    counts_one_more(copied, landmark.group.text, earlier, at)
-    counts_one_more(copied, landmark.group.text, at, copied.size)
+  prove every earlier in 0..at { not means(word, which, copied, earlier) } by {
+    counts_one_more(copied, word, earlier, at)
+    counts_one_more(copied, word, at, copied.size)
   }
 }
 

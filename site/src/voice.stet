@@ -69,16 +69,22 @@ pub spec fn conveys(parts: [Spoken], text: Str) -> Bool {
   match parts {
     [:word(word)] => word.text == text
     [:word(word), :cue(:i_spell), ..] => word.text == text and spells(parts[2..], text)
-    [:cue(_), ..] => spells(parts[1..], text)
+    [:cue(cue), ..] => starts_group(cue) and spells(parts[1..], text)
     else => false
   }
+}
+
+pub spec fn starts_group(cue: Cue) -> Bool {
+  cue is :figure | :figures | :initial | :initials | :mixed_group
 }
 
 pub fn speak(group: Group) -> List<Spoken> {
   claim conveys(result, group.text)
 
   // A group with a digit in it is a cue, and then its characters one by one.
-  claim if has_digit(group.text) { result[0] is :cue(_) and spells(result[1..], group.text) }
+  claim if has_digit(group.text) {
+    result[0] is :cue(:figure | :figures | :mixed_group) and spells(result[1..], group.text)
+  }
 
   is_single = group.text.char_count() == 1
   lead: List<Spoken> = match group.kind {
