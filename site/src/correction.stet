@@ -1,11 +1,16 @@
 // Puts a read-back's fixes into words for the air.
-import ./fixes { Fix }
-import ./group { Group }
+import ./fixes { Fix, after_fix, after_fixes }
+import ./group { Group, texts }
 import ./hazards
-import ./listener { Spot, Step, spot_in, steps_in, understood, words_at, writing }
+import ./listener {
+  Pad, Spot, Step, after_hearing, after_steps, is_unambiguous, spot_in, steps_in, understood,
+  words_at, writing,
+}
 import ./places { Landmark, Place }
 import ./script { Line, count_line, cues, group_lines, procedure, states_count }
 import ./voice { Spoken, conveys, one_by_one, speak }
+
+part proofs/correction
 
 // Up to this many fixes are always given one by one, even if the whole text would be quicker.
 const few_fixes = 3
@@ -60,6 +65,31 @@ pub fn for_fixes(groups: [Group], fixes: [Fix]) -> List<Line> {
   prove steps_in(closing) == ending
   prove steps_in(lines + closing) == steps_in(lines) + ending
   lines + closing
+}
+
+// From any read-back to the words on the air, whatever the comparison finds.
+pub proof fn puts_any_copy_right(groups: [Group], heard: [Text]) {
+  // A station that does as it's told ends up with exactly the message.
+  claim if fixes.compare(groups, heard) returns found and for_fixes(groups, found) returns said {
+    after_hearing(heard, said) == some(groups.map(group => group.text))
+  }
+
+  // No line relies on a word that's repeated, in either text, without saying which one.
+  claim if fixes.compare(groups, heard) returns found and for_fixes(groups, found) returns said {
+    every step in steps_in(said) {
+      is_unambiguous(step, heard) and is_unambiguous(step, groups.map(group => group.text))
+    }
+  }
+
+  if fixes.compare(groups, heard) returns found {
+    pad = Pad { groups: heard, pen: none }
+    makes_fixes(pad, found)
+    waits(pad, found.flat_map(steps_for))
+    starts_over(pad, groups)
+    waits(pad, starting_over(groups))
+    fixes_say_which(found, heard)
+    fixes_say_which(found, groups.map(group => group.text))
+  }
 }
 
 fn length(lines: [Line]) -> Int { lines.sum(line => line.parts.size) }

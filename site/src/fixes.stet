@@ -8,7 +8,7 @@ pub data Fix { at: Int, heard: List<Text>, sent: List<Group>, place: Place }
 
 // What a listener's copy says once they've made a fix, or none if they can't tell where it goes.
 // They're only told the place, how many groups to strike, and what to write.
-spec fn after_fix(copied: [Text], fix: Fix) -> [Text]? {
+pub spec fn after_fix(copied: [Text], fix: Fix) -> [Text]? {
   from = try start_of(fix.place, fix.heard.size, copied)
   to = from + fix.heard.size
   if from < 0 or to > copied.size { return none }
@@ -16,7 +16,7 @@ spec fn after_fix(copied: [Text], fix: Fix) -> [Text]? {
 }
 
 // A listener makes each fix before they hear the next.
-spec fn after_fixes(copied: [Text], fixes: [Fix]) -> [Text]? {
+pub spec fn after_fixes(copied: [Text], fixes: [Fix]) -> [Text]? {
   if fixes.is_empty() { return copied }
   after_fix(try after_fixes(copied, fixes[..fixes.size - 1]), fixes[fixes.size - 1])
 }

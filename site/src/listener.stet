@@ -1,7 +1,8 @@
-// What the other station makes of a correction, given only what it hears. None of this runs. It's
-// what the claims on corrections are judged by, so it calls none of their code.
+// What the other station does with a correction, given only its own copy and what it hears. None of
+// this runs. It's what the claims on corrections are judged by, so it calls none of their code.
 import unicode
 import ./group { Group }
+import ./places
 import ./script { Line }
 import ./voice { Spoken, conveys, spells }
 
@@ -72,4 +73,48 @@ spec fn spelled(parts: [Spoken]) -> Text? {
 
 spec fn code_of(part: Spoken) -> Int {
   if part is :character(c) { Int(c) } else { 0 }
+}
+
+// The station's copy, and where it has been told to write.
+pub spec data Pad { groups: [Text], pen: Int? }
+
+// What a copy says after a correction, or none if the station couldn't follow some line of it.
+pub spec fn after_hearing(heard: [Text], lines: [Line]) -> [Text]? {
+  (try after_steps(Pad { groups: heard, pen: none }, steps_in(lines))).groups
+}
+
+pub spec fn after_steps(pad: Pad, steps: [Step?]) -> Pad? {
+  if steps.is_empty() { return pad }
+  after_step(try after_steps(pad, steps[..steps.size - 1]), try steps[steps.size - 1])
+}
+
+pub spec fn after_step(pad: Pad, step: Step) -> Pad? {
+  match step {
+    :write(text) => {
+      at = try pad.pen
+      if at < 0 or at > pad.groups.size { return none }
+      Pad { groups: pad.groups[..at] + [text] + pad.groups[at..], pen: at + 1 }
+    }
+    :strike(size, spot) => Pad { groups: (try struck(pad.groups, size, spot)).groups, pen: none }
+    :replace(size, spot) => struck(pad.groups, size, spot)
+    :start_over => Pad { groups: [], pen: 0 }
+    :wait => pad
+  }
+}
+
+spec fn struck(groups: [Text], size: Int, spot: Spot) -> Pad? {
+  landmark = try places.position_of(spot.word, spot.which, groups)
+  from = if spot.is_after { landmark + 1 } else { landmark - size }
+  if from < 0 or size < 0 or from + size > groups.size { return none }
+  Pad { groups: groups[..from] + groups[from + size..], pen: from }
+}
+
+// Whether a step only leaves out "which one" of a word that's in this text exactly once.
+pub spec fn is_unambiguous(step: Step?, text: [Text]) -> Bool {
+  match step {
+    some(:strike(_, spot) | :replace(_, spot)) =>
+      spot.which is not none or text.count_of(spot.word) == 1
+    some(_) => true
+    none => false
+  }
 }

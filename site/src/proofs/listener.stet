@@ -40,3 +40,26 @@ pub proof fn count_is_heard(digits: [Spoken], count: Int, place: [Spoken]) {
   prove parts.find_where(part => part == :cue(:words)) == some(digits.size)
   prove parts[..digits.size] == digits and parts[digits.size + 1..] == place
 }
+
+pub proof fn steps_join(pad: Pad, first: [Step?], rest: [Step?]) {
+  claim if after_steps(pad, first) is some(next) {
+    after_steps(pad, first + rest) == after_steps(next, rest)
+  }
+
+  if not rest.is_empty() {
+    steps_join(pad, first, rest[..rest.size - 1])
+    prove (first + rest)[..first.size + rest.size - 1] == first + rest[..rest.size - 1]
+  }
+}
+
+pub proof fn writes_at_pen(start: [Text], end: [Text], groups: [Group]) {
+  claim after_steps(Pad { groups: start + end, pen: start.size }, writing(groups))
+    == some(Pad { groups: start + groups.map(it => it.text) + end, pen: start.size + groups.size })
+
+  if not groups.is_empty() {
+    earlier = groups[..groups.size - 1]
+    writes_at_pen(start, end, earlier)
+    prove writing(groups)[..groups.size - 1] == writing(earlier)
+    prove groups.map(it => it.text) == earlier.map(it => it.text) + [groups[groups.size - 1].text]
+  }
+}
