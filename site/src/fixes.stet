@@ -29,23 +29,46 @@ pub fn compare(groups: [Group], heard: [Text]) -> List<Fix> {
     says_which(fix.place, texts(groups)) and says_which(fix.place, heard)
   }
 
+  // The page can say how many groups they have, and mark each fix at its place in the message.
+  claim heard_count(groups, result) == heard.size
+  claim are_in_order(result, groups.size)
+
+  if heard == texts(groups) { return [] }
+  if follow(stretches(texts(groups), heard), groups, heard) is some(fixes) { return fixes }
+  var copied: List<Text> = heard
+  [make_fix(edit copied, Stretch { at: 0, sent: groups.size, heard: heard.size }, groups, heard)]
+}
+
+spec fn are_in_order(fixes: [Fix], size: Int) -> Bool {
+  (every fix in fixes { 0 <= fix.at and fix.at + fix.sent.size <= size })
+    and every i in 1..fixes.size { fixes[i - 1].at + fixes[i - 1].sent.size <= fixes[i].at }
+}
+
+// The library's comparison isn't proved, so this is none unless its stretches really do lead from
+// what was heard to the message.
+fn follow(proposed: [Stretch], groups: [Group], heard: [Text]) -> List<Fix>? {
+  claim if result is some(found) {
+    after_fixes(heard, found) == some(texts(groups)[..])
+      and found.sum(surplus) == heard.size - groups.size
+      and are_in_order(found, groups.size)
+      and every fix in found {
+        says_which(fix.place, texts(groups)) and says_which(fix.place, heard)
+      }
+  }
+
   sent = texts(groups)
-  if heard == sent { return [] }
-  var fixes = List<Fix>(), copied: List<Text> = heard
-  for stretch in stretches(sent, heard) {
+  var fixes = List<Fix>(), copied: List<Text> = heard, done = 0
+  for stretch in proposed {
     invariant after_fixes(heard, fixes) == some(copied[..])
+    invariant fixes.sum(surplus) == heard.size - copied.size
+    invariant are_in_order(fixes, done) and done <= groups.size
 
-    // The library's comparison isn't proved, so a stretch is only used if it fits.
-    if not stretch.fits(sent, copied) { break }
+    if stretch.at < done or not stretch.fits(sent, copied) { return none }
     fixes.push(make_fix(edit copied, stretch, groups, heard))
+    done = stretch.at + stretch.sent
   }
 
-  if copied != sent {
-    all = Stretch { at: 0, sent: sent.size, heard: copied.size }
-    fixes.push(make_fix(edit copied, all, groups, heard))
-  }
-
-  fixes
+  if copied == sent { fixes } else { none }
 }
 
 // Where a difference starts in the message, and how many groups each side has there.
@@ -65,6 +88,8 @@ fn make_fix(edit copied: List<Text>, stretch: Stretch, groups: [Group], heard: [
   proved require stretch.fits(texts(groups), copied)
   claim after_fix(old copied, result) == some(copied[..])
   claim says_which(result.place, texts(groups)) and says_which(result.place, heard)
+  claim result.at == stretch.at and result.sent.size == stretch.sent
+  claim surplus(result) == (old copied).size - copied.size
 
   (at, sent_end, heard_end) = (stretch.at, stretch.at + stretch.sent, stretch.at + stretch.heard)
   sent = texts(groups)
@@ -110,6 +135,6 @@ pub fn marked_up(groups: [Group], fixes: [Fix]) -> List<Piece> {
 }
 
 // How many groups the other station has.
-pub fn heard_count(groups: [Group], fixes: [Fix]) -> Int {
-  groups.size + fixes.sum(fix => fix.heard.size - fix.sent.size)
-}
+pub fn heard_count(groups: [Group], fixes: [Fix]) -> Int { groups.size + fixes.sum(surplus) }
+
+fn surplus(fix: Fix) -> Int { fix.heard.size - fix.sent.size }

@@ -64,3 +64,30 @@ test "one misheard group gets one fix, beside a landmark" (start: List<Supply>, 
   expect found.size == 1 and found[0].ends_with(": ROPE>SOAP")
   expect found[0].starts_with("all") == (start.is_empty() and end.is_empty())
 }
+
+// The message and the read-back, as someone would read them off the highlights.
+fn read_off(pieces: [Piece]) -> (Text, Text) {
+  var sent = List<Text>(), heard = List<Text>()
+  for piece in pieces {
+    if piece is :same(text) | :wanted(text) { sent.push(text) }
+    if piece is :same(text) | :wrong(text) { heard.push(text) }
+  }
+
+  (sent.join(" "), heard.join(" "))
+}
+
+test "the highlights show both texts in full" (sent: List<Supply>, heard: List<Supply>) {
+  groups = sent.map(supply => Group(supply.name))
+  words: List<Text> = heard.map(supply => "{supply.name}")
+  expect read_off(marked_up(groups, compare(groups, words)))
+    == (texts(groups).join(" "), words.join(" "))
+}
+
+test "a comparison that's wrong, incomplete or out of order isn't used" {
+  (groups, heard) = (split("rice and fuel"), texts(split("ice and gruel")))
+  (rice, fuel) = (Stretch { at: 0, sent: 1, heard: 1 }, Stretch { at: 2, sent: 1, heard: 1 })
+  expect follow([rice, fuel], groups, heard)?.size == 2
+  expect follow([rice], groups, heard) is none
+  expect follow([fuel, rice], groups, heard) is none
+  expect follow([rice, Stretch { ..fuel, heard: 2 }], groups, heard) is none
+}
