@@ -6,6 +6,7 @@ import ./group { Group, Kind, texts }
 import ./grouping
 import ./hazards
 import ./read_back
+import ./transcript { says_copy }
 import ./voice { Cue }
 
 pub type Number = Int where 1 <= it <= 9999, "Use a number from 1 to 9999."
@@ -51,12 +52,26 @@ fn Message.as_read(self, group: Group) -> Group {
 pub type Verdict = unchecked | confirmed | differs(List<Fix>)
 
 pub fn Message.verdict(self) -> Verdict {
-  // A copy that differs from the message in any group is never confirmed.
   spec sent = texts(@groups())
-  claim if result == :confirmed { read_back.copied(@read_back, sent) == sent }
+  spec typed = texts(grouping.split(@read_back))
+
+  // A copy is only confirmed if all that was typed says the message, group for group.
+  claim if result == :confirmed { says_copy(typed, sent, sent) and not sent.is_empty() }
+
+  // One that has only the message's own words is confirmed exactly when it has them in order.
+  claim if not sent.is_empty() and typed.all(word => sent.has(word)) {
+    (result == :confirmed) == (typed == sent)
+  }
+
+  // Any other gets fixes, unless one of the texts is blank.
+  claim (result == :unchecked) == (sent.is_empty() or typed.is_empty())
+  claim if result is :differs(found) {
+    not found.is_empty()
+      and found == fixes.compare(@groups(), read_back.copied(grouping.split(@read_back), sent))
+  }
 
   groups = @groups()
-  heard = read_back.copied(@read_back, texts(groups))
+  heard = read_back.copied(grouping.split(@read_back), texts(groups))
   if groups.is_empty() or heard.is_empty() { return :unchecked }
   found = fixes.compare(groups, heard)
   if found.is_empty() { :confirmed } else { :differs(found) }

@@ -30,6 +30,8 @@ pub fn name(c: Char) -> Text {
 
 // The character that a name stands for, in any case and in its other usual spellings.
 pub fn character_named(word: Str) -> Char? {
+  claim if result is some(c) { is_name_of(word, c) and Int(c) < 128 }
+
   match word.upper_ascii() {
     "ALPHA" => 'A'
     "JULIET" => 'J'
@@ -37,5 +39,16 @@ pub fn character_named(word: Str) -> Char? {
     "XRAY" => 'X'
     "NINE" => '9'
     else => named_characters.first_where(c => name(c).equals_no_case_ascii(word))
+  }
+}
+
+pub spec fn is_name_of(word: Str, c: Char) -> Bool {
+  name(c).equals_no_case_ascii(word) or match word.upper_ascii() {
+    "ALPHA" => c == 'A'
+    "JULIET" => c == 'J'
+    "WHISKY" => c == 'W'
+    "XRAY" => c == 'X'
+    "NINE" => c == '9'
+    else => false
   }
 }

@@ -1,64 +1,113 @@
 // Works out what the other station wrote down. A read-back may be typed as it was written, "15
 // cots", or as it was said, "figures one five cots".
 import ./group { Group, Kind }
-import ./grouping
 import ./phonetics
+import ./transcript { cue_size, is_cued, names, names_one, says_copy, says_group }
 
 // The cues that come before a run of letters or digits.
-table Lead    | words: Str    | kind: Kind {
-  figure      | "FIGURE"      | :figures
-  figures     | "FIGURES"     | :figures
-  initial     | "INITIAL"     | :initials
-  initials    | "INITIALS"    | :initials
-  mixed_group | "MIXED GROUP" | :mixed
-  i_spell     | "I SPELL"     | :spelled
+table Lead    | words: List<Text>  | kind: Kind {
+  figure      | ["FIGURE"]         | :figures
+  figures     | ["FIGURES"]        | :figures
+  initial     | ["INITIAL"]        | :initials
+  initials    | ["INITIALS"]       | :initials
+  mixed_group | ["MIXED", "GROUP"] | :mixed
+  i_spell     | ["I", "SPELL"]     | :spelled
 }
 
-pub fn copied(typed: Str, sent: [Text]) -> List<Text> {
-  groups = grouping.split(typed)
+const x_ray: List<Text> = ["X", "DASH", "RAY"]
+
+pub fn copied(groups: [Group], sent: [Text]) -> List<Text> {
+  // Every typed group is accounted for, and nothing is made up.
+  spec said = groups.map(group => group.text)
+  claim says_copy(said, result, sent)
+
+  // What's typed in the message's own words is taken as it stands.
+  claim if said.all(word => sent.has(word)) { result == said }
+
   var written = List<Text>(), at = 0
   while at < groups.size {
-    if cued_group(groups[at..], sent) is some(found) {
-      // A spelling shows what they really wrote, so it takes the place of the word before it.
-      if found.lead == :i_spell { _ = written.pop() }
-      written.push(found.text)
-      at += found.size
-    } else {
-      written.push(groups[at].text)
-      at += 1
-    }
+    invariant 0 <= at <= groups.size and says_copy(said[..at], written, sent)
+    invariant if said.all(word => sent.has(word)) { written == said[..at] }
+
+    phrase = next_phrase(groups[at..], sent)
+    prove said[..at + phrase.size][at..] == words_of(groups[at..])[..phrase.size]
+    proof transcript.adds_phrase(said[..at + phrase.size], at, written, phrase.text, sent)
+    written.push(phrase.text)
+    at += phrase.size
   }
 
   written
 }
 
-// `size` is how many typed groups it took to say it, including the cue.
-type CuedGroup { lead: Lead, text: Text, size: Int }
+spec fn words_of(groups: [Group]) -> [Text] { groups.map(group => group.text) }
 
-fn cued_group(said: [Group], sent: [Text]) -> CuedGroup? {
+// One group of their copy, and how many typed groups it took to say it.
+type Phrase { text: Text, size: Int }
+
+fn next_phrase(said: [Group], sent: [Text]) -> Phrase {
+  proved require not said.is_empty()
+  claim 1 <= result.size <= said.size
+    and says_group(words_of(said)[..result.size], result.text, sent)
+  claim if words_of(said).all(word => sent.has(word)) {
+    result.size == 1 and result.text == said[0].text
+  }
+
+  // A spelling shows what they really wrote, so it takes the place of the word before it.
+  if starts_with(said[1..], Lead.i_spell.words) and cued_group(said[1..], sent) is some(spelling) {
+    return Phrase { text: spelling.text, size: spelling.size + 1 }
+  }
+
+  cued_group(said, sent) else Phrase { text: said[0].text, size: 1 }
+}
+
+fn cued_group(said: [Group], sent: [Text]) -> Phrase? {
+  claim if result is some(found) {
+    2 <= found.size <= said.size and is_cued(words_of(said)[..found.size], found.text, sent)
+  }
+
+  lead = try lead_of(said, sent)
+  rest = said[lead.words.size..]
+  var found = run_of_characters(rest, lead.kind)
+  if found.size == 0 {
+    whole = try rest.first()
+    if whole.kind != lead.kind { return none }
+    found = Phrase { text: whole.text, size: 1 }
+  }
+
+  Phrase { text: found.text, size: lead.words.size + found.size }
+}
+
+fn lead_of(said: [Group], sent: [Text]) -> Lead? {
+  claim if result is some(lead) { cue_size(words_of(said), sent) == some(lead.words.size) }
+
   lead = try Lead.all.first_where(it => starts_with(said, it.words))
-  cue = lead.words.words().list()
 
   // If the message itself has these words, dropping them could hide a mistake.
-  if cue.all(word => sent.any(text => text == word)) { return none }
+  if lead.words.all(word => sent.has(word)) { none } else { lead }
+}
 
-  var found = CuedGroup { lead, text: "", size: cue.size }
-  while next_character(said[found.size..], lead.kind) is some((c, size)) {
-    found.text.push_char(c)
-    found.size += size
+fn run_of_characters(said: [Group], kind: Kind) -> Phrase {
+  claim 0 <= result.size <= said.size and names(words_of(said)[..result.size], result.text)
+
+  var run = Phrase { text: "", size: 0 }
+  while next_character(said[run.size..], kind) is some((c, size)) {
+    invariant 0 <= run.size <= said.size and names(words_of(said)[..run.size], run.text)
+
+    prove words_of(said)[..run.size + size][run.size..] == words_of(said[run.size..])[..size]
+    proof transcript.adds_name(words_of(said)[..run.size + size], run.size, run.text, c)
+    run.text.push_char(c)
+    run.size += size
   }
 
-  if not found.text.is_empty() { return found }
-  whole = try said.get(cue.size)
-  if whole.kind == lead.kind {
-    CuedGroup { lead, text: whole.text, size: cue.size + 1 }
-  } else {
-    none
-  }
+  run
 }
 
 // A sign is only part of a group if more of the group follows, as in "two decimal five".
 fn next_character(said: [Group], kind: Kind) -> (Char, Int)? {
+  claim if result is some((c, size)) {
+    1 <= size <= said.size and Int(c) < 128 and names_one(words_of(said)[..size], c)
+  }
+
   (c, size) = try named_character(said)
   is_joining = if c == '\'' {
     kind != :figures
@@ -79,15 +128,17 @@ fn fits(c: Char, kind: Kind) -> Bool {
 }
 
 fn named_character(said: [Group]) -> (Char, Int)? {
-  if starts_with(said, "X DASH RAY") { return ('X', 3) }
+  if starts_with(said, x_ray) { return ('X', 3) }
   c = try phonetics.character_named((try said.first()).text)
 
   // In "figure five, two, I spell…", the two is a word of its own.
-  if starts_with(said[1..], "I SPELL") { none } else { (c, 1) }
+  if starts_with(said[1..], Lead.i_spell.words) { none } else { (c, 1) }
 }
 
-fn starts_with(said: [Group], phrase: Str) -> Bool {
-  for i, word in phrase.words().list() {
+fn starts_with(said: [Group], phrase: [Text]) -> Bool {
+  claim result == phrase.is_prefix_of(words_of(said))
+
+  for i, word in phrase {
     if i >= said.size or said[i].text != word { return false }
   }
 

@@ -1,9 +1,10 @@
 import ./group { texts }
+import ./grouping
 import ./message { Message }
 import ./voice
 
 fn written(typed: Str, sent: Str = "") -> Text {
-  copied(typed, texts(grouping.split(sent))).join("|")
+  copied(grouping.split(typed), texts(grouping.split(sent))).join("|")
 }
 
 test "a read-back can be typed as it was written or as it was said" {
@@ -24,19 +25,54 @@ test "a spelling overrules the word that it follows" {
   expect written("go to I spell tango whiskey oscar camp") == "GO|TWO|CAMP"
 }
 
+test "it doesn't overrule a whole group that came with its own cue" {
+  expect written("go figures 50 I spell tango oscar camp") == "GO|50|TO|CAMP"
+  expect written("go to I spell x-ray I spell tango oscar camp") == "GO|X|TO|CAMP"
+}
+
+test "a cue's own word can be spelled" {
+  expect written("initial I spell india november india tango india alfa lima") == "INITIAL"
+}
+
+test "only a cue's own kind of character follows it" {
+  expect written("figure five hotel initial alfa seven") == "5|HOTEL|A|SEVEN"
+  expect written("figures water initials 15") == "FIGURES|WATER|INITIALS|15"
+  expect written("initial alfa dash bravo figure one apostrophe two")
+    == "A|DASH|BRAVO|1|APOSTROPHE|TWO"
+}
+
 test "a cue with nothing to introduce is a word" {
   expect written("initial report figures") == "INITIAL|REPORT|FIGURES"
 }
 
 test "a word of the message is never taken for a cue" {
   expect written("casualty figures 50", sent: "casualty figures 15") == "CASUALTY|FIGURES|50"
+  expect written("I need to I spell tango whiskey oscar", sent: "I need two") == "I|NEED|TWO"
 }
 
 const pieces =
   "15 2.5 .5 1,500 7 N95 X EOC to two seven zero hotel can't decimal water , . - / ' x-ray"
 
-test "the script, typed word for word, reads back as the message" (picks: List<u8>) {
+fn typed_from(picks: [u8]) -> Text {
   choices = pieces.words().list()
-  groups = Message { text: picks.map(n => choices[Int(n) % choices.size]).join(" ") }.groups()
-  expect copied(voice.aloud(groups.flat_map(voice.speak)), texts(groups)) == texts(groups)
+  picks.map(n => choices[Int(n) % choices.size]).join(" ")
+}
+
+fn said_aloud(text: Str) -> Text { voice.aloud(Message { text }.groups().flat_map(voice.speak)) }
+
+test "the script, typed word for word, reads back as the message" (picks: List<u8>) {
+  text = typed_from(picks)
+  expect written(said_aloud(text), sent: text) == texts(grouping.split(text)).join("|")
+}
+
+test "a spoken copy is confirmed, but not with a group more or a group fewer" (
+  start: List<u8>,
+  extra: u8,
+  end: List<u8>,
+) {
+  short = "send {typed_from(start + end)}"
+  long = "send {typed_from(start + [extra] + end)}"
+  expect Message { text: long, read_back: said_aloud(long) }.verdict() == :confirmed
+  expect Message { text: long, read_back: said_aloud(short) }.verdict() is :differs(_)
+  expect Message { text: short, read_back: said_aloud(long) }.verdict() is :differs(_)
 }

@@ -1,0 +1,51 @@
+// What a typed read-back may be taken to say. None of this runs. It's what a confirmation is judged
+// by, so it calls none of the code in read_back.stet.
+import ./phonetics { is_name_of }
+
+part proofs/transcript
+
+// Whether what was typed can be cut into one phrase for each group of the copy, in order, with
+// nothing left over. `sent` is the message, whose own words are never cues.
+pub spec fn says_copy(said: [Text], copied: [Text], sent: [Text]) -> Bool {
+  if copied.is_empty() { return said.is_empty() }
+  any start in 0..said.size {
+    says_group(said[start..], copied[copied.size - 1], sent)
+      and says_copy(said[..start], copied[..copied.size - 1], sent)
+  }
+}
+
+// A phrase is the group itself, or the group after a cue. A spelling may follow the word it spells.
+pub spec fn says_group(said: [Text], group: Text, sent: [Text]) -> Bool {
+  said == [group]
+    or is_cued(said, group, sent)
+    or (said is [_, "I", "SPELL", ..] and is_cued(said[1..], group, sent))
+}
+
+pub spec fn is_cued(said: [Text], group: Text, sent: [Text]) -> Bool {
+  size = cue_size(said, sent) else return false
+  said.size > size and (said[size..] == [group] or names(said[size..], group))
+}
+
+pub spec fn cue_size(said: [Text], sent: [Text]) -> Int? {
+  match said {
+    ["FIGURE" | "FIGURES" | "INITIAL" | "INITIALS", ..] if not sent.has(said[0]) => 1
+    ["MIXED", "GROUP", ..] | ["I", "SPELL", ..] if not (sent.has(said[0]) and sent.has(said[1])) => 2
+    else => none
+  }
+}
+
+// Whether these words name each character of the text, and nothing else.
+pub spec fn names(said: [Text], text: [u8]) -> Bool {
+  if text.is_empty() { return said.is_empty() }
+  any start in 0..said.size {
+    names_one(said[start..], Char(text[text.size - 1])) and names(said[..start], text[..text.size - 1])
+  }
+}
+
+pub spec fn names_one(said: [Text], c: Char) -> Bool {
+  match said {
+    [word] => is_name_of(word, c)
+    ["X", "DASH", "RAY"] => c == 'X'
+    else => false
+  }
+}
