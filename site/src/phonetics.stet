@@ -1,4 +1,5 @@
 // The names by which letters, digits and signs are said on the air.
+import ./group { has_digit }
 
 const letter_names: [Str; 26] = [
   "Alfa", "Bravo", "Charlie", "Delta", "Echo", "Foxtrot", "Golf", "Hotel", "India", "Juliett",
@@ -15,6 +16,8 @@ const named_characters = "ABCDEFGHIJKLMNOPQRSTUVWXYZ0123456789.,:/-'".char_list(
 // A character that has no name, such as a letter of another alphabet, is left for the operator to
 // say.
 pub fn name(c: Char) -> Text {
+  claim not has_digit(result)
+
   match c {
     'A'..='Z' => letter_names[Int(c) - Int('A')]
     '0'..='9' => digit_names[Int(c) - Int('0')]

@@ -29,6 +29,14 @@ pub fn for_message(message: Message, groups: [Group]) -> List<Line> {
     text[i].role == :group(i + 1) and conveys(text[i].parts, group.text)
   }
 
+  // The other station can't see roles. It hears the count, and then only groups between two breaks.
+  spec start = result.size - groups.size - 2
+  claim start >= 2 and states_count(result[start - 2], groups.size)
+  claim result[start - 1].parts == [Spoken.cue(:text_break)]
+  claim every i, group in groups { conveys(result[start + i].parts, group.text) }
+  claim result[start + groups.size].parts == [Spoken.cue(:text_break)]
+  claim result[result.size - 1].parts == [Spoken.cue(:read_back)]
+
   opening = heading(message).map(procedure) + [count_line(groups.size), cues([:text_break])]
   body = group_lines(groups, 0)
   closing: List<Line> = [cues([:text_break]), cues([:read_back])]

@@ -29,7 +29,8 @@ pub spec fn is_cued(said: [Text], group: Text, sent: [Text]) -> Bool {
 pub spec fn cue_size(said: [Text], sent: [Text]) -> Int? {
   match said {
     ["FIGURE" | "FIGURES" | "INITIAL" | "INITIALS", ..] if not sent.has(said[0]) => 1
-    ["MIXED", "GROUP", ..] | ["I", "SPELL", ..] if not (sent.has(said[0]) and sent.has(said[1])) => 2
+    ["MIXED", "GROUP", ..] | ["I", "SPELL", ..] if not (sent.has(said[0]) and sent.has(said[1])) =>
+      2
     else => none
   }
 }
@@ -38,7 +39,8 @@ pub spec fn cue_size(said: [Text], sent: [Text]) -> Int? {
 pub spec fn names(said: [Text], text: [u8]) -> Bool {
   if text.is_empty() { return said.is_empty() }
   any start in 0..said.size {
-    names_one(said[start..], Char(text[text.size - 1])) and names(said[..start], text[..text.size - 1])
+    names_one(said[start..], Char(text[text.size - 1]))
+      and names(said[..start], text[..text.size - 1])
   }
 }
 

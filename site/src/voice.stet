@@ -44,6 +44,9 @@ const ordinals: [Str; 9] = [
 ]
 
 pub fn Spoken.aloud(self) -> Text {
+  // No numeral is ever put in front of the operator, who might read 15 as "fifteen".
+  claim if self is not :which(_) { not has_digit(result) }
+
   match self {
     :cue(cue) => cue.phrase
     :word(word) => word.text
