@@ -4,6 +4,8 @@ import unicode
 import ./characters { is_latin_letter, is_letter, mark_name, text_of }
 import ./group { Group, is_figure_sign }
 
+part proofs/grouping
+
 // These are read letter by letter however they're typed.
 const known_initials =
   "AED CPR EMS EMT EOC ETA ETD HWY ICU ID IV NGO ORS PPE SAR SOS UHF UN USB UTC"
@@ -14,18 +16,42 @@ const stressed_words = """
   ROAD SAFE SEND STOP THE TO UP USE VERY WAIT YES
   """
 
+// A group has to start after a space, and on both sides of a symbol that can't be inside one.
+spec fn must_start_group(chars: [Char], at: Int) -> Bool {
+  c = chars.get(at) else ' '
+  c != ' ' and not (may_be_inside_group(chars.get(at - 1) else ' ') and may_be_inside_group(c))
+}
+
+spec fn may_be_inside_group(c: Char) -> Bool {
+  c != ' '
+    and (is_letter(c)
+      or c is 'A'..='Z' | 'a'..='z' | '0'..='9' | '.' | ',' | ':' | '/' | '-' | '\'')
+}
+
+spec fn fewest_groups(chars: [Char], end: Int) -> Int {
+  range_list(0, end).count(at => must_start_group(chars, at))
+}
+
 pub fn split(typed: Str) -> List<Group> {
+  // No word or symbol goes uncounted, in a message or in a read-back.
+  spec seen = characters.simplify(typed).char_list()
+  claim result.size >= fewest_groups(seen, seen.size)
+
   chars = characters.simplify(typed).char_list()
   has_lower_case = chars.any(unicode.is_lower)
   var groups = List<Group>(), at = 0
   while at < chars.size {
+    invariant 0 <= at <= chars.size and groups.size >= fewest_groups(chars, at)
+
     if chars[at] == ' ' {
       at += 1
     } else if dotted_initials_end(chars, at) is some(end) {
       groups.push(Group(text_of(chars[at..end].filter(is_latin_letter)).upper_ascii(), :initials))
+      proof needs_one_group(chars, at, end)
       at = end
     } else if word_end(chars, at) is some(end) {
       groups.push(word_group(text_of(chars[at..end]), has_lower_case))
+      proof needs_one_group(chars, at, end)
       at = end
     } else {
       groups.append(mark_groups(chars, at))
@@ -36,6 +62,10 @@ pub fn split(typed: Str) -> List<Group> {
   groups
 }
 
+spec fn is_unbroken(chars: [Char], start: Int, end: Int) -> Bool {
+  0 <= start <= end <= chars.size and every at in start..end { may_be_inside_group(chars[at]) }
+}
+
 // The text is treated as if it had spaces on both sides.
 fn char_at(chars: [Char], at: Int) -> Char { chars.get(at) else ' ' }
 
@@ -43,6 +73,8 @@ fn is_letter_or_digit(c: Char) -> Bool { is_letter(c) or c.is_digit() }
 
 // Where the word or figure that starts here ends, if one does start here.
 fn word_end(chars: [Char], start: Int) -> Int? {
+  claim if result is some(end) { start < end and is_unbroken(chars, start, end) }
+
   var end = start
   while is_in_word(char_at(chars, end - 1), char_at(chars, end), char_at(chars, end + 1)) {
     end += 1
@@ -67,6 +99,8 @@ fn can_precede_figure(c: Char) -> Bool {
 
 // Where initials such as "U.N." or "p.m." end, if some start here.
 fn dotted_initials_end(chars: [Char], start: Int) -> Int? {
+  claim if result is some(end) { start < end and is_unbroken(chars, start, end) }
+
   if not is_lone_letter(chars, start) { return none }
   var end = start + 1
   while char_at(chars, end) == '.' and is_lone_letter(chars, end + 1) { end += 2 }
@@ -105,6 +139,8 @@ fn looks_like_initials(text: Str, stands_out: Bool) -> Bool {
 
 // A symbol that has no name stays as it is, so that the operator sees it and can reword it.
 fn mark_groups(chars: [Char], at: Int) -> List<Group> {
+  claim not result.is_empty()
+
   if is_minus(chars, at) { return [Group("MINUS", :punctuation)] }
   name = mark_name(chars[at]) else return [Group("{chars[at]}", :punctuation)]
   name.words().list().map(word => Group(word, :punctuation))

@@ -33,6 +33,22 @@ test "an amount never turns into another" {
   expect grouped("١٥ １５") == "15 15"
 }
 
+test "a hyphen in front of a figure is a minus wherever a figure can start" {
+  for sign in "(:=,<>≤≥~".chars {
+    expect grouped("x{sign}-5") == "{grouped("x{sign}")} MINUS 5"
+  }
+}
+
+test "a full stop in front of a figure isn't taken for its point" {
+  for end in ["left.", "(left)", "50%", "40°"] {
+    expect grouped("{end}.5 hurt") == "{grouped(end)} PERIOD 5 HURT"
+  }
+}
+
+test "what can't be seen doesn't split a word or a figure" {
+  expect grouped("chlo\u{ad}rine 1\u{200b}5") == "CHLORINE 15"
+}
+
 test "words keep their apostrophes and lose their accents" {
   expect grouped("We’ll meet José, Jose\u{301}") == "WE'LL MEET JOSE COMMA JOSE"
   expect grouped("nurses' tent") == "NURSES APOSTROPHE TENT"
@@ -44,13 +60,39 @@ test "initials are told from words" {
   expect kinds("b kg eta WHO who") == "initials initials initials initials word"
   expect kinds("do NOT drink, URGENT") == "word word word punctuation word"
   expect kinds("WHO HAS ORS") == "word word initials"
+  expect kinds("ask FEMA, HELP WATER") == "word initials punctuation word word"
+  expect split("aed cpr ems emt eoc icu iv ngo ppe sos").all(group => group.kind == :initials)
 }
 
 test "dotted initials are one group, and keep a dot that may end the sentence" {
   expect grouped("the U.N. truck") == "THE UN TRUCK"
   expect grouped("by 5 p.m. Send more") == "BY 5 PM PERIOD SEND MORE"
+  expect grouped("at 5 p.m. 20 came") == "AT 5 PM PERIOD 20 CAME"
   expect kinds("a.m.") == "initials"
   expect grouped("plan B.Go") == "PLAN B PERIOD GO"
+}
+
+// Each piece of text, and the groups that it makes, worked out by hand.
+table Piece    | typed: Str                   | groups: Str {
+  word         | "cots"                       | "COTS"
+  long_word    | "{"chlorination".repeat(9)}" | "{"CHLORINATION".repeat(9)}"
+  contraction  | "don’t"                      | "DON'T"
+  accented     | "Niño"                       | "NINO"
+  foreign      | "вода"                       | "ВОДА"
+  hyphenated   | "first-aid"                  | "FIRST|DASH|AID"
+  initials     | "U.N"                        | "UN"
+  figure       | "1,500.25"                   | "1,500.25"
+  below_zero   | "-.5°"                       | "MINUS|.5|DEGREES"
+  mixed        | "N95"                        | "N95"
+  sentence_end | "15."                        | "15|PERIOD"
+  repeated     | "?!!..."                     | "QUERY|EXCLAMATION|EXCLAMATION|PERIOD|PERIOD|PERIOD"
+  limit        | "≤2"                         | "AT|MOST|2"
+  unnamed      | "🚑"                         | "🚑"
+}
+
+test "a text's groups are those of its pieces, in order" (pieces: List<Piece>) {
+  typed = pieces.map(piece => piece.typed).join(each(" ", "\n", " \t "))
+  expect texts(split(typed)).join("|") == pieces.map(piece => piece.groups).join("|")
 }
 
 const keys = "aAbIx019 .,:-/'\"(?<%".char_list()
