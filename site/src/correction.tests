@@ -25,6 +25,17 @@ test "a missing word is inserted and spelled, and an extra one is struck" {
   expect first_line("go now", "never go now") == "correction strike word before GO"
 }
 
+test "one or two words are spelled if they can be, but a lost passage isn't" {
+  expect corrected("go up it", "go")[1..3] == ["UP I spell Uniform Papa", "IT I spell India Tango"]
+  expect corrected("go up it now", "go")[1..4] == ["UP", "IT", "NOW"]
+  expect corrected("go вода", "go")[1] == "ВОДА"
+}
+
+test "a landmark that needs spelling is preferred to one that needs counting" {
+  expect first_line("go go up to camp", "go go down to camp")
+    == "correction word before TO I spell Tango Oscar should read"
+}
+
 test "a landmark is read as carefully as the message" {
   expect first_line("15 cots", "15 pots") == "correction word after figures one five should read"
   expect first_line("two men to camp", "two men to ramp")
@@ -84,6 +95,15 @@ test "so it does after mishaps to groups of any kind" (picks: List<u8>, mishaps:
   }
 
   expect is_put_right(typed_from(picks), typed_from(heard))
+}
+
+test "a resent group has its own number in the margin" (sent: List<Supply>, heard: List<Supply>) {
+  groups = split(written(sent))
+  for line in for_fixes(groups, fixes.compare(groups, texts(split(written(heard))))) {
+    if line.role is :group(number) {
+      expect voice.aloud(line.parts).starts_with(groups[number - 1].text)
+    }
+  }
 }
 
 test "any group can be resent, and can be a landmark" {

@@ -35,6 +35,15 @@ test "a later one keeps the stations and takes one number, however often New is 
   expect tab.value("What they read back") == ""
 }
 
+test "a choice of how a word is read stays with its own message" {
+  tab = open_tab("/")
+  tab.type("Message", "to camp")
+  tab.click("Spell TO")
+  tab.click("New message")
+  tab.type("Message", "to")
+  expect tab.texts(css("#script .group .phrase")) == ["TO I spell Tango Oscar"]
+}
+
 test "a number that isn't one is turned down" {
   tab = open_tab("/")
   tab.type("Number", each("", "0", "abc", "10000"))

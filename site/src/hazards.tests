@@ -37,3 +37,22 @@ test "every listed word is on one line, and is found when it's typed" {
 test "a digit's name is marked, since after a figure it would be heard as one more digit" {
   expect warned("15 seven") == ["SEVEN ×1 could be taken for the digit 7"]
 }
+
+test "each teen is marked against its ten, both ways" {
+  for stem in "thir four fif six seven eigh nine".words() {
+    teen = "{stem}teen"
+    ten = if stem == "four" { "forty" } else { "{stem}ty" }
+    expect warned("{teen} {ten}")
+      == ["{teen.upper_ascii()} ×1 sounds like {ten}", "{ten.upper_ascii()} ×1 sounds like {teen}"]
+  }
+}
+
+test "no word that sounds like a digit is sent without its spelling" {
+  words = "zero one won two to too three tree four for fore five six seven eight ate nine niner"
+  expect split(words).all(group => with_care(group).kind == :spelled)
+}
+
+test "nor is a word that the other station would act on" {
+  words = "break correction figure figures initial initials insert mixed out over spell strike"
+  expect split(words).all(group => with_care(group).kind == :spelled)
+}

@@ -27,12 +27,14 @@ test "the log lists messages newest first, and opens one" {
 test "a deleted message can be brought back" {
   tab = open_tab("/")
   tab.type("Message", "need water")
+  tab.click("Read-back")
+  tab.type("What they read back", "need waiter")
   tab.click("Log")
   tab.click("Delete message 1")
   expect tab.is_visible("There are no messages yet.")
   tab.click("Undo")
   tab.reload()
-  expect tab.value("Message") == "need water"
+  expect tab.value("Message") == "need water" and tab.texts(css("del")) == ["WAITER"]
 }
 
 test "a script that's being read doesn't change when another tab edits or deletes its message" {

@@ -11,6 +11,9 @@ test "a sound-alike is spelled until that's turned off, and the count doesn't mo
   tab.click("Spell TO")
   expect tab.texts(css("#script .group .phrase")) == ["TO", "CAMP", "TO", "REST"]
   expect tab.texts(css("#groups mark")) == ["TO", "TO"] and tab.is_visible("group count four")
+
+  tab.click("Spell TO")
+  expect tab.texts(css("#script .group .phrase"))[0] == "TO I spell Tango Oscar"
 }
 
 test "a choice from a word's menu follows it when the text changes" {
@@ -24,6 +27,10 @@ test "a choice from a word's menu follows it when the text changes" {
   expect tab.texts(css("#script .group .phrase"))
     == ["ASK", "ADA I spell Alfa Delta Alfa", "AT", "initials Whiskey Hotel Oscar"]
   expect tab.count(css("#warnings li")) == 0
+
+  tab.click("Group 2, ADA, spelled")
+  tab.click("Say it as a word")
+  expect tab.texts(css("#script .group .phrase"))[1] == "ADA"
 }
 
 test "a number word can be turned into a figure" {
