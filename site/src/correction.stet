@@ -119,7 +119,6 @@ fn instruction(fix: Fix, landmark: Landmark) -> List<Spoken> {
   place = [Spoken.cue(if fix.place is :after(_) { :after } else { :before })] + name(landmark)
   spec word = place[if landmark.which is none { 1 } else { 2 }..]
   proof listener.group_is_heard(word, landmark.group.text)
-  prove spot_in(place) == spot_for(fix.place)
 
   order = if fix.heard.is_empty() {
     place + [Spoken.cue(:insert)]

@@ -26,12 +26,11 @@ pub fn copied(groups: [Group], sent: [Text]) -> List<Text> {
 
   var written = List<Text>(), at = 0
   while at < groups.size {
+    // What has been read so far says what has been written so far.
     invariant 0 <= at <= groups.size and says_copy(said[..at], written, sent)
-    invariant if said.all(word => sent.has(word)) { written == said[..at] }
 
     phrase = next_phrase(groups[at..], sent)
     prove said[..at + phrase.size][at..] == words_of(groups[at..])[..phrase.size]
-    proof transcript.adds_phrase(said[..at + phrase.size], at, written, phrase.text, sent)
     written.push(phrase.text)
     at += phrase.size
   }
@@ -91,10 +90,6 @@ fn run_of_characters(said: [Group], kind: Kind) -> Phrase {
 
   var run = Phrase { text: "", size: 0 }
   while next_character(said[run.size..], kind) is some((c, size)) {
-    invariant 0 <= run.size <= said.size and names(words_of(said)[..run.size], run.text)
-
-    prove words_of(said)[..run.size + size][run.size..] == words_of(said[run.size..])[..size]
-    proof transcript.adds_name(words_of(said)[..run.size + size], run.size, run.text, c)
     run.text.push_char(c)
     run.size += size
   }

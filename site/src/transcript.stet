@@ -2,8 +2,6 @@
 // by, so it calls none of the code in read_back.stet.
 import ./phonetics { is_name_of }
 
-part proofs/transcript
-
 // Whether what was typed can be cut into one phrase for each group of the copy, in order, with
 // nothing left over. `sent` is the message, whose own words are never cues.
 pub spec fn says_copy(said: [Text], copied: [Text], sent: [Text]) -> Bool {

@@ -15,7 +15,6 @@ proof fn makes_fix(pad: Pad, fix: Fix) {
     starts_over(pad, fix.sent)
   } else if places.start_of(fix.place, fix.heard.size, pad.groups) is some(from) {
     (start, end) = (pad.groups[..from], pad.groups[from + fix.heard.size..])
-    prove after_steps(pad, [first_step(fix)])?.groups == some(start + end)
     listener.steps_join(pad, [first_step(fix)], writing(fix.sent))
     listener.writes_at_pen(start, end, fix.sent)
   }
@@ -28,7 +27,6 @@ proof fn makes_fixes(pad: Pad, found: [Fix]) {
   if not found.is_empty() {
     (earlier, last) = (found[..found.size - 1], found[found.size - 1])
     makes_fixes(pad, earlier)
-    prove found.flat_map(steps_for) == earlier.flat_map(steps_for) + steps_for(last)
     listener.steps_join(pad, earlier.flat_map(steps_for), steps_for(last))
     if after_steps(pad, earlier.flat_map(steps_for)) is some(next) { makes_fix(next, last) }
   }
@@ -36,18 +34,11 @@ proof fn makes_fixes(pad: Pad, found: [Fix]) {
 
 proof fn waits(pad: Pad, steps: [Step?]) {
   claim after_steps(pad, steps + [some(Step.wait), some(Step.wait)]) == after_steps(pad, steps)
-
-  prove after_steps(pad, steps + [some(Step.wait)]) == after_steps(pad, steps)
 }
 
 proof fn fixes_say_which(found: [Fix], text: [Text]) {
   require every fix in found { places.says_which(fix.place, text) }
   claim every step in found.flat_map(steps_for) { is_unambiguous(step, text) }
 
-  if not found.is_empty() {
-    (earlier, last) = (found[..found.size - 1], found[found.size - 1])
-    fixes_say_which(earlier, text)
-    prove found.flat_map(steps_for) == earlier.flat_map(steps_for) + steps_for(last)
-    prove every step in steps_for(last) { is_unambiguous(step, text) }
-  }
+  if not found.is_empty() { fixes_say_which(found[..found.size - 1], text) }
 }

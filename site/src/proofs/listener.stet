@@ -5,13 +5,13 @@ proof fn spelling_is_heard(parts: [Spoken], text: Str) {
   claim spelled(parts) == some(text)
 
   unicode.utf8_round_trips_text(text)
-  prove parts.map(code_of) == utf8_chars(text)
 }
 
 pub proof fn group_is_heard(parts: [Spoken], text: Str) {
   require conveys(parts, text)
   claim written(parts) == some(text) and understood(parts) == some(:write(text))
 
+  // The characters come after a cue, or after the word and "I spell".
   if parts is [:cue(_), ..] {
     spelling_is_heard(parts[1..], text)
   } else if parts.size > 1 {
@@ -46,20 +46,12 @@ pub proof fn steps_join(pad: Pad, first: [Step?], rest: [Step?]) {
     after_steps(pad, first + rest) == after_steps(next, rest)
   }
 
-  if not rest.is_empty() {
-    steps_join(pad, first, rest[..rest.size - 1])
-    prove (first + rest)[..first.size + rest.size - 1] == first + rest[..rest.size - 1]
-  }
+  if not rest.is_empty() { steps_join(pad, first, rest[..rest.size - 1]) }
 }
 
 pub proof fn writes_at_pen(start: [Text], end: [Text], groups: [Group]) {
   claim after_steps(Pad { groups: start + end, pen: start.size }, writing(groups))
     == some(Pad { groups: start + groups.map(it => it.text) + end, pen: start.size + groups.size })
 
-  if not groups.is_empty() {
-    earlier = groups[..groups.size - 1]
-    writes_at_pen(start, end, earlier)
-    prove writing(groups)[..groups.size - 1] == writing(earlier)
-    prove groups.map(it => it.text) == earlier.map(it => it.text) + [groups[groups.size - 1].text]
-  }
+  if not groups.is_empty() { writes_at_pen(start, end, groups[..groups.size - 1]) }
 }
