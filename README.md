@@ -20,7 +20,7 @@ the same machine) it opens without a network. It's written in Stet, whose pages 
 "Log" lists the saved messages. While it's empty, the page shows an example.
 
     stet run --watch    # serves the page, and needs Node 22.15 or later
-    stet test           # a few of the tests need Chromium
+    stet test           # a few of the tests need Chromium, and --scripts also tries it offline
     stet prove
     stet release        # writes the site to site/dist
 
@@ -36,6 +36,10 @@ so agree on them with the other station.
 - A character with no spoken name, such as an emoji, is kept, counted and flagged.
 - "Fifteen" and "15" are different groups, in a read-back too.
 - In a read-back, a cue such as "figures" is taken as a plain word if the message has that word.
+- In a read-back, "I spell" and its letters take the place of the one group typed just before them,
+  unless that group came with a cue of its own.
+- A number word can be rewritten as a figure, but not beside another part of the same number, as in
+  "twenty five" or "fifty-second".
 - The other station makes each fix before the next, so "the second MILL" counts from the start of
   their copy as it then stands.
 - The whole text is said again if the copies have nothing in common, or if there are more than three
@@ -43,40 +47,60 @@ so agree on them with the other station.
 
 ## The rules, and what's proved
 
-**The stated count equals the number of groups, and cues never add to it.** It's proved that a
-script states one count, that this is the number of groups it then reads, and that each of those
-lines gives the listener exactly its own group (`script.stet`). A correction is proved to end with
-that count too. Splitting the typed text into groups is only tested.
+The proofs are about a script's parts, such as a cue, a word, a character or "which one". The English
+for those parts, such as "niner" or "the sixth", is only tested: against lists written by hand, and on
+a simulated station that has its own tables and hears only the words (`other_station.tests`).
+
+**The stated count equals the number of groups, and cues never add to it.** It's proved that a script
+states the count just before the first break, that just that many lines come before the second, and
+that each gives the listener exactly its own group (`script.stet`). A correction is proved to end with
+that count too. Of splitting the text, it's only proved that there's at least a group for each word
+and each symbol that's left once invisible characters are dropped (`grouping.stet`). Just where it's
+split, and what each mark is called, are only tested.
 
 **Figures are read digit by digit.** It's proved that nothing with a digit from 0 to 9 in it can be
-said as a word, whatever the operator chooses, and that such a group is a cue and then each of its
-characters in order (`voice.stet`). The names of the characters, and turning other scripts' digits
-into 0 to 9, are only tested.
+said as a word, whatever the operator chooses, that such a group is a cue and then each of its
+characters in order, and that no cue, word or character is shown to the reader with a numeral in it
+(`voice.stet`). Turning other scripts' digits into 0 to 9 is only tested.
 
-**A correction never relies on a repeated word without saying which one.** It's proved that a fix
-leaves out "which one" only if its word is in the message once and in the read-back once, and that a
-listener who makes the fixes in order finds every place and ends up with exactly the message
-(`fixes.stet`, `places.stet`). Naming a landmark is proved to keep its "which one". The rest of the
-wording is only tested, against a simulated listener who has just the spoken words. That fixes are
-short, and use a neighboring word when there is one, is only tested too. They start from
-a library's comparison, which is checked on every call, and if it's wrong the whole text is resent.
+**A correction never relies on a repeated word without saying which one.** For any message and any
+copy, it's proved that a spoken line leaves out "which one" only if its word is in the message once
+and in the copy once. It's also proved that a station which has only its copy and the spoken lines
+can follow every one, and ends up with exactly the message (`puts_any_copy_right` in
+`correction.stet`; `listener.stet` says what the station does). The number of groups that they're
+said to have is proved to be their copy's.
 
-It's also proved that a copy is only confirmed if its groups equal the message's. Working out that
-copy from the typed read-back is only tested.
+Resending the whole text would satisfy those proofs, so it's only tested that fixes are short and use
+a neighboring word. The highlights, the numbers in a correction's margin, and which words it spells
+are only tested too. Fixes start from a library's comparison, which is checked on every call, and if
+it's wrong the whole text is resent.
 
-All else is only tested: the sound-alikes, the log, and everything that the page draws. Sound-alikes
-come from an English list, `sound_alikes.txt`, which can't be complete, and initials are a guess that
-the operator can overrule. Opening offline was tried by hand in Chromium.
+**A copy is confirmed only if it's the message.** It's proved that a confirmed read-back says the
+message's groups in order, with nothing left over but cues and a word that a spelling replaces
+(`message.stet`; `transcript.stet` says how a group may be typed). It's proved that one which splits
+into the message's own groups is always confirmed, and that any that isn't confirmed gets a
+correction, unless either text is blank. That a right copy is confirmed when it's typed with its cues
+is only tested. These proofs start from the split text.
+
+It's proved that a new number for the log isn't one that it has, unless all 9,999 are taken. That
+rewriting a number word changes no other group is checked on every call.
+
+All else is only tested: the sound-alikes, the rest of the log, and everything that the page draws,
+including that it passes these rules the open message. Sound-alikes come from an English list,
+`sound_alikes.txt`, which can't be complete, and initials are a guess that the operator can overrule.
+`test/offline.mjs` opens the built page in Chromium, and then reopens it with the server stalled and
+with it gone. No other browser has been tried, and printing has no test.
 
 ## The code
 
-It's all in site/src, with each file's tests and styles beside it.
+It's all in site/src, with each file's tests and styles beside it, and lemmas in site/src/proofs.
 
 | | |
 |-|-|
 | Text to groups | `characters`, `grouping`, `group`, `hazards`, `number_words` |
 | Groups to speech | `phonetics`, `voice`, `script` |
 | Read-back to correction | `read_back`, `fixes`, `places`, `correction` |
+| What the claims are judged by, which never runs | `listener`, `transcript` |
 | What's saved, and the page's state | `message`, `logbook`, `example`, `desk` |
 | Views | `app`, and the rest |
 
