@@ -54,9 +54,10 @@ a simulated station that has its own tables and hears only the words (`other_sta
 **The stated count equals the number of groups, and cues never add to it.** It's proved that a script
 states the count just before the first break, that just that many lines come before the second, and
 that each gives the listener exactly its own group (`script.stet`). A correction is proved to end with
-that count too. Of splitting the text, it's only proved that there's at least a group for each word
-and each symbol that's left once invisible characters are dropped (`grouping.stet`). Just where it's
-split, and what each mark is called, are only tested.
+that count too. Of splitting the text, only a least number is proved (`grouping.stet`): a group for
+each stretch between spaces or symbols, and for each such symbol. That leaves out `. , : / - '`, which
+can be inside a group. The exact groups are only tested, and so are the names of the marks and the
+tidying of characters that comes first.
 
 **Figures are read digit by digit.** It's proved that nothing with a digit from 0 to 9 in it can be
 said as a word, whatever the operator chooses, that such a group is a cue and then each of its

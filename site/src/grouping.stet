@@ -33,7 +33,7 @@ spec fn fewest_groups(chars: [Char], end: Int) -> Int {
 }
 
 pub fn split(typed: Str) -> List<Group> {
-  // No word or symbol goes uncounted, in a message or in a read-back.
+  // Nothing that has to be a group of its own goes uncounted, in a message or in a read-back.
   spec seen = characters.simplify(typed).char_list()
   claim result.size >= fewest_groups(seen, seen.size)
 

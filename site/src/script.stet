@@ -14,6 +14,8 @@ pub spec fn states_count(line: Line, count: Int) -> Bool {
   line.parts.first() == some(:cue(:group_count)) and spells(line.parts[1..], "{count}")
 }
 
+spec fn is_break(parts: [Spoken]) -> Bool { parts == [Spoken.cue(:text_break)] }
+
 pub fn for_message(message: Message, groups: [Group]) -> List<Line> {
   // The count is stated once, and is the number of groups that the script goes on to read.
   claim result.count(line => line.role == :count) == 1
@@ -32,9 +34,9 @@ pub fn for_message(message: Message, groups: [Group]) -> List<Line> {
   // The other station can't see roles. It hears the count, and then only groups between two breaks.
   spec start = result.size - groups.size - 2
   claim start >= 2 and states_count(result[start - 2], groups.size)
-  claim result[start - 1].parts == [Spoken.cue(:text_break)]
+  claim every i in 0..start { is_break(result[i].parts) == (i == start - 1) }
   claim every i, group in groups { conveys(result[start + i].parts, group.text) }
-  claim result[start + groups.size].parts == [Spoken.cue(:text_break)]
+  claim is_break(result[start + groups.size].parts)
   claim result[result.size - 1].parts == [Spoken.cue(:read_back)]
 
   opening = heading(message).map(procedure) + [count_line(groups.size), cues([:text_break])]
@@ -65,14 +67,24 @@ pub fn cues(said: [Cue]) -> Line { procedure(said.map(cue => Spoken.cue(cue))) }
 
 // A station that's left blank isn't called.
 fn heading(message: Message) -> List<List<Spoken>> {
-  called = message.groups_of(message.to).flat_map(speak)
-  caller = message.groups_of(message.from).flat_map(speak)
+  claim every parts in result { not is_break(parts) }
+
+  called = call_sign(message.groups_of(message.to))
+  caller = call_sign(message.groups_of(message.from))
   var lines = List<List<Spoken>>()
   if not called.is_empty() { lines.push(called) }
   if not caller.is_empty() { lines.push([Spoken.cue(:this_is)] + caller) }
   lines.push([Spoken.cue(:message_number)] + one_by_one("{message.number}"))
   lines.push([:cue(message.precedence.cue)])
   lines
+}
+
+fn call_sign(groups: [Group]) -> List<Spoken> {
+  claim not result.has(:cue(:text_break))
+
+  var parts = List<Spoken>()
+  for group in groups { parts += speak(group) }
+  parts
 }
 
 pub fn as_text(lines: [Line]) -> Text { lines.map(line => voice.aloud(line.parts)).join("\n") }
