@@ -30,6 +30,13 @@ test "it doesn't overrule a whole group that came with its own cue" {
   expect written("go to I spell x-ray I spell tango oscar camp") == "GO|X|TO|CAMP"
 }
 
+test "nor does it take the place of some other word, or of a figure's last digit" {
+  expect written("go figures five zero I spell tango oscar camp") == "GO|50|TO|CAMP"
+  expect written("go 50 I spell tango oscar camp") == "GO|50|TO|CAMP"
+  expect written("do not I spell golf oscar") == "DO|NOT|GO"
+  expect written("initials echo oscar charlie I spell alfa delta alfa") == "EOC|ADA"
+}
+
 test "a cue's own word can be spelled" {
   expect written("initial I spell india november india tango india alfa lima") == "INITIAL"
 }
