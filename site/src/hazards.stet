@@ -33,6 +33,10 @@ pub fn find(group: Group) -> Hazard? {
   if c is 'A'..='Z' | '0'..='9' { :names_character(c) } else { none }
 }
 
+pub fn sounds_the_same(word: Text, other: Text) -> Bool {
+  word == other or (sound_alikes.get(word) is some(others) and others.has(other))
+}
+
 pub fn can_be_spelled(text: Str) -> Bool { text.char_list().all(c => phonetics.name(c) != "{c}") }
 
 // The same group, spelled out if it's a word that could be misheard.

@@ -34,6 +34,11 @@ test "every listed word is on one line, and is found when it's typed" {
   for word in words { expect warnings(split(word.lower_ascii())).size == 1 }
 }
 
+test "a word only sounds the same as itself, and the others on its line" {
+  expect sounds_the_same("GO", "GO") and sounds_the_same("TO", "TWO")
+  expect not sounds_the_same("NOT", "GO") and not sounds_the_same("TO", "FOR")
+}
+
 test "a digit's name is marked, since after a figure it would be heard as one more digit" {
   expect warned("15 seven") == ["SEVEN ×1 could be taken for the digit 7"]
 }

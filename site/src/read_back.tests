@@ -83,3 +83,11 @@ test "a spoken copy is confirmed, but not with a group more or a group fewer" (
   expect Message { text: long, read_back: said_aloud(short) }.verdict() is :differs(_)
   expect Message { text: short, read_back: said_aloud(long) }.verdict() is :differs(_)
 }
+
+test "a spelling that comes without its word leaves what was said before it" (picks: List<u8>) {
+  for last in pieces.words() {
+    text = "{typed_from(picks)} {last}"
+    expect written("{said_aloud(text)} I spell alfa delta alfa")
+      == "{texts(grouping.split(text)).join("|")}|ADA"
+  }
+}

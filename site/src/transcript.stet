@@ -1,5 +1,6 @@
 // What a typed read-back may be taken to say. None of this runs. It's what a confirmation is judged
 // by, so it calls none of the code in read_back.stet.
+import ./hazards { sounds_the_same }
 import ./phonetics { is_name_of }
 
 // Whether what was typed can be cut into one phrase for each group of the copy, in order, with
@@ -12,11 +13,12 @@ pub spec fn says_copy(said: [Text], copied: [Text], sent: [Text]) -> Bool {
   }
 }
 
-// A phrase is the group itself, or the group after a cue. A spelling may follow the word it spells.
+// A phrase is the group itself, or the group after a cue. A spelling may follow the word it spells,
+// which may have been typed as a sound-alike. No other word can go missing.
 pub spec fn says_group(said: [Text], group: Text, sent: [Text]) -> Bool {
   said == [group]
     or is_cued(said, group, sent)
-    or (said is [_, "I", "SPELL", ..] and is_cued(said[1..], group, sent))
+    or (said is [word, "I", "SPELL", ..] and sounds_the_same(word, group) and is_cued(said[1..], group, sent))
 }
 
 pub spec fn is_cued(said: [Text], group: Text, sent: [Text]) -> Bool {
