@@ -36,8 +36,8 @@ so agree on them with the other station.
 - A character with no spoken name, such as an emoji, is kept, counted and flagged.
 - "Fifteen" and "15" are different groups, in a read-back too.
 - In a read-back, a cue such as "figures" is taken as a plain word if the message has that word.
-- In a read-back, "I spell" and its letters take the place of the one group typed just before them,
-  unless that group came with a cue of its own.
+- In a read-back, "I spell" and its letters take the place of the word typed just before them, if
+  they spell that word or a listed sound-alike of it. Otherwise they're one more group.
 - A number word can be rewritten as a figure, but not beside another part of the same number, as in
   "twenty five" or "fifty-second".
 - The other station makes each fix before the next, so "the second MILL" counts from the start of
@@ -77,7 +77,7 @@ are only tested too. Fixes start from a library's comparison, which is checked o
 it's wrong the whole text is resent.
 
 **A copy is confirmed only if it's the message.** It's proved that a confirmed read-back says the
-message's groups in order, with nothing left over but cues and a word that a spelling replaces
+message's groups in order, with nothing left over but cues and a word that's then spelled
 (`message.stet`; `transcript.stet` says how a group may be typed). It's proved that one which splits
 into the message's own groups is always confirmed, and that any that isn't confirmed gets a
 correction, unless either text is blank. That a right copy is confirmed when it's typed with its cues

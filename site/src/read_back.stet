@@ -1,6 +1,7 @@
 // Works out what the other station wrote down. A read-back may be typed as it was written, "15
 // cots", or as it was said, "figures one five cots".
 import ./group { Group, Kind }
+import ./hazards { sounds_the_same }
 import ./phonetics
 import ./transcript { cue_size, is_cued, names, names_one, says_copy, says_group }
 
@@ -51,8 +52,10 @@ fn next_phrase(said: [Group], sent: [Text]) -> Phrase {
     result.size == 1 and result.text == said[0].text
   }
 
-  // A spelling shows what they really wrote, so it takes the place of the word before it.
-  if starts_with(said[1..], Lead.i_spell.words) and cued_group(said[1..], sent) is some(spelling) {
+  // A spelling shows which of some sound-alikes they wrote, so it takes the place of its word.
+  if starts_with(said[1..], Lead.i_spell.words)
+      and cued_group(said[1..], sent) is some(spelling)
+      and sounds_the_same(said[0].text, spelling.text) {
     return Phrase { text: spelling.text, size: spelling.size + 1 }
   }
 
@@ -86,6 +89,30 @@ fn lead_of(said: [Group], sent: [Text]) -> Lead? {
 }
 
 fn run_of_characters(said: [Group], kind: Kind) -> Phrase {
+  claim 0 <= result.size <= said.size and names(words_of(said)[..result.size], result.text)
+
+  // In "figure five, two, I spell tango whiskey oscar", the two is a word of its own.
+  run = longest_run(said, kind)
+  if run.size > 0 and starts_with_spelled_word(said[run.size - 1..]) {
+    longest_run(said[..run.size - 1], kind)
+  } else {
+    run
+  }
+}
+
+fn starts_with_spelled_word(said: [Group]) -> Bool {
+  if not starts_with(said[1..], Lead.i_spell.words) { return false }
+  rest = said[1 + Lead.i_spell.words.size..]
+  letters = longest_run(rest, :spelled)
+
+  // The last of these may be the next word, and not a letter, if another spelling follows it.
+  sounds_the_same(said[0].text, letters.text)
+    or (letters.size > 0
+      and starts_with(rest[letters.size..], Lead.i_spell.words)
+      and sounds_the_same(said[0].text, longest_run(rest[..letters.size - 1], :spelled).text))
+}
+
+fn longest_run(said: [Group], kind: Kind) -> Phrase {
   claim 0 <= result.size <= said.size and names(words_of(said)[..result.size], result.text)
 
   var run = Phrase { text: "", size: 0 }
@@ -124,10 +151,7 @@ fn fits(c: Char, kind: Kind) -> Bool {
 
 fn named_character(said: [Group]) -> (Char, Int)? {
   if starts_with(said, x_ray) { return ('X', 3) }
-  c = try phonetics.character_named((try said.first()).text)
-
-  // In "figure five, two, I spell…", the two is a word of its own.
-  if starts_with(said[1..], Lead.i_spell.words) { none } else { (c, 1) }
+  (try phonetics.character_named((try said.first()).text), 1)
 }
 
 fn starts_with(said: [Group], phrase: [Text]) -> Bool {

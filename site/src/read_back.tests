@@ -21,13 +21,14 @@ test "numbers that come without a cue stay words" {
   expect written("one five fifteen") == "ONE|FIVE|FIFTEEN"
 }
 
-test "a spelling overrules the word that it follows" {
+test "a spelling overrules a sound-alike that it follows" {
   expect written("go to I spell tango whiskey oscar camp") == "GO|TWO|CAMP"
+  expect written("figure five two I spell tango oscar camp") == "5|TO|CAMP"
 }
 
 test "it doesn't overrule a whole group that came with its own cue" {
   expect written("go figures 50 I spell tango oscar camp") == "GO|50|TO|CAMP"
-  expect written("go to I spell x-ray I spell tango oscar camp") == "GO|X|TO|CAMP"
+  expect written("go to I spell x-ray I spell tango oscar camp") == "GO|TO|X|TO|CAMP"
 }
 
 test "nor does it take the place of some other word, or of a figure's last digit" {
@@ -84,10 +85,11 @@ test "a spoken copy is confirmed, but not with a group more or a group fewer" (
   expect Message { text: short, read_back: said_aloud(long) }.verdict() is :differs(_)
 }
 
-test "a spelling that comes without its word leaves what was said before it" (picks: List<u8>) {
-  for last in pieces.words() {
-    text = "{typed_from(picks)} {last}"
-    expect written("{said_aloud(text)} I spell alfa delta alfa")
-      == "{texts(grouping.split(text)).join("|")}|ADA"
-  }
+test "a spelling that comes without its word leaves what was said before it" (
+  picks: List<u8>,
+  last: u8,
+) {
+  text = typed_from(picks + [last])
+  expect written("{said_aloud(text)} I spell alfa delta alfa")
+    == "{texts(grouping.split(text)).join("|")}|ADA"
 }
