@@ -58,6 +58,16 @@ test "a word of the message is never taken for a cue" {
   expect written("I need to I spell tango whiskey oscar", sent: "I need two") == "I|NEED|TWO"
 }
 
+test "a right copy is confirmed even if the message has a cue's word" {
+  (text, read_back) = each(
+    ("Casualty figures: 15", "casualty figures colon figures one five"),
+    ("Initial report: need a truck", "initial report colon need initial alfa truck"),
+    ("Cold spell. I need two", "cold spell period I need two I spell tango whiskey oscar"),
+    ("Mixed ages, group needs N95", "mixed ages, group needs mixed group november niner five"),
+  )
+  expect Message { text, read_back }.verdict() == :confirmed
+}
+
 const pieces =
   "15 2.5 .5 1,500 7 N95 X EOC to two seven zero hotel can't decimal water , . - / ' x-ray"
 
