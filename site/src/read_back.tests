@@ -71,15 +71,19 @@ test "a right copy is confirmed even if the message has a cue's word" {
 const pieces =
   "15 2.5 .5 1,500 7 N95 X EOC to two seven zero hotel can't decimal water , . - / ' x-ray"
 
-fn typed_from(picks: [u8]) -> Text {
-  choices = pieces.words().list()
+// No cued group here can be said in these words alone, as "figure seven" could be in the pieces'.
+const with_cue_words =
+  "figure figures initial initials mixed group I spell 15 2.5 7 N95 X EOC to two hotel water ,"
+
+fn typed_from(picks: [u8], among: Str = pieces) -> Text {
+  choices = among.words().list()
   picks.map(n => choices[Int(n) % choices.size]).join(" ")
 }
 
 fn said_aloud(text: Str) -> Text { voice.aloud(Message { text }.groups().flat_map(voice.speak)) }
 
 test "the script, typed word for word, reads back as the message" (picks: List<u8>) {
-  text = typed_from(picks)
+  text = typed_from(picks, among: each(pieces, with_cue_words))
   expect written(said_aloud(text), sent: text) == texts(grouping.split(text)).join("|")
 }
 
@@ -88,8 +92,9 @@ test "a spoken copy is confirmed, but not with a group more or a group fewer" (
   extra: u8,
   end: List<u8>,
 ) {
-  short = "send {typed_from(start + end)}"
-  long = "send {typed_from(start + [extra] + end)}"
+  among = each(pieces, with_cue_words)
+  short = "send {typed_from(start + end, among: among)}"
+  long = "send {typed_from(start + [extra] + end, among: among)}"
   expect Message { text: long, read_back: said_aloud(long) }.verdict() == :confirmed
   expect Message { text: long, read_back: said_aloud(short) }.verdict() is :differs(_)
   expect Message { text: short, read_back: said_aloud(long) }.verdict() is :differs(_)
