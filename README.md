@@ -35,7 +35,8 @@ so agree on them with the other station.
 - Case and accents are dropped, and U.N. is the initials UN. A single letter is read as an initial.
 - A character with no spoken name, such as an emoji, is kept, counted and flagged.
 - "Fifteen" and "15" are different groups, in a read-back too.
-- In a read-back, a cue such as "figures" is taken as a plain word if the message has that word.
+- In a read-back, "figures 15" is two groups if the message has FIGURES. "Figures one five" is 15,
+  unless the message has all three of those words. The other cues work in the same way.
 - In a read-back, "I spell" and its letters take the place of the word typed just before them, if
   they spell that word or a listed sound-alike of it. Otherwise they're one more group.
 - A number word can be rewritten as a figure, but not beside another part of the same number, as in

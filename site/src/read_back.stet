@@ -67,25 +67,31 @@ fn cued_group(said: [Group], sent: [Text]) -> Phrase? {
     2 <= found.size <= said.size and is_cued(words_of(said)[..found.size], found.text, sent)
   }
 
-  lead = try lead_of(said, sent)
+  lead = try lead_of(said)
   rest = said[lead.words.size..]
-  var found = run_of_characters(rest, lead.kind)
-  if found.size == 0 {
-    whole = try rest.first()
-    if whole.kind != lead.kind { return none }
-    found = Phrase { text: whole.text, size: 1 }
+  run = run_of_characters(rest, lead.kind)
+  if run.size > 0 {
+    size = lead.words.size + run.size
+    return if are_in_message(said[..size], sent) { none } else { Phrase { text: run.text, size } }
   }
 
-  Phrase { text: found.text, size: lead.words.size + found.size }
+  // "Casualty figures 50" is how a copy is written, if the message has FIGURES.
+  whole = try rest.first()
+  if whole.kind != lead.kind or are_in_message(said[..lead.words.size], sent) { return none }
+  Phrase { text: whole.text, size: lead.words.size + 1 }
 }
 
-fn lead_of(said: [Group], sent: [Text]) -> Lead? {
-  claim if result is some(lead) { cue_size(words_of(said), sent) == some(lead.words.size) }
+// If the message itself has all these words, taking them for a cue could hide a mistake.
+fn are_in_message(said: [Group], sent: [Text]) -> Bool {
+  claim result == words_of(said).all(word => sent.has(word))
 
-  lead = try Lead.all.first_where(it => starts_with(said, it.words))
+  said.all(group => sent.has(group.text))
+}
 
-  // If the message itself has these words, dropping them could hide a mistake.
-  if lead.words.all(word => sent.has(word)) { none } else { lead }
+fn lead_of(said: [Group]) -> Lead? {
+  claim if result is some(lead) { cue_size(words_of(said)) == some(lead.words.size) }
+
+  Lead.all.first_where(it => starts_with(said, it.words))
 }
 
 fn run_of_characters(said: [Group], kind: Kind) -> Phrase {

@@ -53,7 +53,8 @@ test "a cue with nothing to introduce is a word" {
   expect written("initial report figures") == "INITIAL|REPORT|FIGURES"
 }
 
-test "a word of the message is never taken for a cue" {
+test "a word of the message isn't taken for a cue where it could be meant as written" {
+  expect written("see figure seven", sent: "see figure 7 or seven") == "SEE|FIGURE|SEVEN"
   expect written("casualty figures 50", sent: "casualty figures 15") == "CASUALTY|FIGURES|50"
   expect written("I need to I spell tango whiskey oscar", sent: "I need two") == "I|NEED|TWO"
 }

@@ -4,7 +4,7 @@ import ./hazards { sounds_the_same }
 import ./phonetics { is_name_of }
 
 // Whether what was typed can be cut into one phrase for each group of the copy, in order, with
-// nothing left over. `sent` is the message, whose own words are never cues.
+// nothing left over. `sent` is the message, whose own words may be meant as they stand.
 pub spec fn says_copy(said: [Text], copied: [Text], sent: [Text]) -> Bool {
   if copied.is_empty() { return said.is_empty() }
   any start in 0..said.size {
@@ -21,16 +21,18 @@ pub spec fn says_group(said: [Text], group: Text, sent: [Text]) -> Bool {
     or (said is [word, "I", "SPELL", ..] and sounds_the_same(word, group) and is_cued(said[1..], group, sent))
 }
 
+// "Figures 15" needs a cue that isn't in the message, and "figures one five" any word that isn't.
 pub spec fn is_cued(said: [Text], group: Text, sent: [Text]) -> Bool {
-  size = cue_size(said, sent) else return false
-  said.size > size and (said[size..] == [group] or names(said[size..], group))
+  size = cue_size(said) else return false
+  said.size > size
+    and ((said[size..] == [group] and not said[..size].all(word => sent.has(word)))
+      or (names(said[size..], group) and not said.all(word => sent.has(word))))
 }
 
-pub spec fn cue_size(said: [Text], sent: [Text]) -> Int? {
+pub spec fn cue_size(said: [Text]) -> Int? {
   match said {
-    ["FIGURE" | "FIGURES" | "INITIAL" | "INITIALS", ..] if not sent.has(said[0]) => 1
-    ["MIXED", "GROUP", ..] | ["I", "SPELL", ..] if not (sent.has(said[0]) and sent.has(said[1])) =>
-      2
+    ["FIGURE" | "FIGURES" | "INITIAL" | "INITIALS", ..] => 1
+    ["MIXED", "GROUP", ..] | ["I", "SPELL", ..] => 2
     else => none
   }
 }
