@@ -33,6 +33,17 @@ test "an amount never turns into another" {
   expect grouped("١٥ １５") == "15 15"
 }
 
+test "a range that starts with a fraction has no minus in it" {
+  expect grouped("give ½-1 tablet") == "GIVE 1/2 DASH 1 TABLET"
+  expect grouped("1½-2 tons") == "1 1/2 DASH 2 TONS"
+  expect grouped("Send 1½.5 hurt") == "SEND 1 1/2 PERIOD 5 HURT"
+}
+
+test "a minus is kept before a fraction, and after a bracket, a quote or a slash" {
+  expect grouped("-½° [-5]") == "MINUS 1/2 DEGREES PAREN MINUS 5 UNPAREN"
+  expect grouped("44.05/-123.09 \"-5\"") == "44.05 SLASH MINUS 123.09 QUOTE MINUS 5 QUOTE"
+}
+
 test "a hyphen in front of a figure is a minus wherever a figure can start" {
   for sign in "(:=,<>≤≥~".chars {
     expect grouped("x{sign}-5") == "{grouped("x{sign}")} MINUS 5"
