@@ -54,3 +54,11 @@ test "no character that can be seen goes uncounted" {
 test "a Greek mu is only micro in front of a unit" {
   expect simplify("5\u{3bc}g \u{3bc}\u{3b5} \u{3bc}") == "5\u{b5}g \u{3bc}\u{3b5} \u{3bc}"
 }
+
+// A space decides whether the next hyphen is a minus, and whether the next dot is a point.
+test "tidying makes no space out of a character that can be seen" {
+  set_time_limit(2m)
+  for c in each_character() {
+    expect simplify("{c}").has(' ') == unicode.trim("{c}").is_empty()
+  }
+}

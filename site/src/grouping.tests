@@ -44,14 +44,26 @@ test "a minus is kept before a fraction, and after a bracket, a quote or a slash
   expect grouped("44.05/-123.09 \"-5\"") == "44.05 SLASH MINUS 123.09 QUOTE MINUS 5 QUOTE"
 }
 
+const amounts = "5 2.5 .5 1,500 ½ 1½ ⅞ ١٥"
+
 test "a hyphen in front of a figure is a minus wherever a figure can start" {
-  for sign in "(:=,<>≤≥~".chars {
-    expect grouped("x{sign}-5") == "{grouped("x{sign}")} MINUS 5"
+  for amount in amounts.words() {
+    for start in "( [ \{ : ; = , / @ < > ≤ ≥ ~ :\" (“ ='".words() {
+      expect grouped("x{start}-{amount}") == "{grouped("x{start}")} MINUS {grouped(amount)}"
+    }
+  }
+}
+
+test "a hyphen between two amounts is never a minus" {
+  for low in amounts.words() {
+    for unit in ["", "kg", "%", "°", "€", "m²", "\"", "’", ")", "]"] {
+      for high in amounts.words() { expect not grouped("{low}{unit}-{high}").contains("MINUS") }
+    }
   }
 }
 
 test "a full stop in front of a figure isn't taken for its point" {
-  for end in ["left.", "(left)", "50%", "40°"] {
+  for end in ["left.", "(left)", "[left]", "\{left}", "50%", "40°", "9 m²", "9 m³", "1½", "⅞"] {
     expect grouped("{end}.5 hurt") == "{grouped(end)} PERIOD 5 HURT"
   }
 }
