@@ -32,6 +32,9 @@ so agree on them with the other station.
 - Only the text is counted, and not the number, the precedence or the stations.
 - Punctuation is spelled out and counted, as PERIOD, COMMA, QUERY and so on, even at the very end.
 - A sign between digits stays in its figure, so 2.5, 1,500 and 14:30 are one group each. So is .5.
+- A fraction such as ½ is a group of its own.
+- A hyphen just before a figure is MINUS after a space, an opening bracket or quote, or a sign such
+  as `/` or `=`. Any other that isn't between digits is DASH.
 - Case and accents are dropped, and U.N. is the initials UN. A single letter is read as an initial.
 - A character with no spoken name, such as an emoji, is kept, counted and flagged.
 - "Fifteen" and "15" are different groups, in a read-back too.

@@ -44,6 +44,11 @@ pub table mark_name(c: Char) -> Str? {
   else              => none
 }
 
+pub fn is_fraction(c: Char) -> Bool { c is '¼'..='¾' | '⅐'..='⅞' }
+
+// Writes ½ as 1/2.
+pub fn fraction_text(c: Char) -> Text { unicode.nfkd("{c}").replace("\u{2044}", "/") }
+
 pub fn is_latin_letter(c: Char) -> Bool { c is 'A'..='Z' | 'a'..='z' }
 
 // Whether a character can be part of a word, in any alphabet.
@@ -72,8 +77,6 @@ fn simplify_char(c: Char) -> Text {
     '“' | '”' | '«' | '»' => "\""
     '‐' | '‑' | '–' | '−' => "-"
     'º' | '˚' => "°"
-    // The spaces keep 1½ from becoming 11/2.
-    '¼'..='¾' | '⅐'..='⅞' => " {unicode.nfkd("{c}").replace("\u{2044}", "/")} "
     else => if unicode.trim("{c}").is_empty() { " " } else { without_accent(c) }
   }
 }

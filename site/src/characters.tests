@@ -58,7 +58,5 @@ test "a Greek mu is only micro in front of a unit" {
 // A space decides whether the next hyphen is a minus, and whether the next dot is a point.
 test "tidying makes no space out of a character that can be seen" {
   set_time_limit(2m)
-  for c in each_character() {
-    expect simplify("{c}").has(' ') == unicode.trim("{c}").is_empty()
-  }
+  for c in each_character() { expect simplify("{c}").has(' ') == c.is_space() }
 }

@@ -1,7 +1,7 @@
 // Splits what an operator types into groups. Nothing that can be seen is left out, apart from
 // accents and the dots in initials such as U.N.
 import unicode
-import ./characters { is_latin_letter, is_letter, mark_name, text_of }
+import ./characters { fraction_text, is_fraction, is_latin_letter, is_letter, mark_name, text_of }
 import ./group { Group, is_figure_sign }
 
 part proofs/grouping
@@ -94,7 +94,9 @@ fn is_in_word(before: Char, c: Char, after: Char) -> Bool {
 }
 
 fn can_precede_figure(c: Char) -> Bool {
-  not is_letter_or_digit(c) and c is not '.' | ')' | '%' | '°'
+  not is_letter_or_digit(c)
+    and not is_fraction(c)
+    and c is not '.' | ')' | ']' | '}' | '%' | '°' | '²' | '³'
 }
 
 // Where initials such as "U.N." or "p.m." end, if some start here.
@@ -141,6 +143,8 @@ fn looks_like_initials(text: Str, stands_out: Bool) -> Bool {
 fn mark_groups(chars: [Char], at: Int) -> List<Group> {
   claim not result.is_empty()
 
+  // A fraction is always a group of its own, so that 1½ can't become 11/2.
+  if is_fraction(chars[at]) { return [Group(fraction_text(chars[at]))] }
   if is_minus(chars, at) { return [Group("MINUS", :punctuation)] }
   name = mark_name(chars[at]) else return [Group("{chars[at]}", :punctuation)]
   name.words().list().map(word => Group(word, :punctuation))
@@ -148,7 +152,12 @@ fn mark_groups(chars: [Char], at: Int) -> List<Group> {
 
 fn is_minus(chars: [Char], at: Int) -> Bool {
   first_digit = if char_at(chars, at + 1) == '.' { at + 2 } else { at + 1 }
+
+  // A quotation mark only opens where a minus could. In 6"-8" it ends an amount.
+  before = if char_at(chars, at - 1) is '"' | '\'' { at - 2 } else { at - 1 }
   chars[at] == '-'
-    and char_at(chars, at - 1) is ' ' | '(' | ':' | '=' | ',' | '<' | '>' | '≤' | '≥' | '~'
-    and char_at(chars, first_digit).is_digit()
+    and can_precede_minus(char_at(chars, before))
+    and (char_at(chars, first_digit).is_digit() or is_fraction(char_at(chars, at + 1)))
 }
+
+fn can_precede_minus(c: Char) -> Bool { " ([\{:;=,/@<>≤≥~".char_list().has(c) }
