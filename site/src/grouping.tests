@@ -77,6 +77,8 @@ test "words keep their apostrophes and lose their accents" {
   expect grouped("nurses' tent") == "NURSES APOSTROPHE TENT"
 }
 
+test "so does a letter that has two accents" { expect grouped("Ọ̀yọ́") == "OYO" }
+
 test "what has no name is kept" { expect texts(split("вода🚑now")) == ["ВОДА", "🚑", "NOW"] }
 
 test "initials are told from words" {
