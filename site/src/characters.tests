@@ -60,3 +60,14 @@ test "tidying makes no space out of a character that can be seen" {
   set_time_limit(2m)
   for c in each_character() { expect simplify("{c}").has(' ') == c.is_space() }
 }
+
+test "a Latin letter loses any accent, and another alphabet keeps its marks" {
+  for code in 0x300..0x370 {
+    accent = Char.of(code) else panic("not a character")
+    for (letter, plain) in [("a", "a"), ("Q", "Q"), ("ọ", "o"), ("x\u{323}", "x")] {
+      expect simplify("{letter}{accent}") == plain
+    }
+  }
+
+  expect simplify("पानी") == "पानी"
+}
