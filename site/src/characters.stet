@@ -59,11 +59,16 @@ pub fn is_letter(c: Char) -> Bool {
 // Gives one spelling to characters that are the same on the air, such as curly and straight quotes.
 pub fn simplify(text: Str) -> Text {
   chars = unicode.nfc(text).char_list()
-  var simple = ""
+  var simple = "", follows_latin_letter = false
   for i, c in chars {
+    // An accent is still a character of its own if Unicode has no letter that includes it.
+    if follows_latin_letter and unicode.mark_category(c) is not none { continue }
+
     // A Greek mu looks like an M in capitals, which would turn micrograms into milligrams.
     is_micro = c == '\u{3bc}' and is_latin_letter(chars.get(i + 1) else ' ')
-    simple.add(if is_micro { "\u{b5}" } else { simplify_char(c) })
+    plain: Text = if is_micro { "\u{b5}" } else { simplify_char(c) }
+    follows_latin_letter = plain.char_list().any(is_latin_letter)
+    simple.add(plain)
   }
 
   simple
