@@ -43,3 +43,8 @@ test "fifty-second street doesn't become 50 second street" {
   expect as_figure("the {unit} fifty cots", "FIFTY")?.text == "the {unit} 50 cots"
   expect as_figure("six {unit} aid kits", "SIX")?.text == "6 {unit} aid kits"
 }
+
+test "it isn't offered across the and in a number, or in no one" {
+  expect as_figure("two hundred and fifty tents", "FIFTY") is none
+  expect as_figure("Send one truck. No{each(" ", "-")}one is hurt", "ONE") is none
+}
