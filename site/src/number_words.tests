@@ -48,3 +48,16 @@ test "it isn't offered across the and in a number, or in no one" {
   expect as_figure("two hundred and fifty tents", "FIFTY") is none
   expect as_figure("Send one truck. No{each(" ", "-")}one is hurt", "ONE") is none
 }
+
+test "no part of a number is offered, however its parts are joined" {
+  scale = each("hundred", "thousand", "million", "billion")
+  joint = each(" ", "-", " and ", "-and-", ", ", ", and ")
+  rest = each("five", "fifteen", "fifty", "fifty-five", "five hundred and six")
+  typed = "send two {scale}{joint}{rest} cots"
+  expect texts(grouping.split(typed)).all(word => as_figure(typed, word) is none)
+}
+
+test "two numbers that are only listed together are still offered" {
+  expect as_figure("camps two{each(" and", ",")} five", "FIVE") is not none
+  expect as_figure("no two cots, one tent", each("ONE", "TWO")) is not none
+}
