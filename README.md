@@ -43,7 +43,7 @@ so agree on them with the other station.
 - In a read-back, "I spell" and its letters take the place of the word typed just before them, if
   they spell that word or a listed sound-alike of it. Otherwise they're one more group.
 - A number word can be rewritten as a figure, but not beside another part of the same number, as in
-  "twenty five" or "fifty-second".
+  "twenty five", "two hundred and five" or "fifty-second", and not in "no one".
 - The other station makes each fix before the next, so "the second MILL" counts from the start of
   their copy as it then stands.
 - The whole text is said again if the copies have nothing in common, or if there are more than three

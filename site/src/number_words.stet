@@ -11,16 +11,18 @@ const small_numbers = """
 
 const tens = "TWENTY THIRTY FORTY FIFTY SIXTY SEVENTY EIGHTY NINETY"
 
+const scales = "HUNDRED THOUSAND MILLION BILLION"
+
 const unit_ordinals = "FIRST SECOND THIRD FOURTH FIFTH SIXTH SEVENTH EIGHTH NINTH"
 
 pub data Rewrite { figure: Int, text: Text }
 
 // The text with `word` written as a figure wherever it appears. It's none if that could change an
-// amount, as it would in "twenty five" or "fifty-second".
+// amount or a meaning, as it would in "twenty five", "fifty-second" or "no one".
 pub fn as_figure(typed: Str, word: Str) -> Rewrite? {
   figure = try value_of(word)
   var expected = texts(grouping.split(typed))
-  if is_in_longer_number(expected, word) { return none }
+  if is_in_longer_phrase(expected, word) { return none }
   for edit each_text in expected {
     if each_text == word { each_text = "{figure}" }
   }
@@ -35,24 +37,29 @@ fn value_of(word: Str) -> Int? {
   tens.words().list().find(word).map(index => 20 + 10 * index)
 }
 
-fn is_in_longer_number(groups: [Text], word: Str) -> Bool {
-  rest = groups.filter(text => text is not "DASH" | "POINT" | "DECIMAL" | "OH")
-  for i in 1..rest.size {
-    pair = rest[i - 1..=i]
-    is_one_number = pair.all(text => is_numeric(text))
-      or (is_listed(pair[0], tens) and is_listed(pair[1], unit_ordinals))
-    if is_one_number and pair.any(text => text == word) { return true }
+fn is_in_longer_phrase(groups: [Text], word: Str) -> Bool {
+  var previous = ""
+  for text in groups {
+    is_joint = text is "DASH" | "POINT" | "DECIMAL" | "OH"
+      or (text is "AND" | "COMMA" and is_listed(previous, scales))
+    if is_joint { continue }
+    if (previous == word or text == word) and belong_together(previous, text) { return true }
+    previous = text
   }
 
   false
 }
 
+fn belong_together(first: Str, second: Str) -> Bool {
+  (is_numeric(first) and is_numeric(second))
+    or (is_listed(first, tens) and is_listed(second, unit_ordinals))
+    or (first == "NO" and second == "ONE")
+}
+
 fn is_listed(text: Str, list: Str) -> Bool { list.words().any(word => word == text) }
 
 fn is_numeric(text: Str) -> Bool {
-  has_digit(text)
-    or value_of(text) is not none
-    or text is "DOZEN" | "HUNDRED" | "THOUSAND" | "MILLION" | "BILLION"
+  has_digit(text) or value_of(text) is not none or text == "DOZEN" or is_listed(text, scales)
 }
 
 fn replace_word(typed: Str, word: Str, replacement: Str) -> Text {
