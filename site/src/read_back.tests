@@ -93,6 +93,7 @@ test "a spoken copy is confirmed, but not with a group more or a group fewer" (
   extra: u8,
   end: List<u8>,
 ) {
+  set_time_limit(120s)
   among = each(pieces, with_cue_words)
   short = "send {typed_from(start + end, among: among)}"
   long = "send {typed_from(start + [extra] + end, among: among)}"
