@@ -1,4 +1,4 @@
-import test_tabs { css, open_tab, wait }
+import test_tabs { BrowserTab, css, open_tab, wait }
 
 with test_tabs
 
@@ -72,4 +72,24 @@ test "a message can still be sent when it can't be saved" {
   tab.type("Message", "15 cots")
   wait(1s)
   expect tab.texts(css("#script .group .phrase")) == ["figures one five", "COTS"]
+}
+
+// The simulated browser has no undo. Asking for a layout moves a test to the real one.
+fn open_in_chromium() -> BrowserTab {
+  tab = open_tab("/")
+  _ = tab.bounding_box(css("html"))
+  tab
+}
+
+test "undoing brings in no text from another message" {
+  tab = open_in_chromium()
+  tab.type("Message", "water")
+  tab.click("New message")
+  tab.type("Message", "fuel")
+  tab.press("ctrl+a")
+  tab.press("backspace")
+  tab.click("Log")
+  tab.click("water")
+  tab.press_in("Message", "ctrl+z")
+  expect tab.value("Message") == "water"
 }
