@@ -93,3 +93,44 @@ test "undoing brings in no text from another message" {
   tab.press_in("Message", "ctrl+z")
   expect tab.value("Message") == "water"
 }
+
+test "no field's edits can be undone into another message" {
+  set_time_limit(120s)
+  field = each("Number", "From station", "To station", "Message", "What they read back")
+  tab = open_in_chromium()
+  for text in ["water", "fuel"] {
+    tab.click("New message")
+    tab.type("Message", text)
+    tab.click("Read-back")
+    tab.type("What they read back", text)
+  }
+
+  tab.type(field, "78")
+  tab.press("ctrl+a")
+  tab.press("backspace")
+  tab.click("Log")
+  tab.click("water")
+  opened = tab.value(field)
+  tab.press_in(field, "ctrl+z")
+  expect tab.value(field) == opened
+}
+
+test "typing doesn't run on into another message when a second tab deletes the open one" {
+  writer = open_tab("/")
+  writer.type("Message", "water")
+  writer.click("New message")
+  writer.type("Message", "fuel")
+  other = open_tab("/")
+  other.click("Log")
+  other.click("Delete message 2")
+  wait(1s)
+  writer.press("s")
+  expect writer.value("Message") == "water"
+}
+
+test "typing goes on when the first key turns the example into a message" {
+  tab = open_tab("/")
+  tab.type("Message", "w")
+  tab.press("e")
+  expect tab.value("Message") == "we"
+}
