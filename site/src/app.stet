@@ -40,7 +40,7 @@ view Page() {
         if desk.open_id is none {
           <p class="hint">"This is an example. Type over it, or start a new message."</p>
         }
-        <MessageForm/>
+        <MessageForm key={desk.current_id}/>
         <GroupGrid/>
         <WarningList/>
       </div>

@@ -24,6 +24,12 @@ pub live open_id: Text? = if @entries.has(@chosen.value) {
   @entries.keys().max_by(id => @entries[id].started)
 }
 
+// The id that the example will be saved under.
+var example_id = page.uuid()
+
+// Fields are keyed by this, since a browser keeps a field's focus and its undo history.
+pub live current_id: Text = @open_id else @example_id
+
 pub live current: Message = if @open_id is some(id) {
   @entries[id].message
 } else {
@@ -64,10 +70,10 @@ pub fn set_reading(word: Text, kind: Kind) {
 // A new message is between the same stations as the open one. If that has no text, it will do.
 pub fn start_message() {
   if @open_id is none {
-    add(Message {})
+    add(page.uuid(), Message {})
   } else if not @groups.is_empty() {
     number = logbook.next_number(@entries.values().map(entry => entry.message.number))
-    add(Message { number, from: @current.from, to: @current.to })
+    add(page.uuid(), Message { number, from: @current.from, to: @current.to })
   }
 }
 
@@ -82,12 +88,11 @@ pub action delete(id: Text) {
 }
 
 fn save(changed: Message) {
-  id = @open_id else return add(changed)
+  id = @open_id else return add(replace(edit @example_id, page.uuid()), changed)
   @log.change(id, entry => entry.message = changed)
 }
 
-fn add(fresh: Message) {
-  id = "{page.uuid()}"
+fn add(id: Text, fresh: Message) {
   @log.set(id, Entry { started: Clock.now(), message: fresh })
   open(id)
 }

@@ -46,7 +46,7 @@ pub view Radio() {
       } else if @step == :send {
         <ScriptPanel/>
       } else {
-        <ReadBackPanel/>
+        <ReadBackPanel key={desk.current_id}/>
       }
     </tabs.Panel>
   </section>
