@@ -44,6 +44,18 @@ test "a choice of how a word is read stays with its own message" {
   expect tab.texts(css("#script .group .phrase")) == ["TO I spell Tango Oscar"]
 }
 
+test "a new message isn't confirmed by the read-back of one that was cleared" {
+  tab = open_tab("/")
+  tab.type("Message", "water")
+  tab.click("Read-back")
+  tab.type("What they read back", "water")
+  tab.type("Message", "")
+  tab.click("New message")
+  tab.type("Message", "water")
+  tab.click("Read-back")
+  expect tab.texts(css("#verdict")) == [""] and tab.value("Number") == "2"
+}
+
 test "a number that isn't one is turned down" {
   tab = open_tab("/")
   tab.type("Number", each("", "0", "abc", "10000"))
