@@ -56,6 +56,21 @@ test "a new message isn't confirmed by the read-back of one that was cleared" {
   expect tab.texts(css("#verdict")) == [""] and tab.value("Number") == "2"
 }
 
+test "a new message has no text, choice or read-back, whatever was open before" {
+  tab = open_tab("/")
+  tab.type("Message", "to camp")
+  if each(false, true) { tab.click("Spell TO") }
+  tab.click("Read-back")
+  tab.type("What they read back", each("", "to camp"))
+  tab.type("Message", each("to camp", "", " "))
+  tab.click("New message")
+  expect tab.value("Message").is_blank()
+
+  tab.type("Message", "to camp")
+  tab.click("Read-back")
+  expect tab.is_checked("Spell TO") and tab.value("What they read back") == ""
+}
+
 test "a number that isn't one is turned down" {
   tab = open_tab("/")
   tab.type("Number", each("", "0", "abc", "10000"))
