@@ -67,11 +67,11 @@ pub fn set_reading(word: Text, kind: Kind) {
   save(changed)
 }
 
-// A new message is between the same stations as the open one. If that has no text, it will do.
+// A new message is between the same stations as the open one. If that's unused, it will do.
 pub fn start_message() {
   if @open_id is none {
     add(page.uuid(), Message {})
-  } else if not @groups.is_empty() {
+  } else if not @current.is_unused() {
     number = logbook.next_number(@entries.values().map(entry => entry.message.number))
     add(page.uuid(), Message { number, from: @current.from, to: @current.to })
   }

@@ -33,6 +33,11 @@ pub Message is Json
 
 pub fn Message.groups(self) -> List<Group> { @groups_of(@text) }
 
+// Whether nothing but the heading has been filled in.
+pub fn Message.is_unused(self) -> Bool {
+  @groups().is_empty() and @readings.is_empty() and @read_back.is_empty()
+}
+
 // The groups of any part of this message, each of the kind that it's to be read as.
 pub fn Message.groups_of(self, typed: Str) -> List<Group> {
   grouping.split(typed).map(group => @as_read(group))
