@@ -18,7 +18,9 @@ pub spec fn says_copy(said: [Text], copied: [Text], sent: [Text]) -> Bool {
 pub spec fn says_group(said: [Text], group: Text, sent: [Text]) -> Bool {
   said == [group]
     or is_cued(said, group, sent)
-    or (said is [word, "I", "SPELL", ..] and sounds_the_same(word, group) and is_cued(said[1..], group, sent))
+    or (said is [word, "I", "SPELL", ..]
+      and sounds_the_same(word, group)
+      and is_cued(said[1..], group, sent))
 }
 
 // "Figures 15" needs a cue that isn't in the message, and "figures one five" any word that isn't.
