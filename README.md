@@ -9,6 +9,24 @@ misheard, writes the exact script to read aloud, and turns a wrong read-back int
 It's a web page with no server. Messages stay in the browser, and after one visit (over HTTPS, or on
 the same machine) it opens without a network. It's written in Stet, whose pages are experimental.
 
+## Open questions for the owner
+
+The brief settles none of these.
+
+- **Is a hyphen in a list a minus?** "-5 tents" and "tarps -20" are read with MINUS, as "-5°" has to be.
+  With a space after it, it's DASH. The page could flag every MINUS.
+- **Where does a figure end in a read-back?** "Figure five seven" is taken as 57, and "initial alfa
+  hotel" as AH, though the last word could be a group of its own. "Figures five two I spell tango
+  oscar" is taken as 5 TO, and not 52 TO. A wrong guess can confirm a wrong copy, or correct a right
+  one. The page could refuse such a read-back, and ask for it as written.
+- **Should a spelling replace a word that isn't its sound-alike?** "Okafer I spell…" and the letters of
+  OKAFOR is now two groups, so the operator has to delete the first. Replacing it would also confirm
+  "do not I spell golf oscar" as DO GO.
+- **May a deleted message's number be used again?** It is, if it was the highest. Undo then leaves two
+  messages with that number.
+- **Should a new heading cancel "Confirmed"?** Only the text is read back, so a message stays confirmed
+  when it's addressed to another station.
+
 ## Using it
 
 1. **Type the message.** Each group gets a numbered box. Sound-alikes are highlighted and spelled.
@@ -36,7 +54,9 @@ so agree on them with the other station.
 - A hyphen just before a figure is MINUS after a space, an opening bracket or quote, or a sign such
   as `/` or `=`. Any other that isn't between digits is DASH.
 - Case and accents are dropped, and U.N. is the initials UN. A single letter is read as an initial.
-- A character with no spoken name, such as an emoji, is kept, counted and flagged.
+- The last dot of U.N. is also a PERIOD if a capital or a digit comes next, even in "U.N. Camp".
+- A character with no spoken name, such as an emoji, is kept, counted and flagged. In a station's name
+  it's kept, but not flagged.
 - "Fifteen" and "15" are different groups, in a read-back too.
 - In a read-back, "figures 15" is two groups if the message has FIGURES. "Figures one five" is 15,
   unless the message has all three of those words. The other cues work in the same way.
@@ -75,17 +95,19 @@ can follow every one, and ends up with exactly the message (`puts_any_copy_right
 `correction.stet`; `listener.stet` says what the station does). The number of groups that they're
 said to have is proved to be their copy's.
 
-Resending the whole text would satisfy those proofs, so it's only tested that fixes are short and use
-a neighboring word. The highlights, the numbers in a correction's margin, and which words it spells
-are only tested too. Fixes start from a library's comparison, which is checked on every call, and if
-it's wrong the whole text is resent.
+Here "their copy" is what the page takes the read-back to say. Resending the whole text would satisfy
+those proofs, so it's only tested that fixes are short and use a neighboring word. The highlights,
+the numbers in a correction's margin, and which words it spells are only tested too. Fixes start from
+a library's comparison, which is checked on every call, and if it's wrong the whole text is resent.
 
 **A copy is confirmed only if it's the message.** It's proved that a confirmed read-back says the
 message's groups in order, with nothing left over but cues and a word that's then spelled
 (`message.stet`; `transcript.stet` says how a group may be typed). It's proved that one which splits
 into the message's own groups is always confirmed, and that any that isn't confirmed gets a
-correction, unless either text is blank. That a right copy is confirmed when it's typed with its cues
-is only tested. These proofs start from the split text.
+correction, unless either text is blank. These proofs start from the split text, and trust the lists
+of sound-alikes and of letters' names. Where a read-back with cues can be taken in two ways, they
+allow either. So it's only tested that "figures five zero" is 50 and not 5 ZERO, and that a right
+copy is confirmed when it's typed with its cues.
 
 It's proved that a new number for the log isn't one that it has, unless all 9,999 are taken. That
 rewriting a number word changes no other group is checked on every call.
