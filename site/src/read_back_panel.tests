@@ -43,3 +43,24 @@ test "a good read-back is confirmed, until the message changes" {
   tab.type("What they read back", " ")
   expect tab.count(css("#reply")) == 0
 }
+
+test "a read-back that can be taken in two ways is refused, until it's typed as written" {
+  tab = open_tab("/")
+  tab.type("Message", "Send 15 to camp")
+  tab.click("Read-back")
+  tab.type("What they read back", "send figures one five two I spell tango oscar camp")
+  expect tab.texts(css("#verdict")) == ["This read-back can be taken in two ways."]
+  expect tab.texts(css("#doubts li")) == ["“figures one five two i spell tango oscar”"]
+  expect tab.is_visible("Ask what they wrote there, and type it as written, such as “15 to”.")
+  expect tab.count(css("#reply, #comparison, .confirmed")) == 0
+  tab.click("Log")
+  expect tab.texts(css("tbody .badge")) == ["Read-back unclear"]
+  tab.click("Close")
+
+  tab.type("What they read back", "send 152 to camp")
+  expect tab.texts(css("#reply .phrase"))[..2]
+    == ["correction word after SEND should read", "figures one five"]
+
+  tab.type("What they read back", "send 15 to camp")
+  expect tab.texts(css("#verdict")) == ["Their copy matches, with 4 groups."]
+}
