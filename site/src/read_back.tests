@@ -110,3 +110,44 @@ test "a spelling that comes without its word leaves what was said before it" (
   expect written("{said_aloud(text)} I spell alfa delta alfa")
     == "{texts(grouping.split(text)).join("|")}|ADA"
 }
+
+// What a station has written, and one way that it could sound. Some of these sound like others, or
+// like two others in a row.
+table Saying      | written: Str | heard: Str {
+  word            | "CAMP"       | "camp"
+  digit           | "5"          | "figure five"
+  alike_digit     | "2"          | "figure two"
+  figure          | "15"         | "figures one five"
+  alike_figure    | "152"        | "figures one five two"
+  clipped_figure  | "57"         | "figure five seven"
+  digit_and_word  | "5 SEVEN"    | "figure five seven"
+  clipped_decimal | "2.5"        | "figure two decimal five"
+  mixed           | "N94"        | "mixed group november niner four"
+  letter          | "A"          | "initial alfa"
+  clipped_letters | "AH"         | "initial alfa hotel"
+  letter_and_word | "A HOTEL"    | "initial alfa hotel"
+  spelled         | "TO"         | "to I spell tango oscar"
+  spelled_alike   | "TO"         | "two I spell tango oscar"
+  only_spelled    | "TO"         | "I spell tango oscar"
+  other_alike     | "FOR"        | "four I spell foxtrot oscar romeo"
+  other_only      | "FOR"        | "I spell foxtrot oscar romeo"
+  longer_only     | "TOP"        | "I spell tango oscar papa"
+  spelled_digit   | "SEVEN"      | "seven I spell sierra echo victor echo november"
+  spelled_letter  | "ECHO"       | "echo I spell echo charlie hotel oscar"
+}
+
+// The message that's likeliest to be wrongly confirmed is the one that the page takes them to have.
+fn confirms_another_copy(sayings: [Saying]) -> Bool {
+  read_back = sayings.map(saying => saying.heard).join(" ")
+  text = written(read_back).replace("|", " ")
+  Message { text, read_back }.verdict() == :confirmed
+    and text != sayings.map(saying => saying.written).join(" ")
+}
+
+test "no message is confirmed but the one that they wrote down" (sayings: List<Saying>) {
+  expect not confirms_another_copy(sayings)
+}
+
+test "nor is one by any two groups in a row" {
+  expect not confirms_another_copy([each(Saying.all), each(Saying.all)])
+}
