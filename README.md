@@ -15,13 +15,6 @@ The brief settles none of these.
 
 - **Is a hyphen in a list a minus?** "-5 tents" and "tarps -20" are read with MINUS, as "-5°" has to be.
   With a space after it, it's DASH. The page could flag every MINUS.
-- **Where does a figure end in a read-back?** "Figure five seven" is taken as 57, and "initial alfa
-  hotel" as AH, though the last word could be a group of its own. "Figures five two I spell tango
-  oscar" is taken as 5 TO, and not 52 TO. A wrong guess can confirm a wrong copy, or correct a right
-  one. The page could refuse such a read-back, and ask for it as written.
-- **Should a spelling replace a word that isn't its sound-alike?** "Okafer I spell…" and the letters of
-  OKAFOR is now two groups, so the operator has to delete the first. Replacing it would also confirm
-  "do not I spell golf oscar" as DO GO.
 - **May a deleted message's number be used again?** It is, if it was the highest. Undo then leaves two
   messages with that number.
 - **Should a new heading cancel "Confirmed"?** Only the text is read back, so a message stays confirmed
@@ -61,7 +54,22 @@ so agree on them with the other station.
 - In a read-back, "figures 15" is two groups if the message has FIGURES. "Figures one five" is 15,
   unless the message has all three of those words. The other cues work in the same way.
 - In a read-back, "I spell" and its letters take the place of the word typed just before them, if
-  they spell that word or a listed sound-alike of it. Otherwise they're one more group.
+  they spell that word or a listed sound-alike of it. Otherwise they're one more group, so a name
+  that was typed by ear has to be deleted once it's spelled differently.
+- A read-back that can be taken in two ways is refused. It gets neither a confirmation nor a
+  correction, and the page quotes the doubtful words and asks for them as written. There are two kinds:
+  - "Figure" or "initial", in the singular, is followed by the names of two or more characters.
+    "Figure five seven" could be 57 or 5 SEVEN.
+  - A character named after a cue comes straight before "I spell", and is a listed sound-alike of the
+    word that's spelled. "Figures one five two I spell tango oscar" could be 15 TO or 152 TO.
+
+  Only the cue's own kind of character counts, so "figure five hotel" is 5 HOTEL. A word followed by
+  its own exact spelling is a group by itself, and no part of the run before it. A cue and its run
+  are taken as written if they're all the message's own words.
+- That rule has a limit: nothing else is refused. After "figures", "initials", "mixed group" or "I
+  spell", a character's name joins the run unless it's spelled. So "figures one five seven" is 157 even
+  if they wrote 15 SEVEN, and "figures one five two I spell tango whiskey oscar" is 15 TWO even if they
+  wrote 152 TWO. Typing a read-back as written avoids both.
 - A number word can be rewritten as a figure, but not beside another part of the same number, as in
   "twenty five", "two hundred and five" or "fifty-second", and not in "no one".
 - The other station makes each fix before the next, so "the second MILL" counts from the start of
@@ -103,11 +111,12 @@ a library's comparison, which is checked on every call, and if it's wrong the wh
 **A copy is confirmed only if it's the message.** It's proved that a confirmed read-back says the
 message's groups in order, with nothing left over but cues and a word that's then spelled
 (`message.stet`; `transcript.stet` says how a group may be typed). It's proved that one which splits
-into the message's own groups is always confirmed, and that any that isn't confirmed gets a
-correction, unless either text is blank. These proofs start from the split text, and trust the lists
-of sound-alikes and of letters' names. Where a read-back with cues can be taken in two ways, they
-allow either. So it's only tested that "figures five zero" is 50 and not 5 ZERO, and that a right
-copy is confirmed when it's typed with its cues.
+into the message's own groups is always confirmed, that one in which doubtful words are found is
+refused, and that any other gets a correction unless it's confirmed or either text is blank. These
+proofs start from the split text, and trust the lists of sound-alikes and of letters' names. Finding
+the doubtful words is only tested, and where a read-back with cues could be cut in two ways, the proofs
+allow either. So it's only tested that "figure five seven" is refused, that "figures five zero" is 50
+and not 5 ZERO, and that a right copy is confirmed when it's typed with its cues.
 
 It's proved that a new number for the log isn't one that it has, unless all 9,999 are taken. That
 rewriting a number word changes no other group is checked on every call.

@@ -22,6 +22,7 @@ Row is fields.Fields
 
 table status_of(verdict: Verdict) -> Str {
   :unchecked  => "Not read back"
+  :refused(_) => "Read-back unclear"
   :differs(_) => "Needs correction"
   :confirmed  => "Confirmed"
 }
@@ -90,6 +91,7 @@ view Status(status: Str) {
   <span
     class="badge"
     class.success={status == status_of(:confirmed)}
+    class.warning={status == status_of(:refused([]))}
     class.danger={status == status_of(:differs([]))}
   >
     {status}

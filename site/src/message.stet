@@ -54,7 +54,7 @@ fn Message.as_read(self, group: Group) -> Group {
   }
 }
 
-pub type Verdict = unchecked | confirmed | differs(List<Fix>)
+pub type Verdict = unchecked | refused(doubts: List<Text>) | confirmed | differs(List<Fix>)
 
 pub fn Message.verdict(self) -> Verdict {
   spec sent = texts(@groups())
@@ -68,16 +68,23 @@ pub fn Message.verdict(self) -> Verdict {
     (result == :confirmed) == (typed == sent)
   }
 
+  // One that can be taken in two ways is neither confirmed nor corrected.
+  spec is_blank = sent.is_empty() or typed.is_empty()
+  spec is_doubtful = not read_back.doubts(grouping.split(@read_back), sent).is_empty()
+  claim (result is :refused(_)) == (is_doubtful and not is_blank)
+
   // Any other gets fixes, unless one of the texts is blank.
-  claim (result == :unchecked) == (sent.is_empty() or typed.is_empty())
+  claim (result == :unchecked) == is_blank
   claim if result is :differs(found) {
     not found.is_empty()
       and found == fixes.compare(@groups(), read_back.copied(grouping.split(@read_back), sent))
   }
 
   groups = @groups()
-  heard = read_back.copied(grouping.split(@read_back), texts(groups))
-  if groups.is_empty() or heard.is_empty() { return :unchecked }
-  found = fixes.compare(groups, heard)
+  said = grouping.split(@read_back)
+  if groups.is_empty() or said.is_empty() { return :unchecked }
+  doubts = read_back.doubts(said, texts(groups))
+  if not doubts.is_empty() { return :refused(doubts) }
+  found = fixes.compare(groups, read_back.copied(said, texts(groups)))
   if found.is_empty() { :confirmed } else { :differs(found) }
 }

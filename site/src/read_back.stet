@@ -1,6 +1,6 @@
 // Works out what the other station wrote down. A read-back may be typed as it was written, "15
 // cots", or as it was said, "figures one five cots".
-import ./group { Group, Kind }
+import ./group { Group, Kind, texts }
 import ./hazards { sounds_the_same }
 import ./phonetics
 import ./transcript { cue_size, is_cued, names, names_one, says_copy, says_group }
@@ -17,6 +17,42 @@ table Lead    | words: List<Text>  | kind: Kind {
 
 const x_ray: List<Text> = ["X", "DASH", "RAY"]
 
+// The stretches of a read-back that can be taken in two ways, to be quoted to the operator.
+pub fn doubts(groups: [Group], sent: [Text]) -> List<Text> {
+  claim if words_of(groups).all(word => sent.has(word)) { result.is_empty() }
+
+  var found = List<Text>()
+  for at in 0..groups.size {
+    size = doubtful_size(groups[at..], sent) else continue
+    words = texts(groups[at..at + size]).join(" ")
+    found.push(words.replace(x_ray.join(" "), "X-RAY").lower_ascii())
+  }
+
+  found
+}
+
+// How many of these groups are in doubt, if they start with a cue whose run has no clear end.
+fn doubtful_size(said: [Group], sent: [Text]) -> Int? {
+  claim if words_of(said).all(word => sent.has(word)) { result is none }
+
+  lead = try lead_of(said)
+  run = run_of_characters(said[lead.words.size..], lead.kind)
+  size = lead.words.size + run.size
+  if run.size == 0 or are_in_message(said[..size], sent) { return none }
+
+  // "Figures one five two I spell tango oscar" is 15 TO, or else 152 TO.
+  if after_i_spell(said[size..]) is some(rest) {
+    spelling = run_of_characters(rest, :spelled)
+    if sounds_the_same(said[size - 1].text, spelling.text) {
+      return size + Lead.i_spell.words.size + spelling.size
+    }
+  }
+
+  // "Figure five seven" is 57, or else 5 SEVEN.
+  if lead is :figure | :initial and run.text.size > 1 { size } else { none }
+}
+
+// This is only a guess if the read-back has `doubts`.
 pub fn copied(groups: [Group], sent: [Text]) -> List<Text> {
   // Every typed group is accounted for, and nothing is made up.
   spec said = groups.map(group => group.text)
@@ -106,16 +142,21 @@ fn run_of_characters(said: [Group], kind: Kind) -> Phrase {
   }
 }
 
+// Whether the first word is followed by its own exact spelling.
 fn starts_with_spelled_word(said: [Group]) -> Bool {
-  if not starts_with(said[1..], Lead.i_spell.words) { return false }
-  rest = said[1 + Lead.i_spell.words.size..]
+  rest = after_i_spell(said[1..]) else return false
   letters = longest_run(rest, :spelled)
+  if letters.text == said[0].text { return true }
 
-  // The last of these may be the next word, and not a letter, if another spelling follows it.
-  sounds_the_same(said[0].text, letters.text)
-    or (letters.size > 0
-      and starts_with(rest[letters.size..], Lead.i_spell.words)
-      and sounds_the_same(said[0].text, longest_run(rest[..letters.size - 1], :spelled).text))
+  // The last of these is the next word, and not a letter, if it's then spelled itself.
+  letters.size > 0
+    and after_i_spell(rest[letters.size..]) is some(next)
+    and longest_run(next, :spelled).text.starts_with(rest[letters.size - 1].text)
+    and longest_run(rest[..letters.size - 1], :spelled).text == said[0].text
+}
+
+fn after_i_spell(said: [Group]) -> [Group]? {
+  if starts_with(said, Lead.i_spell.words) { said[Lead.i_spell.words.size..] } else { none }
 }
 
 fn longest_run(said: [Group], kind: Kind) -> Phrase {

@@ -1,6 +1,6 @@
 import ./group { texts }
 import ./grouping
-import ./message { Message }
+import ./message { Message, Verdict }
 import ./voice
 
 fn written(typed: Str, sent: Str = "") -> Text {
@@ -23,7 +23,7 @@ test "numbers that come without a cue stay words" {
 
 test "a spelling overrules a sound-alike that it follows" {
   expect written("go to I spell tango whiskey oscar camp") == "GO|TWO|CAMP"
-  expect written("figure five two I spell tango oscar camp") == "5|TO|CAMP"
+  expect written("figure five to I spell tango whiskey oscar camp") == "5|TWO|CAMP"
 }
 
 test "it doesn't overrule a whole group that came with its own cue" {
@@ -67,6 +67,76 @@ test "a right copy is confirmed even if the message has a cue's word" {
     ("Mixed ages, group needs N95", "mixed ages, group needs mixed group november niner five"),
   )
   expect Message { text, read_back }.verdict() == :confirmed
+}
+
+fn judged(text: Str, read_back: Str) -> Verdict { Message { text, read_back }.verdict() }
+
+test "a figure's last digit may be the word that's spelled next, so that's refused" {
+  doubtful = "figures one five two i spell tango oscar"
+  expect judged(each("Send 15 to camp", "Send 152 to camp"), "send {doubtful} camp")
+    == :refused([doubtful])
+  expect judged("5 to camp", "figure five two I spell tango oscar camp")
+    == :refused(["figure five two i spell tango oscar"])
+  expect judged("Send 15 to camp", "send figures one five to I spell tango oscar camp")
+    == :confirmed
+  expect judged("Send 15 to camp", "send 15 to camp") == :confirmed
+}
+
+test "so is every digit that has a sound-alike, after any cue that takes digits" {
+  start = each("figure", "figures one", "figures one decimal", "mixed group alfa")
+  (digit, alike) = each(
+    ("one", "WON"),
+    ("two", "TO"),
+    ("two", "TOO"),
+    ("three", "TREE"),
+    ("four", "FOR"),
+    ("four", "FORE"),
+    ("five", "NINE"),
+    ("six", "SICK"),
+    ("eight", "ATE"),
+    ("nine", "FIVE"),
+  )
+  doubtful = "{start} {digit} i spell {voice.aloud(voice.one_by_one(alike)).lower_ascii()}"
+  next = each("", "camp", "echo I spell echo charlie hotel oscar")
+  expect judged("water", "{doubtful} {next}") == :refused([doubtful])
+}
+
+test "a cue in the singular is refused before two or more characters" {
+  expect judged("Send 57 cots", "send figure five seven cots") == :refused(["figure five seven"])
+  expect judged("Go to AH", "go to initial alfa hotel") == :refused(["initial alfa hotel"])
+  expect judged("2.5 AX", "figure two decimal five initial alfa x-ray")
+    == :refused(["figure two decimal five", "initial alfa x-ray"])
+  expect judged("51 ones go", "figure five one {spelling("ONES")} {spelling("GO")}")
+    == :refused(["figure five one"])
+}
+
+fn spelling(word: Str) -> Text { "I spell {voice.aloud(voice.one_by_one(word))}" }
+
+test "what has just one meaning isn't refused" {
+  (text, read_back) = each(
+    ("Send 57 cots", "send figures five seven cots"),
+    ("Send 57 cots", "send figure 57 cots"),
+    ("Go to AH", "go to initials alfa hotel"),
+    ("Plan X", "plan initial x-ray"),
+    ("5, hotel", "figure five comma hotel"),
+    ("Send 5 seven man tents", "send figure five seven {spelling("SEVEN")} man tents"),
+    ("Send 2 to camp", "send figure two to I spell tango oscar camp"),
+    ("15 two", "figures one five two {spelling("TWO")}"),
+    ("A hotel echo", "initial alfa hotel {spelling("HOTEL")} echo {spelling("ECHO")}"),
+    ("152 top go", "figures one five two {spelling("TOP")} {spelling("GO")}"),
+  )
+  expect judged(text, read_back) == :confirmed
+}
+
+test "nor are words that are all the message's own" {
+  text = each("See figure five seven", "Initial alfa hotel", "Figures one two I spell tango oscar")
+  expect judged(text, text.lower_ascii()) == :confirmed
+  expect judged(text, "{text} water") is :differs(_)
+  expect judged("See figure five", "see figure five seven") == :refused(["figure five seven"])
+}
+
+test "a run that's led by a plural takes in a digit's name that isn't spelled" {
+  expect written("figures one five seven") == "157"
 }
 
 const pieces =

@@ -21,6 +21,7 @@ pub view ReadBackPanel() {
   <p id="verdict" role="status" class.confirmed={desk.verdict == :confirmed}><Summary/></p>
   match desk.verdict {
     :unchecked => <Instructions/>
+    :refused(doubts) => <Doubts doubts={doubts}/>
     :confirmed => <SpokenLines id="reply" lines={correction.confirmation}/>
     :differs(found) => <Differences found={found}/>
   }
@@ -29,6 +30,10 @@ pub view ReadBackPanel() {
 view Summary() {
   match desk.verdict {
     :unchecked => {}
+    :refused(_) => {
+      <Icon name={icons.triangle_alert}/>
+      "This read-back can be taken in two ways."
+    }
     :confirmed => {
       <Icon name={icons.circle_check}/>
       "Their copy matches, with {desk.groups.size.with_noun("group", "groups")}."
@@ -52,6 +57,13 @@ view Instructions() {
       <button on.click={desk.set_read_back(example.garbled)}>"Try a garbled read-back"</button>
     </div>
   }
+}
+
+view Doubts(doubts: [Text]) {
+  <ul id="doubts">
+    for i, words in doubts key i { <li>"“{words}”"</li> }
+  </ul>
+  <p class="hint">"Ask what they wrote there, and type it as written, such as “15 to”."</p>
 }
 
 view Differences(found: [Fix]) {
