@@ -161,3 +161,45 @@ test "typing goes on when the first key turns the example into a message" {
   tab.press("e")
   expect tab.value("Message") == "we"
 }
+
+fn logged_status(tab: BrowserTab) -> Text {
+  tab.click("Log")
+  status = tab.texts(css("tbody .badge")).join("|")
+  tab.click("Close")
+  status
+}
+
+fn open_confirmed() -> BrowserTab {
+  tab = open_tab("/")
+  tab.click("New message")
+  tab.type("To station", "County EOC")
+  tab.type("Message", "Send water")
+  tab.click("Read-back")
+  tab.type("What they read back", "send water")
+  tab
+}
+
+const matches = "Their copy matches, with 2 groups."
+const other_heading = "This read-back was typed under another heading."
+
+test "a station that never heard the message hasn't confirmed it" {
+  tab = open_confirmed()
+  tab.type("To station", "Shelter 2")
+  if each(false, true) { tab.reload() }
+  expect tab.texts(css("#verdict")) == [other_heading] and logged_status(tab) == "Heading changed"
+  expect tab.texts(css("#changes li")) == ["To station was “County EOC”."]
+  expect tab.count(css("#reply, .confirmed")) == 0
+
+  tab.type("To station", "County EOC")
+  expect tab.texts(css("#verdict")) == [matches] and logged_status(tab) == "Confirmed"
+
+  tab.type("Precedence", "Priority")
+  expect tab.texts(css("#verdict")) == [other_heading] and logged_status(tab) == "Heading changed"
+  if each(false, true) {
+    tab.click("Keep it for this heading")
+    expect tab.texts(css("#verdict")) == [matches] and logged_status(tab) == "Confirmed"
+  } else {
+    tab.click("Clear the read-back")
+    expect tab.value("What they read back") == "" and logged_status(tab) == "Not read back"
+  }
+}
