@@ -203,3 +203,53 @@ test "a station that never heard the message hasn't confirmed it" {
     expect tab.value("What they read back") == "" and logged_status(tab) == "Not read back"
   }
 }
+
+// Each field of the heading, with what `open_confirmed` leaves in it and one other value.
+table Field  | label: Str     | first: Str   | second: Str {
+  number     | "Number"       | "1"          | "2"
+  precedence | "Precedence"   | "Routine"    | "Welfare"
+  from       | "From station" | ""           | "Relief 4"
+  to         | "To station"   | "County EOC" | "Shelter 2"
+}
+
+type Move = switch(Field) | hear(is_right: Bool) | keep | retype_text | reload
+type Moves = List<Move> where it.size <= 8
+
+fn check_moves(moves: [Move]) {
+  tab = open_confirmed()
+  var switched = Set<Field>(), switched_when_heard = Set<Field>(), is_right = true
+  for i, move in moves {
+    match move {
+      :switch(field) => {
+        if switched.has(field) { _ = switched.swap_remove(field) } else { switched.add(field) }
+        tab.type(field.label, if switched.has(field) { field.second } else { field.first })
+        tab.focus("Message")
+      }
+      :hear(rightly) => {
+        is_right = rightly
+        switched_when_heard = switched
+        tab.type("What they read back", "send {if rightly { "water" } else { "waiter" }} ")
+        tab.press("backspace")
+      }
+      :keep => if switched != switched_when_heard {
+        switched_when_heard = switched
+        tab.click("Keep it for this heading")
+      }
+      :retype_text => tab.type("Message", "Send water{" ".repeat(i + 1)}")
+      :reload => tab.reload()
+    }
+
+    has_verdict = switched == switched_when_heard
+    expect tab.is_visible(matches) == (has_verdict and is_right)
+    expect tab.is_visible("Say this to correct it") == (has_verdict and not is_right)
+  }
+
+  expect (logged_status(tab) == "Confirmed") == (switched == switched_when_heard and is_right)
+}
+
+test "a read-back gives a verdict just while the heading is the one it was typed under" (
+  moves: Moves,
+) {
+  set_time_limit(5m)
+  check_moves(moves)
+}
