@@ -17,8 +17,6 @@ The brief settles none of these.
   With a space after it, it's DASH. The page could flag every MINUS.
 - **May a deleted message's number be used again?** It is, if it was the highest. Undo then leaves two
   messages with that number.
-- **Should a new heading cancel "Confirmed"?** Only the text is read back, so a message stays confirmed
-  when it's addressed to another station.
 
 ## Using it
 
@@ -70,6 +68,10 @@ so agree on them with the other station.
   spell", a character's name joins the run unless it's spelled. So "figures one five seven" is 157 even
   if they wrote 15 SEVEN, and "figures one five two I spell tango whiskey oscar" is 15 TWO even if they
   wrote 152 TWO. Typing a read-back as written avoids both.
+- A read-back belongs to the number, precedence and stations that it was typed under, to the letter.
+  While any of those differs it gives no verdict, and the log says "Heading changed". The operator can
+  clear it, keep it for the new heading, or put the heading back. Editing it counts as keeping it. One
+  that was saved without its heading belongs to the heading that its message was saved with.
 - A number word can be rewritten as a figure, but not beside another part of the same number, as in
   "twenty five", "two hundred and five" or "fifty-second", and not in "no one".
 - The other station makes each fix before the next, so "the second MILL" counts from the start of
@@ -110,9 +112,11 @@ a library's comparison, which is checked on every call, and if it's wrong the wh
 
 **A copy is confirmed only if it's the message.** It's proved that a confirmed read-back says the
 message's groups in order, with nothing left over but cues and a word that's then spelled
-(`message.stet`; `transcript.stet` says how a group may be typed). It's proved that one which splits
-into the message's own groups is always confirmed, that one in which doubtful words are found is
-refused, and that any other gets a correction unless it's confirmed or either text is blank. These
+(`message.stet`; `transcript.stet` says how a group may be typed). It's proved that a read-back gives no
+verdict under another heading than its own, and that changing the heading leaves it with its own. Under
+its own, it's proved that one which splits into the message's own groups is always confirmed, that one
+in which doubtful words are found is refused, and that any other is confirmed or gets a correction,
+unless either text is blank. These
 proofs start from the split text, and trust the lists of sound-alikes and of letters' names. Finding
 the doubtful words is only tested, and where a read-back with cues could be cut in two ways, the proofs
 allow either. So it's only tested that "figure five seven" is refused, that "figures five zero" is 50

@@ -5,7 +5,7 @@ import widgets/toasts
 import ./example
 import ./group { Kind }
 import ./logbook { Entry }
-import ./message { Message, Number, Precedence }
+import ./message { Heading, Message, Number, Precedence }
 import ./script
 
 live log = storage.records<Entry>("messages")
@@ -36,6 +36,7 @@ pub live current: Message = if @open_id is some(id) {
   example.request
 }
 
+pub live heading = @current.heading()
 pub live groups = @current.groups()
 pub live lines = script.for_message(@current, @groups)
 pub live verdict = @current.verdict()
@@ -49,17 +50,19 @@ task hold_open_message {
 
 pub fn open(id: Text) { @chosen.set(id) }
 
-pub fn set_number(number: Number) { save(Message { ..@current, number }) }
+pub fn set_number(number: Number) { set_heading(Heading { ..@heading, number }) }
 
-pub fn set_precedence(precedence: Precedence) { save(Message { ..@current, precedence }) }
+pub fn set_precedence(precedence: Precedence) { set_heading(Heading { ..@heading, precedence }) }
 
-pub fn set_from(from: Text) { save(Message { ..@current, from }) }
+pub fn set_from(from: Text) { set_heading(Heading { ..@heading, from }) }
 
-pub fn set_to(to: Text) { save(Message { ..@current, to }) }
+pub fn set_to(to: Text) { set_heading(Heading { ..@heading, to }) }
+
+fn set_heading(changed: Heading) { save(@current.with_heading(changed)) }
 
 pub fn set_text(text: Text) { save(Message { ..@current, text }) }
 
-pub fn set_read_back(read_back: Text) { save(Message { ..@current, read_back }) }
+pub fn set_read_back(read_back: Text) { save(@current.with_read_back(read_back)) }
 
 pub fn set_reading(word: Text, kind: Kind) {
   var changed = copy @current

@@ -1,3 +1,4 @@
+import random
 import test_tabs { BrowserTab, css, open_tab, wait }
 
 with test_tabs
@@ -183,6 +184,7 @@ const matches = "Their copy matches, with 2 groups."
 const other_heading = "This read-back was typed under another heading."
 
 test "a station that never heard the message hasn't confirmed it" {
+  set_time_limit(120s)
   tab = open_confirmed()
   tab.type("To station", "Shelter 2")
   if each(false, true) { tab.reload() }
@@ -213,7 +215,6 @@ table Field  | label: Str     | first: Str   | second: Str {
 }
 
 type Move = switch(Field) | hear(is_right: Bool) | keep | retype_text | reload
-type Moves = List<Move> where it.size <= 8
 
 fn check_moves(moves: [Move]) {
   tab = open_confirmed()
@@ -247,9 +248,65 @@ fn check_moves(moves: [Move]) {
   expect (logged_status(tab) == "Confirmed") == (switched == switched_when_heard and is_right)
 }
 
-test "a read-back gives a verdict just while the heading is the one it was typed under" (
-  moves: Moves,
-) {
+// Opening a page is slow, so this is one long session and not many short ones.
+test "a read-back gives a verdict just while the heading is the one it was typed under" {
   set_time_limit(5m)
-  check_moves(moves)
+  choices: List<Move> = Field.all.map(field => Move.switch(field))
+    + [:hear(is_right: true), :hear(is_right: false), :keep, :retype_text, :reload]
+  var rng = random.new(1)
+  check_moves(List.filled_by(150, _ => choices[rng.below(choices.size)]))
+}
+
+test "any one part of the heading takes the verdict away, until it's put back" {
+  set_time_limit(120s)
+  check_moves(Field.all.flat_map(field => [Move.switch(field), Move.switch(field)]))
+}
+
+test "editing a read-back keeps it for the new heading, and not for the old one" {
+  check_moves([:switch(:to), :hear(is_right: true), :reload, :switch(:to)])
+}
+
+test "the page names each part of the heading that has changed" {
+  tab = open_confirmed()
+  for field in Field.all { tab.type(field.label, field.second) }
+  expect tab.texts(css("#changes li")) == [
+    "Number was 1.",
+    "Precedence was Routine.",
+    "From station was blank.",
+    "To station was “County EOC”.",
+  ]
+
+  tab.click("Clear the read-back")
+  expect tab.is_focused("What they read back")
+}
+
+// This is how a message was saved before a read-back had a heading.
+const saved_earlier = `{"started":"2027-01-05T08:00:00.000Z","message":{"number":1,`
+  + `"precedence":"routine","from":"","to":"County EOC","text":"Send water","readings":{},`
+  + `"read_back":"send water"}}`
+
+test "a message that was saved earlier stays confirmed, but only under its own heading" {
+  set_time_limit(120s)
+  field = each(Field.all)
+  tab = open_tab("/")
+  tab.store_file("messages/earlier", saved_earlier.bytes)
+  tab.reload()
+  expect tab.texts(css("#verdict")) == [matches] and logged_status(tab) == "Confirmed"
+
+  tab.type(field.label, field.second)
+  tab.focus("Message")
+  tab.reload()
+  expect tab.texts(css("#verdict")) == [other_heading]
+
+  tab.type(field.label, field.first)
+  tab.focus("Message")
+  expect tab.texts(css("#verdict")) == [matches]
+}
+
+test "a heading that's changed in another tab takes the verdict away in this one" {
+  first = open_confirmed()
+  second = open_tab("/")
+  second.type("To station", "Shelter 2")
+  wait(1s)
+  expect first.texts(css("#verdict")) == [other_heading]
 }

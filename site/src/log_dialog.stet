@@ -21,10 +21,11 @@ data Row {
 Row is fields.Fields
 
 table status_of(verdict: Verdict) -> Str {
-  :unchecked  => "Not read back"
-  :refused(_) => "Read-back unclear"
-  :differs(_) => "Needs correction"
-  :confirmed  => "Confirmed"
+  :unchecked        => "Not read back"
+  :other_heading(_) => "Heading changed"
+  :refused(_)       => "Read-back unclear"
+  :differs(_)       => "Needs correction"
+  :confirmed        => "Confirmed"
 }
 
 fn row_for(id: Text, entry: Entry) -> Row {

@@ -18,6 +18,9 @@ pub table Precedence | label: Str  | cue: Cue {
   emergency          | "Emergency" | :emergency
 }
 
+pub data Heading { number: Number, precedence: Precedence, from: Text, to: Text }
+pub Heading is Json
+
 pub data Message {
   number: Number = 1,
   precedence: Precedence = :routine,
@@ -27,11 +30,40 @@ pub data Message {
   // How the operator wants certain words read. A choice follows its word as the text is edited.
   readings: Map<Text, Kind> = Map(),
   read_back: Text = "",
+  // It's none in a message that was saved before this was kept, so ask `typed_under`.
+  read_back_heading: Heading? = none,
 }
 
 pub Message is Json
 
 pub fn Message.groups(self) -> List<Group> { @groups_of(@text) }
+
+pub fn Message.heading(self) -> Heading {
+  Heading { number: @number, precedence: @precedence, from: @from, to: @to }
+}
+
+// The heading that the read-back belongs to.
+fn Message.typed_under(self) -> Heading { @read_back_heading else @heading() }
+
+pub fn Message.with_heading(self, heading: Heading) -> Message {
+  // The read-back stays with its own heading, and confirms nothing under any other.
+  claim result.heading() == heading and result.typed_under() == @typed_under()
+  claim if heading != @typed_under() { result.verdict() != :confirmed }
+
+  Heading { number, precedence, from, to } = heading
+  Message { ..self, number, precedence, from, to, read_back_heading: @typed_under() }
+}
+
+pub fn Message.with_read_back(self, read_back: Text) -> Message {
+  // A right copy, typed as written, is confirmed whatever heading the last one belonged to.
+  spec sent = texts(result.groups())
+  claim if not sent.is_empty() and texts(grouping.split(read_back)) == sent {
+    result.verdict() == :confirmed
+  }
+  claim result.heading() == @heading() and result.typed_under() == @heading()
+
+  Message { ..self, read_back, read_back_heading: @heading() }
+}
 
 // Whether nothing but the heading has been filled in.
 pub fn Message.is_unused(self) -> Bool {
@@ -54,27 +86,32 @@ fn Message.as_read(self, group: Group) -> Group {
   }
 }
 
-pub type Verdict = unchecked | refused(doubts: List<Text>) | confirmed | differs(List<Fix>)
+pub type Verdict =
+  unchecked | other_heading(Heading) | refused(doubts: List<Text>) | confirmed | differs(List<Fix>)
 
 pub fn Message.verdict(self) -> Verdict {
   spec sent = texts(@groups())
   spec typed = texts(grouping.split(@read_back))
+  spec is_blank = sent.is_empty() or typed.is_empty()
+  spec is_judged = not is_blank and @typed_under() == @heading()
+
+  // A read-back gets no verdict if either text is blank, or under another heading than its own.
+  claim (result == :unchecked) == is_blank
+  claim (result is :other_heading(_)) == (not is_blank and @typed_under() != @heading())
 
   // A copy is only confirmed if all that was typed says the message, group for group.
   claim if result == :confirmed { says_copy(typed, sent, sent) and not sent.is_empty() }
 
   // One that has only the message's own words is confirmed exactly when it has them in order.
-  claim if not sent.is_empty() and typed.all(word => sent.has(word)) {
+  claim if is_judged and typed.all(word => sent.has(word)) {
     (result == :confirmed) == (typed == sent)
   }
 
   // One that can be taken in two ways is neither confirmed nor corrected.
-  spec is_blank = sent.is_empty() or typed.is_empty()
   spec is_doubtful = not read_back.doubts(grouping.split(@read_back), sent).is_empty()
-  claim (result is :refused(_)) == (is_doubtful and not is_blank)
+  claim (result is :refused(_)) == (is_judged and is_doubtful)
 
-  // Any other gets fixes, unless one of the texts is blank.
-  claim (result == :unchecked) == is_blank
+  // Any other gets fixes.
   claim if result is :differs(found) {
     not found.is_empty()
       and found == fixes.compare(@groups(), read_back.copied(grouping.split(@read_back), sent))
@@ -83,6 +120,7 @@ pub fn Message.verdict(self) -> Verdict {
   groups = @groups()
   said = grouping.split(@read_back)
   if groups.is_empty() or said.is_empty() { return :unchecked }
+  if @typed_under() != @heading() { return :other_heading(@typed_under()) }
   doubts = read_back.doubts(said, texts(groups))
   if not doubts.is_empty() { return :refused(doubts) }
   found = fixes.compare(groups, read_back.copied(said, texts(groups)))

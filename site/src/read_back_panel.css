@@ -21,7 +21,9 @@ textarea {
 /* It stays on the page while it's empty, so that screen readers announce its first words. */
 #verdict:empty { position: absolute }
 
-#doubts { margin: 0; padding: 0; list-style: none; font: 1rem / 1.5 var(--mono) }
+ul { margin: 0; padding: 0; list-style: none; overflow-wrap: anywhere }
+
+#doubts { font: 1rem / 1.5 var(--mono) }
 
 #comparison {
   margin: 0;

@@ -3,6 +3,7 @@ import ./correction
 import ./desk
 import ./example
 import ./fixes { Fix }
+import ./message { Heading }
 import ./prompter { PrompterButton }
 import ./spoken_lines { CopyButton, SpokenLines }
 
@@ -21,6 +22,7 @@ pub view ReadBackPanel() {
   <p id="verdict" role="status" class.confirmed={desk.verdict == :confirmed}><Summary/></p>
   match desk.verdict {
     :unchecked => <Instructions/>
+    :other_heading(earlier) => <HeadingChanges earlier={earlier}/>
     :refused(doubts) => <Doubts doubts={doubts}/>
     :confirmed => <SpokenLines id="reply" lines={correction.confirmation}/>
     :differs(found) => <Differences found={found}/>
@@ -30,6 +32,10 @@ pub view ReadBackPanel() {
 view Summary() {
   match desk.verdict {
     :unchecked => {}
+    :other_heading(_) => {
+      <Icon name={icons.triangle_alert}/>
+      "This read-back was typed under another heading."
+    }
     :refused(_) => {
       <Icon name={icons.triangle_alert}/>
       "This read-back can be taken in two ways."
@@ -58,6 +64,29 @@ view Instructions() {
     </div>
   }
 }
+
+view HeadingChanges(earlier: Heading) {
+  now = desk.heading
+
+  // Both buttons go once they're pressed, so the focus needs somewhere else to be.
+  fn settle(read_back: Text) {
+    desk.set_read_back(read_back)
+    Window.focus("read-back")
+  }
+
+  <ul id="changes">
+    if earlier.number != now.number { <li>"Number was {earlier.number}."</li> }
+    if earlier.precedence != now.precedence { <li>"Precedence was {earlier.precedence.label}."</li> }
+    if earlier.from != now.from { <li>"From station was {quoted(earlier.from)}."</li> }
+    if earlier.to != now.to { <li>"To station was {quoted(earlier.to)}."</li> }
+  </ul>
+  <div class="row">
+    <button on.click={settle("")}>"Clear the read-back"</button>
+    <button on.click={settle(desk.current.read_back)}>"Keep it for this heading"</button>
+  </div>
+}
+
+fn quoted(station: Str) -> Text { if station.is_empty() { "blank" } else { "“{station}”" } }
 
 view Doubts(doubts: [Text]) {
   <ul id="doubts">
