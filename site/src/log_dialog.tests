@@ -50,3 +50,34 @@ test "a script that's being read doesn't change when another tab edits or delete
   expect reader.texts(css("#this-line")) == ["WATER"]
   expect reader.texts(css("#progress")) == ["Group 2 of 2"]
 }
+
+test "a number that Undo brings back into use is warned of, in both messages" {
+  set_time_limit(120s)
+  tab = open_tab("/")
+  for text in ["water", "fuel"] {
+    tab.click("New message")
+    tab.type("From station", "Relief 4")
+    tab.type("Message", text)
+  }
+
+  tab.click("Log")
+  tab.click("Delete message 2")
+  tab.click("Close")
+  tab.click("New message")
+  tab.type("Message", "cots")
+  expect tab.value("Number") == "2" and tab.count(css("#number-warning")) == 0
+
+  warning: List<Text> = ["Another saved message from this station is also number 2."]
+  tab.click("Undo")
+  expect tab.texts(css("#number-warning")) == warning
+  tab.click("Log")
+  tab.click("fuel")
+  expect tab.texts(css("#number-warning")) == warning and tab.is_visible("message number two")
+
+  tab.type("From station", "RELIEF 4")
+  expect tab.texts(css("#number-warning")) == warning
+  (field, other) = each(("From station", "Relief 5"), ("Number", "3"))
+  tab.type(field, other)
+  tab.focus("Message")
+  expect tab.count(css("#number-warning")) == 0
+}
