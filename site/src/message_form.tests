@@ -1,0 +1,31 @@
+import test_tabs { css, open_tab, wait }
+
+with test_tabs
+
+// Each station, and some ways of typing its name.
+const stations: List<(Int, Text)> = [
+  (1, "Relief 4"), (1, "RELIEF 4 "), (2, "Relief 5"), (3, "Équipe"), (3, "éQUIPE"), (4, ""),
+]
+
+test "a number is warned of just if another message from the same station has it" {
+  set_time_limit(120s)
+  first = open_tab("/")
+  first.type("Message", "water")
+  second = open_tab("/")
+  second.click("New message")
+  second.type("To station", "Base")
+  for number in ["1", "2"] {
+    second.type("Number", number)
+    second.focus("Message")
+    for (station, name) in stations {
+      for (other_station, other_name) in stations {
+        first.type("From station", name)
+        second.type("From station", other_name)
+        wait(1s)
+        warnings = if number == "1" and station == other_station { 1 } else { 0 }
+        expect first.count(css("#number-warning")) == warnings
+        expect second.count(css("#number-warning")) == warnings
+      }
+    }
+  }
+}
