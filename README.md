@@ -15,8 +15,6 @@ The brief settles none of these.
 
 - **Is a hyphen in a list a minus?** "-5 tents" and "tarps -20" are read with MINUS, as "-5°" has to be.
   With a space after it, it's DASH. The page could flag every MINUS.
-- **May a deleted message's number be used again?** It is, if it was the highest. Undo then leaves two
-  messages with that number.
 
 ## Using it
 
@@ -39,6 +37,9 @@ The brief leaves these open. They borrow from radiogram practice, but aren't any
 so agree on them with the other station.
 
 - Only the text is counted, and not the number, the precedence or the stations.
+- A number may be used again, since nets restart them. There's a warning beside Number, which blocks
+  nothing, while another saved message has that number and the same From station. Capitals and spaces
+  at the ends of its name don't count, and two blank stations are the same.
 - Punctuation is spelled out and counted, as PERIOD, COMMA, QUERY and so on, even at the very end.
 - A sign between digits stays in its figure, so 2.5, 1,500 and 14:30 are one group each. So is .5.
 - A fraction such as ½ is a group of its own.

@@ -37,6 +37,7 @@ pub live current: Message = if @open_id is some(id) {
 }
 
 pub live heading = @current.heading()
+pub live shares_number = logbook.shares_number(@entries, @current_id)
 pub live groups = @current.groups()
 pub live lines = script.for_message(@current, @groups)
 pub live verdict = @current.verdict()

@@ -1,3 +1,4 @@
+import icons { Icon }
 import ./desk
 import ./message { Precedence }
 
@@ -5,8 +6,19 @@ pub view MessageForm() {
   <div class="heading">
     <label>
       <span class="caption">"Number"</span>
-      <input inputmode="numeric" value={desk.current.number} on.change={desk.set_number(value)}/>
+      <input
+        inputmode="numeric"
+        aria-describedby={if desk.shares_number { "number-warning" } else { none }}
+        value={desk.current.number}
+        on.change={desk.set_number(value)}
+      />
     </label>
+    if desk.shares_number {
+      <p id="number-warning" role="alert" class="warning">
+        <Icon name={icons.triangle_alert}/>
+        "Another saved message from this station is also number {desk.current.number}."
+      </p>
+    }
     <label>
       <span class="caption">"Precedence"</span>
       <select value={desk.current.precedence} on.change={desk.set_precedence(value)}>
