@@ -40,3 +40,16 @@ test "a number word can be turned into a figure" {
   expect tab.value("Message") == "15 cots"
   expect tab.texts(css("#script .group .phrase")) == ["figures one five", "COTS"]
 }
+
+test "a MINUS that came from a hyphen is flagged, since it may be an item in a list" {
+  tab = open_tab("/")
+  tab.type("Message", "needs -5 cots -10 tarps")
+  expect tab.texts(css("#groups .text")).join("|") == "NEEDS|MINUS|5|COTS|MINUS|10|TARPS"
+  expect tab.texts(css("#warnings p"))
+    == ["MINUS ×2 came from a hyphen. A space after the hyphen makes it DASH."]
+  expect tab.texts(css("#groups mark")) == ["MINUS", "MINUS"] and not tab.is_visible("Spell MINUS")
+  expect tab.texts(css("#script .group .phrase"))[1] == "MINUS"
+
+  tab.type("Message", each("needs - 5 cots", "low minus 5"))
+  expect tab.count(css("#warnings li")) == 0
+}
