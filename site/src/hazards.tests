@@ -61,3 +61,23 @@ test "nor is a word that the other station would act on" {
   words = "break correction figure figures initial initials insert mixed out over spell strike"
   expect split(words).all(group => with_care(group).kind == :spelled)
 }
+
+// Each way of typing an amount, and how many hyphens in it are read as MINUS.
+table Amount | typed: Str | guesses: Int {
+  listed     | "-5"       | 1
+  new_line   | "\n-.5"    | 1
+  long_dash  | "–½"       | 1
+  sign       | "−5"       | 1
+  bracketed  | "(-5/-6)"  | 2
+  spaced     | "- 5"      | 0
+  range      | "5-10"     | 0
+  joined     | "B-12"     | 0
+  in_words   | "minus 5"  | 0
+  either_way | "±5"       | 0
+}
+
+test "every MINUS that's a guess is flagged, and no other is" (amounts: List<Amount>) {
+  found = warnings(split(amounts.map(amount => amount.typed).join(" ")))
+  expect found.all(warning => warning.group.text == "MINUS")
+  expect found.sum(warning => warning.times) == amounts.sum(amount => amount.guesses)
+}
