@@ -9,13 +9,6 @@ misheard, writes the exact script to read aloud, and turns a wrong read-back int
 It's a web page with no server. Messages stay in the browser, and after one visit (over HTTPS, or on
 the same machine) it opens without a network. It's written in Stet, whose pages are experimental.
 
-## Open questions for the owner
-
-The brief settles none of these.
-
-- **Is a hyphen in a list a minus?** "-5 tents" and "tarps -20" are read with MINUS, as "-5°" has to be.
-  With a space after it, it's DASH. The page could flag every MINUS.
-
 ## Using it
 
 1. **Type the message.** Each group gets a numbered box. Sound-alikes are highlighted and spelled.
@@ -44,7 +37,10 @@ so agree on them with the other station.
 - A sign between digits stays in its figure, so 2.5, 1,500 and 14:30 are one group each. So is .5.
 - A fraction such as ½ is a group of its own.
 - A hyphen just before a figure is MINUS after a space, an opening bracket or quote, or a sign such
-  as `/` or `=`. Any other that isn't between digits is DASH.
+  as `/` or `=`. Any other that isn't between digits is DASH. The en dash – and the sign − count as
+  hyphens.
+- "-5 cots" may be an item in a list, and the text can't settle that. So such a MINUS in the text is
+  flagged, and a space after the hyphen makes it DASH. The word "minus" and the sign ± aren't flagged.
 - Case and accents are dropped, and U.N. is the initials UN. A single letter is read as an initial.
 - The last dot of U.N. is also a PERIOD if a capital or a digit comes next, even in "U.N. Camp".
 - A character with no spoken name, such as an emoji, is kept, counted and flagged. In a station's name

@@ -4,7 +4,11 @@
 // How a group is read aloud.
 pub type Kind = word | spelled | initials | figures | mixed | punctuation
 
-pub type Group { pub readonly text: Text, pub readonly kind: Kind }
+pub type Group {
+  pub readonly text: Text,
+  pub readonly kind: Kind,
+  pub readonly is_hyphen_minus: Bool = false,
+}
   // Nothing that has a digit in it can pass for a word, whatever the operator chooses.
   claim has_digit(@text) == (@kind is :figures | :mixed)
 
@@ -21,6 +25,11 @@ pub fn Group.new(text: Str, wanted: Kind = :word) -> Group {
   }
 
   Group { text, kind }
+}
+
+// A hyphen that's taken for a minus sign, though it may only mark an item in a list.
+pub fn Group.hyphen_minus() -> Group {
+  Group { text: "MINUS", kind: :punctuation, is_hyphen_minus: true }
 }
 
 // Whether the operator has a choice of how it's read.

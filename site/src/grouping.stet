@@ -145,7 +145,7 @@ fn mark_groups(chars: [Char], at: Int) -> List<Group> {
 
   // A fraction is always a group of its own, so that 1½ can't become 11/2.
   if is_fraction(chars[at]) { return [Group(fraction_text(chars[at]))] }
-  if is_minus(chars, at) { return [Group("MINUS", :punctuation)] }
+  if is_minus(chars, at) { return [Group.hyphen_minus()] }
   name = mark_name(chars[at]) else return [Group("{chars[at]}", :punctuation)]
   name.words().list().map(word => Group(word, :punctuation))
 }

@@ -12,7 +12,8 @@ const cue_words: List<Text> = [
   "OVER", "SPELL", "STRIKE",
 ]
 
-pub type Hazard = sounds_like(List<Text>) | sounds_like_cue | names_character(Char) | has_no_name
+pub type Hazard =
+  sounds_like(List<Text>) | sounds_like_cue | names_character(Char) | has_no_name | may_be_dash
 
 pub fn Hazard.warning(self) -> Text {
   match self {
@@ -21,11 +22,13 @@ pub fn Hazard.warning(self) -> Text {
     :names_character(c) =>
       "could be taken for the {if c.is_digit() { "digit" } else { "letter" }} {c}"
     :has_no_name => "can't be spelled on the air, so try other words"
+    :may_be_dash => "came from a hyphen. A space after the hyphen makes it DASH."
   }
 }
 
 pub fn find(group: Group) -> Hazard? {
   if not can_be_spelled(group.text) { return :has_no_name }
+  if group.is_hyphen_minus { return :may_be_dash }
   if not group.is_letters() { return none }
   if cue_words.has(group.text) { return :sounds_like_cue }
   if sound_alikes.get(group.text) is some(others) { return :sounds_like(others) }

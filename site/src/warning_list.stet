@@ -31,7 +31,7 @@ view WarningRow(warning: Warning) {
         "Write it as {rewrite.figure}"
       </button>
     }
-    if warning.hazard != :has_no_name {
+    if warning.hazard is not :has_no_name | :may_be_dash {
       <label>
         <input
           type="checkbox"
