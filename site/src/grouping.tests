@@ -68,6 +68,11 @@ test "a full stop in front of a figure isn't taken for its point" {
   }
 }
 
+test "the sign for a number isn't read as degrees" {
+  expect texts(split(each("Calle Nº 5", "calle n°5", "Calle № 5"))) == ["CALLE", "NUMBER", "5"]
+  expect texts(split("20ºC at 45°N")) == ["20", "DEGREES", "C", "AT", "45", "DEGREES", "N"]
+}
+
 test "what can't be seen doesn't split a word or a figure" {
   expect grouped("chlo\u{ad}rine 1\u{200b}5") == "CHLORINE 15"
 }
