@@ -73,6 +73,29 @@ test "the sign for a number isn't read as degrees" {
   expect texts(split("20ºC at 45°N")) == ["20", "DEGREES", "C", "AT", "45", "DEGREES", "N"]
 }
 
+test "it's NUMBER however it's typed, and wherever a word could stand" {
+  ends: List<(Text, Text)> = [
+    ("", ""), (" 5", "5"), ("5", "5"), (".5", "period 5"), ("-5", "dash 5"), ("B", "b"),
+  ]
+  for sign in ["Nº", "N°", "nº", "n°", "№", "N\u{200b}º"] {
+    for start in ["", "calle ", "5 ", "(", "av.", "km 5,", "'", "b-"] {
+      for (end, read) in ends {
+        expect grouped("{start}{sign}{end}") == grouped("{start} number {read}")
+      }
+    }
+  }
+}
+
+test "any other degree sign is DEGREES" {
+  for start in ["", "5", "C", "O", "N ", "N.", "45N", "can", "ca\u{ad}n", "rock'n", "U.N", "вN"] {
+    for sign in "º°˚".chars {
+      expect grouped("{start}{sign}.5") == grouped("{start} degrees period 5")
+    }
+  }
+
+  expect grouped("N˚ 5") == "N DEGREES 5"
+}
+
 test "what can't be seen doesn't split a word or a figure" {
   expect grouped("chlo\u{ad}rine 1\u{200b}5") == "CHLORINE 15"
 }
