@@ -41,6 +41,8 @@ so agree on them with the other station.
   hyphens.
 - "-5 cots" may be an item in a list, and the text can't settle that. So such a MINUS in the text is
   flagged, and a space after the hyphen makes it DASH. The word "minus" and the sign ± aren't flagged.
+- A lone N or n with º or ° straight after it is the one group NUMBER, and so is №. Any other degree
+  sign is DEGREES, as in "45°N", or after the N of "45N" or "U.N".
 - Case and accents are dropped, and U.N. is the initials UN. A single letter is read as an initial.
 - The last dot of U.N. is also a PERIOD if a capital or a digit comes next, even in "U.N. Camp".
 - A character with no spoken name, such as an emoji, is kept, counted and flagged. In a station's name
@@ -87,7 +89,7 @@ states the count just before the first break, that just that many lines come bef
 that each gives the listener exactly its own group (`script.stet`). A correction is proved to end with
 that count too. Of splitting the text, only a least number is proved (`grouping.stet`): a group for
 each stretch between spaces or symbols, and for each such symbol. That leaves out `. , : / - '`, which
-can be inside a group. The exact groups are only tested, and so are the names of the marks and the
+can be inside a group, and the sign in N°. The exact groups are only tested, and so are the names of the marks and the
 tidying of characters that comes first.
 
 **Figures are read digit by digit.** It's proved that nothing with a digit from 0 to 9 in it can be

@@ -34,7 +34,8 @@ pub table mark_name(c: Char) -> Str? {
   '>'               => "MORE THAN"
   '≤'               => "AT MOST"
   '≥'               => "AT LEAST"
-  '°'               => "DEGREES"
+  '°' or '˚'        => "DEGREES"
+  '№'               => "NUMBER"
   '²'               => "SQUARED"
   '³'               => "CUBED"
   '\u{b5}'          => "MICRO"
@@ -81,7 +82,7 @@ fn simplify_char(c: Char) -> Text {
     '‘' | '’' | 'ʼ' => "'"
     '“' | '”' | '«' | '»' => "\""
     '‐' | '‑' | '–' | '−' => "-"
-    'º' | '˚' => "°"
+    'º' => "°"
     else => if unicode.trim("{c}").is_empty() { " " } else { without_accent(c) }
   }
 }

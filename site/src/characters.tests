@@ -10,7 +10,7 @@ const marks: List<(Text, Text)> = [
   ("colon", ":"), ("semicolon", ";"), ("dash", "-‐‑–—−"), ("slash", "/"), ("backslash", "\\"),
   ("paren", "([\{"), ("unparen", ")]}"), ("quote", "\"“”«»"), ("apostrophe", "'‘’ʼ"),
   ("ellipsis", "…"), ("bullet", "•"), ("and", "&"), ("at", "@"), ("hash", "#"), ("asterisk", "*"),
-  ("underscore", "_"), ("tilde", "~"),
+  ("underscore", "_"), ("tilde", "~"), ("number", "№"),
 ]
 
 // Unicode has only ideographs, tags and private characters beyond these.

@@ -16,10 +16,15 @@ const stressed_words = """
   ROAD SAFE SEND STOP THE TO UP USE VERY WAIT YES
   """
 
-// A group has to start after a space, and on both sides of a symbol that can't be inside one.
+// A group has to start after a space, and on both sides of a symbol that can't be inside one. The
+// sign in a lone N° is part of its N's group.
 spec fn must_start_group(chars: [Char], at: Int) -> Bool {
   c = chars.get(at) else ' '
-  c != ' ' and not (may_be_inside_group(chars.get(at - 1) else ' ') and may_be_inside_group(c))
+  before = chars.get(at - 1) else ' '
+  follows_lone_n = before is 'N' | 'n' and not is_letter_or_digit(chars.get(at - 2) else ' ')
+  c != ' '
+    and not (may_be_inside_group(before) and may_be_inside_group(c))
+    and not (c == '°' and follows_lone_n)
 }
 
 spec fn may_be_inside_group(c: Char) -> Bool {
@@ -45,6 +50,9 @@ pub fn split(typed: Str) -> List<Group> {
 
     if chars[at] == ' ' {
       at += 1
+    } else if is_number_sign(chars, at) {
+      groups.push(Group("NUMBER", :punctuation))
+      at += 2
     } else if dotted_initials_end(chars, at) is some(end) {
       groups.push(Group(text_of(chars[at..end].filter(is_latin_letter)).upper_ascii(), :initials))
       proof needs_one_group(chars, at, end)
@@ -96,7 +104,7 @@ fn is_in_word(before: Char, c: Char, after: Char) -> Bool {
 fn can_precede_figure(c: Char) -> Bool {
   not is_letter_or_digit(c)
     and not is_fraction(c)
-    and c is not '.' | ')' | ']' | '}' | '%' | '°' | '²' | '³'
+    and c is not '.' | ')' | ']' | '}' | '%' | '°' | '˚' | '№' | '²' | '³'
 }
 
 // Where initials such as "U.N." or "p.m." end, if some start here.
@@ -116,6 +124,13 @@ fn dotted_initials_end(chars: [Char], start: Int) -> Int? {
 
 fn is_lone_letter(chars: [Char], at: Int) -> Bool {
   is_latin_letter(char_at(chars, at)) and word_end(chars, at) == at + 1
+}
+
+// Whether this is N°, which stands for №.
+fn is_number_sign(chars: [Char], at: Int) -> Bool {
+  char_at(chars, at) is 'N' | 'n'
+    and char_at(chars, at + 1) == '°'
+    and not is_letter_or_digit(char_at(chars, at - 1))
 }
 
 fn may_start_sentence(rest: [Char]) -> Bool {
