@@ -53,3 +53,12 @@ test "a MINUS that came from a hyphen is flagged, since it may be an item in a l
   tab.type("Message", each("needs - 5 cots", "low minus 5"))
   expect tab.count(css("#warnings li")) == 0
 }
+
+test "a character that can't be spoken is flagged in a station's name, and isn't counted" {
+  tab = open_tab("/")
+  tab.type("To station", "Shelter 2 🚑")
+  tab.type("Message", "Send water")
+  expect tab.texts(css("#warnings p"))
+    == ["🚑 in To station can't be spelled on the air, so try other words"]
+  expect tab.texts(css("#count")) == ["2 groups"] and tab.is_visible("group count two")
+}
