@@ -62,3 +62,25 @@ test "a character that can't be spoken is flagged in a station's name, and isn't
     == ["🚑 in To station can't be spelled on the air, so try other words"]
   expect tab.texts(css("#count")) == ["2 groups"] and tab.is_visible("group count two")
 }
+
+test "whichever fields have something that can't be spoken, each is flagged, and nothing else" {
+  set_time_limit(120s)
+  unspeakable = "can't be spelled on the air, so try other words"
+  tab = open_tab("/")
+  var expected = List<Text>()
+  for (field, place) in [
+    ("From station", " in From station"), ("To station", " in To station"), ("Message", ""),
+  ] {
+    (typed, flagged) = each(
+      ("", ""),
+      (if field == "Message" { "water" } else { "Hotel two" }, ""),
+      ("🚑 camp 🚑", "🚑 ×2"),
+      ("вода", "ВОДА"),
+    )
+    tab.type(field, typed)
+    if not flagged.is_empty() { expected.push("{flagged}{place} {unspeakable}") }
+  }
+
+  expect tab.texts(css("#warnings p")) == expected
+  expect tab.count(css("#warnings input, #warnings button")) == 0
+}
