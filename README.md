@@ -46,7 +46,7 @@ so agree on them with the other station.
 - Case and accents are dropped, and U.N. is the initials UN. A single letter is read as an initial.
 - The last dot of U.N. is also a PERIOD if a capital or a digit comes next, even in "U.N. Camp".
 - A character with no spoken name, such as an emoji, is kept, counted and flagged. In a station's name
-  it's kept, but not flagged.
+  it isn't counted, and its flag says which station has it.
 - "Fifteen" and "15" are different groups, in a read-back too.
 - In a read-back, "figures 15" is two groups if the message has FIGURES. "Figures one five" is 15,
   unless the message has all three of those words. The other cues work in the same way.

@@ -63,6 +63,11 @@ pub fn warnings(groups: [Group]) -> List<Warning> {
   found.values()
 }
 
+// Just the warnings for groups that can't be said at all.
+pub fn unspeakable(groups: [Group]) -> List<Warning> {
+  warnings(groups).filter(warning => warning.hazard == :has_no_name)
+}
+
 fn index_sound_alikes(file: Str) -> Map<Text, List<Text>> {
   var index = Map<Text, List<Text>>()
   for line in file.lines() {

@@ -1,29 +1,39 @@
 import ./desk
-import ./hazards { Warning }
+import ./hazards { Warning, unspeakable }
 import ./number_words
 
 pub view WarningList() {
   live warnings = hazards.warnings(desk.groups)
+  live in_from = unspeakable(desk.current.groups_of(desk.current.from))
+  live in_to = unspeakable(desk.current.groups_of(desk.current.to))
+  live has_none = @warnings.is_empty() and @in_from.is_empty() and @in_to.is_empty()
 
-  if desk.groups.is_empty() { return }
+  if desk.groups.is_empty() and @has_none { return }
   <section aria-labelledby="warnings-title">
     <h2 id="warnings-title" class="caption">"Could be misheard"</h2>
-    if @warnings.is_empty() {
+    if @has_none {
       <p class="hint">"No known sound-alikes. Names and unusual words are still worth spelling."</p>
     }
     <ul id="warnings" tabindex="-1">
+      for warning in @in_from key warning.group.text {
+        <WarningRow warning={warning} station="From station"/>
+      }
+      for warning in @in_to key warning.group.text {
+        <WarningRow warning={warning} station="To station"/>
+      }
       for warning in @warnings key warning.group.text { <WarningRow warning={warning}/> }
     </ul>
   </section>
 }
 
-view WarningRow(warning: Warning) {
+view WarningRow(warning: Warning, station: Str? = none) {
   word = warning.group.text
 
   <li>
     <p>
       <mark>{word}</mark>
       if warning.times > 1 { <small class="muted">" ×{warning.times}"</small> }
+      if station is some(label) { " in {label}" }
       " {warning.hazard.warning()}"
     </p>
     if number_words.as_figure(desk.current.text, word) is some(rewrite) {

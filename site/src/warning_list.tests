@@ -63,24 +63,32 @@ test "a character that can't be spoken is flagged in a station's name, and isn't
   expect tab.texts(css("#count")) == ["2 groups"] and tab.is_visible("group count two")
 }
 
+// What's typed in a field, and how it's flagged if it can't be spoken.
+table Entry | typed: Str   | flag: Str? {
+  blank     | ""           | none
+  plain     | "Camp 3"     | none
+  emoji     | "🚑 camp 🚑" | "🚑 ×2"
+  foreign   | "вода"       | "ВОДА"
+}
+
+fn flags(entry: Entry, place: Str) -> List<Text> {
+  flag = entry.flag else return []
+  ["{flag}{place} can't be spelled on the air, so try other words"]
+}
+
 test "whichever fields have something that can't be spoken, each is flagged, and nothing else" {
   set_time_limit(120s)
-  unspeakable = "can't be spelled on the air, so try other words"
   tab = open_tab("/")
-  var expected = List<Text>()
-  for (field, place) in [
-    ("From station", " in From station"), ("To station", " in To station"), ("Message", ""),
-  ] {
-    (typed, flagged) = each(
-      ("", ""),
-      (if field == "Message" { "water" } else { "Hotel two" }, ""),
-      ("🚑 camp 🚑", "🚑 ×2"),
-      ("вода", "ВОДА"),
-    )
-    tab.type(field, typed)
-    if not flagged.is_empty() { expected.push("{flagged}{place} {unspeakable}") }
+  for from in Entry.all {
+    tab.type("From station", "Hotel two {from.typed}")
+    for to in Entry.all {
+      tab.type("To station", to.typed)
+      for text in Entry.all {
+        tab.type("Message", text.typed)
+        expect tab.texts(css("#warnings p"))
+          == flags(from, " in From station") + flags(to, " in To station") + flags(text, "")
+        expect tab.count(css("#warnings input, #warnings button")) == 0
+      }
+    }
   }
-
-  expect tab.texts(css("#warnings p")) == expected
-  expect tab.count(css("#warnings input, #warnings button")) == 0
 }
