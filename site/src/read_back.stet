@@ -24,8 +24,8 @@ pub fn doubts(groups: [Group], sent: [Text]) -> List<Text> {
   var found = List<Text>()
   for at in 0..groups.size {
     size = doubtful_size(groups[at..], sent) else continue
-    words = texts(groups[at..at + size]).join(" ")
-    found.push(words.replace(x_ray.join(" "), "X-RAY").lower_ascii())
+    words = texts(groups[at..at + size]).join(" ").lower_ascii()
+    found.push(words.replace("x dash ray", "x-ray").replace("i spell", "I spell"))
   }
 
   found

@@ -72,11 +72,11 @@ test "a right copy is confirmed even if the message has a cue's word" {
 fn judged(text: Str, read_back: Str) -> Verdict { Message { text, read_back }.verdict() }
 
 test "a figure's last digit may be the word that's spelled next, so that's refused" {
-  doubtful = "figures one five two i spell tango oscar"
+  doubtful = "figures one five two I spell tango oscar"
   expect judged(each("Send 15 to camp", "Send 152 to camp"), "send {doubtful} camp")
     == :refused([doubtful])
   expect judged("5 to camp", "figure five two I spell tango oscar camp")
-    == :refused(["figure five two i spell tango oscar"])
+    == :refused(["figure five two I spell tango oscar"])
   expect judged("Send 15 to camp", "send figures one five to I spell tango oscar camp")
     == :confirmed
   expect judged("Send 15 to camp", "send 15 to camp") == :confirmed
@@ -96,7 +96,7 @@ test "so is every digit that has a sound-alike, after any cue that takes digits"
     ("eight", "ATE"),
     ("nine", "FIVE"),
   )
-  doubtful = "{start} {digit} i spell {voice.aloud(voice.one_by_one(alike)).lower_ascii()}"
+  doubtful = "{start} {digit} {spelling(alike)}"
   next = each("", "camp", "echo I spell echo charlie hotel oscar")
   expect judged("water", "{doubtful} {next}") == :refused([doubtful])
 }
@@ -110,7 +110,7 @@ test "a cue in the singular is refused before two or more characters" {
     == :refused(["figure five one"])
 }
 
-fn spelling(word: Str) -> Text { "I spell {voice.aloud(voice.one_by_one(word))}" }
+fn spelling(word: Str) -> Text { "I spell {voice.aloud(voice.one_by_one(word)).lower_ascii()}" }
 
 test "what has just one meaning isn't refused" {
   (text, read_back) = each(

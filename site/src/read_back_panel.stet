@@ -76,7 +76,9 @@ view HeadingChanges(earlier: Heading) {
 
   <ul id="changes">
     if earlier.number != now.number { <li>"Number was {earlier.number}."</li> }
-    if earlier.precedence != now.precedence { <li>"Precedence was {earlier.precedence.label}."</li> }
+    if earlier.precedence != now.precedence {
+      <li>"Precedence was {earlier.precedence.label}."</li>
+    }
     if earlier.from != now.from { <li>"From station was {quoted(earlier.from)}."</li> }
     if earlier.to != now.to { <li>"To station was {quoted(earlier.to)}."</li> }
   </ul>
@@ -86,7 +88,9 @@ view HeadingChanges(earlier: Heading) {
   </div>
 }
 
-fn quoted(station: Str) -> Text { if station.is_empty() { "blank" } else { "“{station}”" } }
+fn quoted(station: Str) -> Text {
+  if station.is_empty() { "blank" } else { "“{station}”" }
+}
 
 view Doubts(doubts: [Text]) {
   <ul id="doubts">

@@ -50,7 +50,7 @@ test "a read-back that can be taken in two ways is refused, until it's typed as 
   tab.click("Read-back")
   tab.type("What they read back", "send figures one five two I spell tango oscar camp")
   expect tab.texts(css("#verdict")) == ["This read-back can be taken in two ways."]
-  expect tab.texts(css("#doubts li")) == ["“figures one five two i spell tango oscar”"]
+  expect tab.texts(css("#doubts li")) == ["“figures one five two I spell tango oscar”"]
   expect tab.is_visible("Ask what they wrote there, and type it as written, such as “15 to”.")
   expect tab.count(css("#reply, #comparison, .confirmed")) == 0
   tab.click("Log")
