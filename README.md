@@ -26,8 +26,8 @@ the same machine) it opens without a network. It's written in Stet, whose pages 
 
 ## The procedure that it follows
 
-The brief leaves these open. They borrow from radiogram practice, but aren't any one net's standard,
-so agree on them with the other station.
+This is the agreed procedure. It borrows from radiogram practice, but isn't any one net's standard, so
+the other station has to know it too.
 
 - Only the text is counted, and not the number, the precedence or the stations.
 - A number may be used again, since nets restart them. There's a warning beside Number, which blocks
@@ -44,7 +44,8 @@ so agree on them with the other station.
 - A lone N or n with º or ° straight after it is the one group NUMBER, and so is №. Any other degree
   sign is DEGREES, as in "45°N", or after the N of "45N" or "U.N".
 - Case and accents are dropped, and U.N. is the initials UN. A single letter is read as an initial.
-- The last dot of U.N. is also a PERIOD if a capital or a digit comes next, even in "U.N. Camp".
+- The last dot of U.N. is also a PERIOD if a capital or a digit comes next, even in "U.N. Camp" or
+  "U.S. Army".
 - A character with no spoken name, such as an emoji, is kept, counted and flagged. In a station's name
   it isn't counted, and its flag says which station has it.
 - "Fifteen" and "15" are different groups, in a read-back too.
@@ -54,7 +55,8 @@ so agree on them with the other station.
   they spell that word or a listed sound-alike of it. Otherwise they're one more group, so a name
   that was typed by ear has to be deleted once it's spelled differently.
 - A read-back that can be taken in two ways is refused. It gets neither a confirmation nor a
-  correction, and the page quotes the doubtful words and asks for them as written. There are two kinds:
+  correction, and the log says "Read-back unclear". The page quotes the doubtful words, and asks for
+  them as written. This goes for a saved read-back too. There are two kinds:
   - "Figure" or "initial", in the singular, is followed by the names of two or more characters.
     "Figure five seven" could be 57 or 5 SEVEN.
   - A character named after a cue comes straight before "I spell", and is a listed sound-alike of the
@@ -89,8 +91,8 @@ states the count just before the first break, that just that many lines come bef
 that each gives the listener exactly its own group (`script.stet`). A correction is proved to end with
 that count too. Of splitting the text, only a least number is proved (`grouping.stet`): a group for
 each stretch between spaces or symbols, and for each such symbol. That leaves out `. , : / - '`, which
-can be inside a group, and the sign in N°. The exact groups are only tested, and so are the names of the marks and the
-tidying of characters that comes first.
+can be inside a group, and the sign in N°. The exact groups are only tested, and so are the names of
+the marks and the tidying of characters that comes first.
 
 **Figures are read digit by digit.** It's proved that nothing with a digit from 0 to 9 in it can be
 said as a word, whatever the operator chooses, that such a group is a cue and then each of its
@@ -111,22 +113,25 @@ a library's comparison, which is checked on every call, and if it's wrong the wh
 
 **A copy is confirmed only if it's the message.** It's proved that a confirmed read-back says the
 message's groups in order, with nothing left over but cues and a word that's then spelled
-(`message.stet`; `transcript.stet` says how a group may be typed). It's proved that a read-back gives no
-verdict under another heading than its own, and that changing the heading leaves it with its own. Under
-its own, it's proved that one which splits into the message's own groups is always confirmed, that one
-in which doubtful words are found is refused, and that any other is confirmed or gets a correction,
-unless either text is blank. These
-proofs start from the split text, and trust the lists of sound-alikes and of letters' names. Finding
-the doubtful words is only tested, and where a read-back with cues could be cut in two ways, the proofs
-allow either. So it's only tested that "figure five seven" is refused, that "figures five zero" is 50
-and not 5 ZERO, and that a right copy is confirmed when it's typed with its cues.
+(`message.stet`; `transcript.stet` says how a group may be typed). It's proved that one which splits
+into the message's own groups is confirmed when it's typed or kept, that one in which doubtful words
+are found is refused, and that any other is confirmed or gets a correction. None of them gets a
+verdict if either text is blank, or under another heading than its own, and it's proved that a new
+heading leaves a read-back with its old one. That the page's fields and buttons go through those
+rules, and that the heading is saved, is only tested.
+
+These proofs start from the split text, and trust the lists of sound-alikes and of letters' names.
+Finding the doubtful words is only tested, and where a read-back with cues could be cut in two ways,
+the proofs allow either. So it's only tested that "figure five seven" is refused, that "figures five
+zero" is 50 and not 5 ZERO, and that a right copy is confirmed when it's typed with its cues.
 
 It's proved that a new number for the log isn't one that it has, unless all 9,999 are taken. That
 rewriting a number word changes no other group is checked on every call.
 
-All else is only tested: the sound-alikes, the rest of the log, and everything that the page draws,
-including that it passes these rules the open message. Sound-alikes come from an English list,
-`sound_alikes.txt`, which can't be complete, and initials are a guess that the operator can overrule.
+All else is only tested: the sound-alikes and other flags, the warning on a shared number, the rest of
+the log, and everything that the page draws, including that it passes these rules the open message.
+Sound-alikes come from an English list, `sound_alikes.txt`, which can't be complete, and initials are
+a guess that the operator can overrule.
 `test/offline.mjs` opens the built page in Chromium, and then reopens it with the server stalled and
 with it gone. No other browser has been tried, and printing has no test.
 
