@@ -13,7 +13,11 @@ const cue_words: List<Text> = [
 ]
 
 pub type Hazard =
-  sounds_like(List<Text>) | sounds_like_cue | names_character(Char) | has_no_name | may_be_dash
+  | sounds_like(List<Text>)
+  | sounds_like_cue
+  | names_character(Char)
+  | has_no_name
+  | may_be_dash
 
 pub fn Hazard.warning(self) -> Text {
   match self {

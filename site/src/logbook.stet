@@ -25,8 +25,9 @@ expect next_number([1, 9999, 3]) == 2
 // Whether another message has the same number as this one, and is from the same station.
 pub fn shares_number(entries: Map<Text, Entry>, id: Text) -> Bool {
   own = entries.get(id)?.message else return false
-  entries.any((other_id, other) =>
-    other_id != id
+  entries.any(
+    (other_id, other) => other_id != id
       and other.message.number == own.number
-      and unicode.name_key(other.message.from) == unicode.name_key(own.from))
+      and unicode.name_key(other.message.from) == unicode.name_key(own.from)
+  )
 }

@@ -60,6 +60,7 @@ pub fn Message.with_read_back(self, read_back: Text) -> Message {
   claim if not sent.is_empty() and texts(grouping.split(read_back)) == sent {
     result.verdict() == :confirmed
   }
+
   claim result.heading() == @heading() and result.typed_under() == @heading()
 
   Message { ..self, read_back, read_back_heading: @heading() }
@@ -87,7 +88,11 @@ fn Message.as_read(self, group: Group) -> Group {
 }
 
 pub type Verdict =
-  unchecked | other_heading(Heading) | refused(doubts: List<Text>) | confirmed | differs(List<Fix>)
+  | unchecked
+  | other_heading(Heading)
+  | refused(doubts: List<Text>)
+  | confirmed
+  | differs(List<Fix>)
 
 pub fn Message.verdict(self) -> Verdict {
   spec sent = texts(@groups())

@@ -110,7 +110,9 @@ test "a cue in the singular is refused before two or more characters" {
     == :refused(["figure five one"])
 }
 
-fn spelling(word: Str) -> Text { "I spell {voice.aloud(voice.one_by_one(word)).lower_ascii()}" }
+fn spelling(word: Str) -> Text {
+  "I spell {voice.aloud(voice.one_by_one(word)).lower_ascii()}"
+}
 
 test "what has just one meaning isn't refused" {
   (text, read_back) = each(
