@@ -9,6 +9,13 @@ misheard, writes the exact script to read aloud, and turns a wrong read-back int
 It's a web page with no server. Messages stay in the browser, and after one visit (over HTTPS, or on
 the same machine) it opens without a network. It's written in Stet, whose pages are experimental.
 
+## Open questions
+
+- A message that's passed on from a blank From station has no "relayed from" line, just as a blank
+  station isn't called. Should it say "relayed from" with no name?
+- In the copy `U.N. __ Camp`, the dot isn't a PERIOD, though it is in "U.N. Camp". What comes next was
+  missed, and a PERIOD that wasn't sent would leave a missed group out of the request. Is that wanted?
+
 ## Using it
 
 1. **Type the message.** Each group gets a numbered box. Sound-alikes are highlighted and spelled.
@@ -17,7 +24,15 @@ the same machine) it opens without a network. It's written in Stet, whose pages 
 3. **Type their read-back,** as written ("200 cots.") or as said ("figures two zero zero cots
    period"). Read out the correction, and edit the read-back to what they say next, until it matches.
 
-"Log" lists the saved messages. While it's empty, the page shows an example.
+To copy another station's message, press "Take a message".
+
+1. **Type their heading, their group count and your copy.** Type `__` where you missed something, or
+   press "Mark a gap".
+2. **Read the script.** It asks for what's missing, and once nothing is, it reads the message back.
+3. **Press "They confirmed it".** The message is then received, and "Pass it on" makes it one of yours.
+
+"Log" lists the saved messages, with their direction and both stations. While it's empty, the page
+shows an example.
 
     stet run --watch    # serves the page, and needs Node 22.15 or later
     stet test           # a few of the tests need Chromium, and --scripts also tries it offline
@@ -79,6 +94,51 @@ the other station has to know it too.
   their copy as it then stands.
 - The whole text is said again if the copies have nothing in common, or if there are more than three
   fixes and that's shorter.
+
+### Taking a message
+
+- An incoming message's number and count start blank. Each is from 1 to 9999, and takes effect on Enter
+  or on leaving its field.
+- "New message" and "Take a message" both take the open message's stations, swapped if it goes the
+  other way. Neither takes the example's. "Take a message" stays on an incoming message that has
+  nothing but its stations.
+- Incoming numbers never affect the next outgoing one. The warning on a shared number covers both
+  directions, and a blank number is shared with nothing.
+- The copy is typed as written, so no word is taken for a cue. It's split and flagged like any message,
+  but there's no offer to rewrite a number word, since the words are the other station's.
+- The box of a repeated word, figure or mark shows which one it is, such as "2nd". That counts from the
+  start of the copy as it stands, as a correction does.
+- In a copy, two or more underscores in a row are a gap. It hides one group or more, parts groups as a
+  space does, and is never counted. Gaps with no group between them are one. Boxes are numbered only
+  up to the first gap. An outgoing message has no gaps.
+- The script calls the sender, and ends with "over". In between comes the first of these that applies:
+  1. The number or the count is blank: "say again message number", "say again group count", or both.
+  2. The copy is empty, or has gaps that their count leaves no room for: "say again the whole text".
+  3. It has gaps: a request for every group that a gap could hide, given their count, and for no other.
+     Each unbroken run is a line, such as "say again groups two through one three".
+  4. Otherwise: "I read back", the number, the precedence, the copy's own count, and its groups between
+     two breaks. If the counts differ, the page shows both.
+- "They confirmed it" needs a number, no gap, and counts that agree. It belongs to the heading, to the
+  letter, and to the count and the groups as they then stand, but not to how words are read. While any
+  of those differs, or there's a gap, the message isn't received and the page says why. The operator
+  can put them back, withdraw the confirmation, or confirm the message as it now is.
+- The log says "Received", "To read back" if the message could be confirmed, or else "Incomplete".
+
+### Passing it on
+
+- "Pass it on" opens a new outgoing message with a received one's text, precedence and word choices,
+  under the next number. It's from the station that received it, with no To station and no read-back.
+- While its groups are those that were received, its script says "relayed from" and the sender's name
+  just before the count. Otherwise that line is left out, and the page says that the text was altered.
+  A character in that name that can't be spoken is flagged, as in any station's.
+- Changing or deleting either message doesn't touch the other.
+
+### What must always hold
+
+- A message is never shown as received, or passed on, unless it has no gap, has their count, and is
+  just what they confirmed.
+- If their count and all that was copied are right, a request for groups names every group that was
+  missed.
 
 ## The rules, and what's proved
 
