@@ -73,14 +73,14 @@ pub fn Message.is_unused(self) -> Bool {
 
 // The groups of any part of this message, each of the kind that it's to be read as.
 pub fn Message.groups_of(self, typed: Str) -> List<Group> {
-  grouping.split(typed).map(group => @as_read(group))
+  grouping.split(typed).map(group => as_read(group, @readings))
 }
 
-fn Message.as_read(self, group: Group) -> Group {
+pub fn as_read(group: Group, readings: Map<Text, Kind>) -> Group {
   // How a group is read has no effect on what's sent.
   claim result.text == group.text
 
-  if group.is_letters() and @readings.get(group.text) is some(kind) {
+  if group.is_letters() and readings.get(group.text) is some(kind) {
     Group(group.text, kind)
   } else {
     hazards.with_care(group)

@@ -26,7 +26,7 @@ fn character_for(word: Str) -> Text {
 
 fn characters_for(words: [Str]) -> Text { words.map(word => character_for(word)).join("") }
 
-fn number_for(words: [Str]) -> Int { characters_for(words).to_int() else panic("not a number") }
+pub fn number_for(words: [Str]) -> Int { characters_for(words).to_int() else panic("not a number") }
 
 fn group_for(words: [Str]) -> Text? {
   match words {

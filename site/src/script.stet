@@ -1,6 +1,6 @@
 // The whole script for sending a message, from the call to "over".
 import ./group { Group }
-import ./message { Message }
+import ./message { Message, Number, Precedence }
 import ./voice { Cue, Spoken, conveys, one_by_one, speak, spells }
 
 pub type Role = procedure | count | group(number: Int)
@@ -14,7 +14,7 @@ pub spec fn states_count(line: Line, count: Int) -> Bool {
   line.parts.first() == some(:cue(:group_count)) and spells(line.parts[1..], "{count}")
 }
 
-spec fn is_break(parts: [Spoken]) -> Bool { parts == [Spoken.cue(:text_break)] }
+pub spec fn is_break(parts: [Spoken]) -> Bool { parts == [Spoken.cue(:text_break)] }
 
 pub fn for_message(message: Message, groups: [Group]) -> List<Line> {
   // The count is stated once, and is the number of groups that the script goes on to read.
@@ -65,18 +65,29 @@ pub fn procedure(parts: List<Spoken>) -> Line { Line { role: :procedure, parts }
 
 pub fn cues(said: [Cue]) -> Line { procedure(said.map(cue => Spoken.cue(cue))) }
 
-// A station that's left blank isn't called.
 fn heading(message: Message) -> List<List<Spoken>> {
   claim every parts in result { not is_break(parts) }
 
-  called = call_sign(message.groups_of(message.to))
-  caller = call_sign(message.groups_of(message.from))
+  call(message.groups_of(message.to), message.groups_of(message.from))
+    + number_and_precedence(message.number, message.precedence)
+}
+
+// A station that's left blank isn't called.
+pub fn call(their_name: [Group], own_name: [Group]) -> List<List<Spoken>> {
+  claim every parts in result { not is_break(parts) }
+
+  called = call_sign(their_name)
+  caller = call_sign(own_name)
   var lines = List<List<Spoken>>()
   if not called.is_empty() { lines.push(called) }
   if not caller.is_empty() { lines.push([Spoken.cue(:this_is)] + caller) }
-  lines.push([Spoken.cue(:message_number)] + one_by_one("{message.number}"))
-  lines.push([:cue(message.precedence.cue)])
   lines
+}
+
+pub fn number_and_precedence(number: Number, precedence: Precedence) -> List<List<Spoken>> {
+  claim every parts in result { not is_break(parts) }
+
+  [[Spoken.cue(:message_number)] + one_by_one("{number}"), [:cue(precedence.cue)]]
 }
 
 fn call_sign(groups: [Group]) -> List<Spoken> {

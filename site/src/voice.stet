@@ -29,6 +29,14 @@ pub table Cue    | phrase: Str {
   insert         | "insert"
   strike         | "strike"
   say_again      | "I say again the whole text"
+  ask_number     | "say again message number"
+  ask_count      | "say again group count"
+  ask_text       | "say again the whole text"
+  ask_group      | "say again group"
+  ask_groups     | "say again groups"
+  through        | "through"
+  i_read_back    | "I read back"
+  over           | "over"
 }
 
 // Something that's said whole.

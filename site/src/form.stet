@@ -1,0 +1,21 @@
+// What the operator fills in for any message, whichever way it goes.
+import json { Json }
+import ./group { Group, Kind }
+import ./grouping
+import ./message { Number, Precedence, as_read }
+
+pub data Form {
+  number: Number? = none,
+  precedence: Precedence = :routine,
+  from: Text = "",
+  to: Text = "",
+  text: Text = "",
+  readings: Map<Text, Kind> = Map(),
+}
+
+pub Form is Json
+
+// The groups of a station's name, each of the kind that it's to be read as.
+pub fn Form.name_of(self, station: Str) -> List<Group> {
+  grouping.split(station).map(group => as_read(group, @readings))
+}

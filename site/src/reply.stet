@@ -1,0 +1,57 @@
+// What's said to a station whose message is being copied: a request for what's missing, or else a
+// read-back.
+import ./gaps { Piece, groups_in, has_gap }
+import ./group { Group }
+import ./incoming { Incoming }
+import ./message { Number, Precedence }
+import ./requests { Run }
+import ./script { Line, count_line, cues, group_lines, is_break, procedure, states_count }
+import ./voice { Spoken, conveys, one_by_one }
+
+pub fn for_copy(taken: Incoming, pieces: [Piece]) -> List<Line> {
+  form = taken.form
+  call = script.call(form.name_of(form.from), form.name_of(form.to)).map(procedure)
+  call + body(taken, pieces) + [cues([:over])]
+}
+
+fn body(taken: Incoming, pieces: [Piece]) -> List<Line> {
+  // With a number and a count, gaps that fit get the request for their runs, and nothing else.
+  claim if taken.form.number is not none
+      and taken.count is some(count)
+      and has_gap(pieces)
+      and pieces.size <= count {
+    result == requests.for_gaps(pieces, count).map(ask_for)
+  }
+
+  (some(number), some(count)) = (taken.form.number, taken.count) else return ask_for_blanks(taken)
+  if pieces.is_empty() or (has_gap(pieces) and pieces.size > count) { return [cues([:ask_text])] }
+  if has_gap(pieces) { return requests.for_gaps(pieces, count).map(ask_for) }
+  read_back(number, taken.form.precedence, groups_in(pieces))
+}
+
+fn ask_for_blanks(taken: Incoming) -> List<Line> {
+  var lines = List<Line>()
+  if taken.form.number is none { lines.push(cues([:ask_number])) }
+  if taken.count is none { lines.push(cues([:ask_count])) }
+  lines
+}
+
+fn ask_for(run: Run) -> Line {
+  first = one_by_one("{run.first}")
+  if run.first == run.last { return procedure([Spoken.cue(:ask_group)] + first) }
+  last = one_by_one("{run.last}")
+  procedure([Spoken.cue(:ask_groups)] + first + [Spoken.cue(:through)] + last)
+}
+
+fn read_back(number: Number, precedence: Precedence, groups: [Group]) -> List<Line> {
+  // The count that's read back is the number of groups between the breaks, whatever theirs is.
+  claim result.size == groups.size + 6 and states_count(result[3], groups.size)
+  claim is_break(result[4].parts) and is_break(result[result.size - 1].parts)
+  claim every i, group in groups { conveys(result[5 + i].parts, group.text) }
+
+  opening = [cues([:i_read_back])] + script.number_and_precedence(number, precedence).map(procedure)
+  opening
+    + [count_line(groups.size), cues([:text_break])]
+    + group_lines(groups, 0)
+    + [cues([:text_break])]
+}
