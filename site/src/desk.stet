@@ -3,10 +3,14 @@ import page
 import storage
 import widgets/toasts
 import ./example
+import ./form { Form }
+import ./gaps
 import ./group { Kind }
 import ./logbook { Entry }
-import ./message { Heading, Message, Number, Precedence }
+import ./message { Message, Number, Precedence }
+import ./reply
 import ./script
+import ./traffic { Stations, Traffic }
 
 live log = storage.records<Entry>("messages")
 
@@ -30,17 +34,21 @@ var example_id = page.uuid()
 // Fields are keyed by this, since a browser keeps a field's focus and its undo history.
 pub live current_id: Text = @open_id else @example_id
 
-pub live current: Message = if @open_id is some(id) {
-  @entries[id].message
+pub live current: Traffic = if @open_id is some(id) {
+  @entries[id].traffic
 } else {
-  example.request
+  :outgoing(example.request)
 }
 
-pub live heading = @current.heading()
+pub live form = @current.form()
 pub live shares_number = logbook.shares_number(@entries, @current_id)
-pub live groups = @current.groups()
-pub live lines = script.for_message(@current, @groups)
-pub live verdict = @current.verdict()
+pub live pieces = @current.pieces()
+pub live groups = gaps.groups_in(@pieces)
+
+pub live lines = match @current {
+  :outgoing(sent) => script.for_message(sent, @groups)
+  :incoming(taken) => reply.for_copy(taken, @pieces)
+}
 
 // Without this, a message that's started in another tab would take the place of the one on screen.
 task hold_open_message {
@@ -51,52 +59,57 @@ task hold_open_message {
 
 pub fn open(id: Text) { @chosen.set(id) }
 
-pub fn set_number(number: Number) { set_heading(Heading { ..@heading, number }) }
+pub fn set_number(number: Number?) { fill_in(Form { ..@form, number }) }
 
-pub fn set_precedence(precedence: Precedence) { set_heading(Heading { ..@heading, precedence }) }
+pub fn set_precedence(precedence: Precedence) { fill_in(Form { ..@form, precedence }) }
 
-pub fn set_from(from: Text) { set_heading(Heading { ..@heading, from }) }
+pub fn set_from(from: Text) { fill_in(Form { ..@form, from }) }
 
-pub fn set_to(to: Text) { set_heading(Heading { ..@heading, to }) }
+pub fn set_to(to: Text) { fill_in(Form { ..@form, to }) }
 
-fn set_heading(changed: Heading) { save(@current.with_heading(changed)) }
-
-pub fn set_text(text: Text) { save(Message { ..@current, text }) }
-
-pub fn set_read_back(read_back: Text) { save(@current.with_read_back(read_back)) }
+pub fn set_text(text: Text) { fill_in(Form { ..@form, text }) }
 
 pub fn set_reading(word: Text, kind: Kind) {
-  var changed = copy @current
+  var changed = copy @form
   changed.readings[word] = kind
-  save(changed)
+  fill_in(changed)
+}
+
+fn fill_in(changed: Form) { save(@current.with_form(changed)) }
+
+pub fn set_read_back(read_back: Text) {
+  if @current is :outgoing(sent) { save(:outgoing(sent.with_read_back(read_back))) }
 }
 
 // A new message is between the same stations as the open one. If that's unused, it will do.
 pub fn start_message() {
-  if @open_id is none {
-    add(page.uuid(), Message {})
-  } else if not @current.is_unused() {
-    number = logbook.next_number(@entries.values().map(entry => entry.message.number))
-    add(page.uuid(), Message { number, from: @current.from, to: @current.to })
-  }
+  if @open_id is not none and @current is :outgoing(sent) and sent.is_unused() { return }
+  Stations { own, other } = open_stations()
+  add(page.uuid(), :outgoing(Message { number: next_number(), from: own, to: other }))
 }
+
+// The example's stations aren't the operator's.
+fn open_stations() -> Stations {
+  if @open_id is none { Stations {} } else { @current.stations() }
+}
+
+fn next_number() -> Number { logbook.next_number(logbook.own_numbers(@entries)) }
 
 pub action delete(id: Text) {
   overlap if running
 
   entry = copy @entries.get(id) else return
   @log.remove(id)
-  if await toasts.show_with_button("Message {entry.message.number} deleted.", "Undo") {
-    @log.set(id, entry)
-  }
+  name = entry.traffic.form().number.map(number => "Message {number}") else "Unnumbered message"
+  if await toasts.show_with_button("{name} deleted.", "Undo") { @log.set(id, entry) }
 }
 
-fn save(changed: Message) {
+fn save(changed: Traffic) {
   id = @open_id else return add(replace(edit @example_id, page.uuid()), changed)
-  @log.change(id, entry => entry.message = changed)
+  @log.change(id, entry => entry.traffic = changed)
 }
 
-fn add(id: Text, fresh: Message) {
-  @log.set(id, Entry { started: Clock.now(), message: fresh })
+fn add(id: Text, fresh: Traffic) {
+  @log.set(id, Entry { started: Clock.now(), traffic: fresh })
   open(id)
 }

@@ -4,13 +4,16 @@ import locale
 import extra/data_table { DataTable, column }
 import widgets/dialog
 import ./desk
+import ./gaps
 import ./logbook { Entry }
 import ./message { Verdict }
 
 data Row {
   id: Text,
-  number: Int,
+  number: Int?,
   text: Text,
+  direction: Text,
+  from: Text,
   to: Text,
   precedence: Text,
   groups: Int,
@@ -29,15 +32,22 @@ table status_of(verdict: Verdict) -> Str {
 }
 
 fn row_for(id: Text, entry: Entry) -> Row {
-  sent = entry.message
+  form = entry.traffic.form()
+  (direction, status) = match entry.traffic {
+    :outgoing(sent) => ("Outgoing", status_of(sent.verdict()))
+    :incoming(_) => ("Incoming", "Incomplete")
+  }
+
   Row {
     id,
-    number: sent.number,
-    text: if sent.text.is_blank() { "(no text yet)" } else { sent.text },
-    to: sent.to,
-    precedence: sent.precedence.label,
-    groups: sent.groups().size,
-    status: status_of(sent.verdict()),
+    number: form.number,
+    text: if form.text.is_blank() { "(no text yet)" } else { form.text },
+    direction,
+    from: form.from,
+    to: form.to,
+    precedence: form.precedence.label,
+    groups: gaps.groups_in(entry.traffic.pieces()).size,
+    status,
     started: entry.started,
   }
 }
@@ -47,6 +57,8 @@ pub view LogDialog(on.close) {
   live columns = [
     column("text", "Message"),
     column("number", "No.", numeric: true),
+    column("direction", "Direction"),
+    column("from", "From"),
     column("to", "To"),
     column("precedence", "Precedence"),
     column("groups", "Groups", numeric: true),
@@ -102,7 +114,9 @@ view Status(status: Str) {
 view DeleteButton(row: Row) {
   <button
     class="ghost icon"
-    aria-label="Delete message {row.number}"
+    aria-label={
+      row.number.map(number => "Delete message {number}") else "Delete unnumbered message"
+    }
     on.click={desk.delete(row.id)}
   >
     <Icon name={icons.trash}/>

@@ -6,6 +6,7 @@ test "the log lists messages newest first, and opens one" {
   tab = open_tab("/")
   for (text, heard) in [("water", "water"), ("15 cots, now", "50 cots"), ("fuel low", "")] {
     tab.click("New message")
+    tab.type("From station", "Camp")
     tab.type("To station", "Base")
     tab.type("Message", text)
     tab.click("Read-back")
@@ -14,10 +15,10 @@ test "the log lists messages newest first, and opens one" {
   }
 
   tab.click("Log")
-  expect tab.texts(css("tbody td:nth-child(-n+6)")).chunks(6).map(cells => cells.join("|")) == [
-    "fuel low|3|Base|Routine|2|Not read back",
-    "15 cots, now|2|Base|Routine|4|Needs correction",
-    "water|1|Base|Routine|1|Confirmed",
+  expect tab.texts(css("tbody td:nth-child(-n+8)")).chunks(8).map(cells => cells.join("|")) == [
+    "fuel low|3|Outgoing|Camp|Base|Routine|2|Not read back",
+    "15 cots, now|2|Outgoing|Camp|Base|Routine|4|Needs correction",
+    "water|1|Outgoing|Camp|Base|Routine|1|Confirmed",
   ]
 
   tab.click("15 cots, now")
@@ -80,4 +81,38 @@ test "a number that Undo brings back into use is warned of, in both messages" {
   tab.type(field, other)
   tab.focus("Message")
   expect tab.count(css("#number-warning")) == 0
+}
+
+// This is how a message was saved when the page only sent them.
+fn saved_earlier(number: Int, heard: Str, heard_by: Str) -> Text {
+  heading = `"number":` + "{number}" + `,"precedence":"welfare","from":"Camp","to":`
+  `{"started":"2027-01-0`
+    + "{number}"
+    + `T08:00:00.000Z","message":{`
+    + heading
+    + `"Base","text":"bay__2","readings":{"BAY":"spelled"},"read_back":"`
+    + heard
+    + `","read_back_heading":{`
+    + heading
+    + "\"{heard_by}\"}}}"
+}
+
+test "messages that were saved earlier are outgoing, and keep their status" {
+  set_time_limit(120s)
+  tab = open_tab("/")
+  tab.store_file("messages/a", saved_earlier(1, "", "Base").bytes)
+  tab.store_file("messages/b", saved_earlier(2, "bay", "Base").bytes)
+  tab.store_file("messages/c", saved_earlier(3, "bay__2", "Gym").bytes)
+  tab.store_file("messages/d", saved_earlier(4, "bay__2", "Base").bytes)
+  tab.reload()
+  tab.type("Message", "Bay__2")
+  tab.reload()
+  expect tab.texts(css("#groups .kind"))[0] == "spelled"
+  tab.click("Log")
+  expect tab.texts(css("tbody td:nth-child(-n+8)")).chunks(8).map(cells => cells.join("|")) == [
+    "bay__2|4|Outgoing|Camp|Base|Welfare|4|Confirmed",
+    "bay__2|3|Outgoing|Camp|Base|Welfare|4|Heading changed",
+    "bay__2|2|Outgoing|Camp|Base|Welfare|4|Needs correction",
+    "Bay__2|1|Outgoing|Camp|Base|Welfare|4|Not read back",
+  ]
 }

@@ -2,11 +2,30 @@
 import json { Json }
 import unicode
 import ./message { Message, Number }
+import ./traffic { Traffic }
 
-pub data Entry { started: Moment, message: Message }
-pub Entry is Json
+pub data Entry { started: Moment, traffic: Traffic }
 
-// One more than the highest number in the log. Past the last number, it's the lowest that's free.
+pub Entry is Json {
+  is_saved = true
+  version = 2
+  fn upgrade(take old: EntryV1) -> Entry {
+    Entry { started: old.started, traffic: :outgoing(old.message) }
+  }
+}
+
+// This is how a message was saved when the page only sent them.
+data EntryV1 { started: Moment, message: Message }
+pub EntryV1 is Json
+
+// Other stations number their own messages, so only the outgoing ones count.
+pub fn own_numbers(entries: Map<Text, Entry>) -> List<Number> {
+  entries.values().filter_map(entry => {
+    if entry.traffic is :outgoing(sent) { sent.number } else { none }
+  })
+}
+
+// One more than the highest number that's used. Past the last number, it's the lowest that's free.
 pub fn next_number(used: [Number]) -> Number {
   claim used.has(result) == every number: Number { used.has(number) }
 
@@ -24,10 +43,11 @@ expect next_number([1, 9999, 3]) == 2
 
 // Whether another message has the same number as this one, and is from the same station.
 pub fn shares_number(entries: Map<Text, Entry>, id: Text) -> Bool {
-  own = entries.get(id)?.message else return false
-  entries.any(
-    (other_id, other) => other_id != id
-      and other.message.number == own.number
-      and unicode.name_key(other.message.from) == unicode.name_key(own.from)
-  )
+  own = entries.get(id)?.traffic.form() else return false
+  own.number is not none and entries.any((other_id, entry) => {
+    other = entry.traffic.form()
+    other_id != id
+      and other.number == own.number
+      and unicode.name_key(other.from) == unicode.name_key(own.from)
+  })
 }

@@ -6,22 +6,24 @@ pub view MessageForm() {
   <div class="heading">
     <label>
       <span class="caption">"Number"</span>
-      <input
-        inputmode="numeric"
-        aria-describedby={if desk.shares_number { "number-warning" } else { none }}
-        value={desk.current.number}
-        on.change={desk.set_number(value)}
-      />
+      if desk.current is :outgoing(sent) {
+        <input
+          inputmode="numeric"
+          aria-describedby={if desk.shares_number { "number-warning" } else { none }}
+          value={sent.number}
+          on.change={desk.set_number(value)}
+        />
+      }
     </label>
-    if desk.shares_number {
+    if desk.shares_number and desk.form.number is some(number) {
       <p id="number-warning" role="alert" class="warning">
         <Icon name={icons.triangle_alert}/>
-        "Another saved message from this station is also number {desk.current.number}."
+        "Another saved message from this station is also number {number}."
       </p>
     }
     <label>
       <span class="caption">"Precedence"</span>
-      <select value={desk.current.precedence} on.change={desk.set_precedence(value)}>
+      <select value={desk.form.precedence} on.change={desk.set_precedence(value)}>
         for precedence in Precedence.all {
           <option value={precedence.name}>{precedence.label}</option>
         }
@@ -32,7 +34,7 @@ pub view MessageForm() {
       <input
         placeholder="Your call sign"
         spellcheck="false"
-        value={desk.current.from}
+        value={desk.form.from}
         on.input={desk.set_from(value)}
       />
     </label>
@@ -41,7 +43,7 @@ pub view MessageForm() {
       <input
         placeholder="Their call sign"
         spellcheck="false"
-        value={desk.current.to}
+        value={desk.form.to}
         on.input={desk.set_to(value)}
       />
     </label>
@@ -51,7 +53,7 @@ pub view MessageForm() {
     <textarea
       id="message"
       placeholder="What's needed, how much, and where?"
-      value={desk.current.text}
+      value={desk.form.text}
       on.input={desk.set_text(value)}
     ></textarea>
   </label>

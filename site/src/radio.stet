@@ -2,6 +2,7 @@
 import icons { Icon }
 import widgets/tabs
 import ./desk
+import ./message { Message }
 import ./prompter { Prompter, PrompterButton }
 import ./read_back_panel { ReadBackPanel }
 import ./spoken_lines { CopyButton, SpokenLines }
@@ -18,39 +19,48 @@ pub view Radio() {
   task follow_open_message {
     restart on desk.open_id
 
-    @step = if desk.current.read_back.is_empty() { :send } else { :check }
+    has_read_back = desk.current is :outgoing(sent) and not sent.read_back.is_empty()
+    @step = if has_read_back { :check } else { :send }
   }
 
   fn ask_for_read_back() {
+    if desk.current is :incoming(_) { return }
     @step = :check
     Window.focus("read-back")
   }
 
   <section class="radio dark" aria-label="On the air">
-    <tabs.Tabs
-      id="steps"
-      class="steps"
-      aria-label="Steps"
-      items={Step.all}
-      selected={@step}
-      on.select={@step = value}
-    >
-      view label(item) {
-        <Icon name={if item == :send { icons.mic } else { icons.ear }}/>
-        {item.label}
-      }
-    </tabs.Tabs>
-    <tabs.Panel id="steps" class="panel" key={@step}>
-      if desk.groups.is_empty() {
-        <p class="empty">"Type a message, and the words to say will appear here."</p>
-      } else if @step == :send {
-        <ScriptPanel/>
-      } else {
-        <ReadBackPanel key={desk.current_id}/>
-      }
-    </tabs.Panel>
+    match desk.current {
+      :outgoing(sent) => <Sending sent={sent} step={edit @step}/>
+      :incoming(_) => <div class="panel"><ScriptPanel/></div>
+    }
   </section>
   <Prompter on.finish={ask_for_read_back()}/>
+}
+
+view Sending(sent: Message, edit step: Step) {
+  <tabs.Tabs
+    id="steps"
+    class="steps"
+    aria-label="Steps"
+    items={Step.all}
+    selected={@step}
+    on.select={@step = value}
+  >
+    view label(item) {
+      <Icon name={if item == :send { icons.mic } else { icons.ear }}/>
+      {item.label}
+    }
+  </tabs.Tabs>
+  <tabs.Panel id="steps" class="panel" key={@step}>
+    if desk.groups.is_empty() {
+      <p class="empty">"Type a message, and the words to say will appear here."</p>
+    } else if @step == :send {
+      <ScriptPanel/>
+    } else {
+      <ReadBackPanel sent={sent} key={desk.current_id}/>
+    }
+  </tabs.Panel>
 }
 
 view ScriptPanel() {

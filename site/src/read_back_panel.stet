@@ -3,11 +3,13 @@ import ./correction
 import ./desk
 import ./example
 import ./fixes { Fix }
-import ./message { Heading }
+import ./message { Heading, Message, Verdict }
 import ./prompter { PrompterButton }
 import ./spoken_lines { CopyButton, SpokenLines }
 
-pub view ReadBackPanel() {
+pub view ReadBackPanel(sent: Message) {
+  live verdict = sent.verdict()
+
   <label>
     <span class="caption">"What they read back"</span>
     <textarea
@@ -15,22 +17,24 @@ pub view ReadBackPanel() {
       spellcheck="false"
       autocapitalize="off"
       autocorrect="off"
-      value={desk.current.read_back}
+      value={sent.read_back}
       on.input={desk.set_read_back(value)}
     ></textarea>
   </label>
-  <p id="verdict" role="status" class.confirmed={desk.verdict == :confirmed}><Summary/></p>
-  match desk.verdict {
+  <p id="verdict" role="status" class.confirmed={@verdict == :confirmed}>
+    <Summary verdict={@verdict}/>
+  </p>
+  match @verdict {
     :unchecked => <Instructions/>
-    :other_heading(earlier) => <HeadingChanges earlier={earlier}/>
+    :other_heading(earlier) => <HeadingChanges earlier={earlier} typed={sent.read_back}/>
     :refused(doubts) => <Doubts doubts={doubts}/>
     :confirmed => <SpokenLines id="reply" lines={correction.confirmation}/>
     :differs(found) => <Differences found={found}/>
   }
 }
 
-view Summary() {
-  match desk.verdict {
+view Summary(verdict: Verdict) {
+  match verdict {
     :unchecked => {}
     :other_heading(_) => {
       <Icon name={icons.triangle_alert}/>
@@ -58,15 +62,15 @@ view Instructions() {
     "Type the text that you hear between the two breaks. You can write “200 cots.” or put it as "
     "they say it, “figures two zero zero cots period”. Any punctuation that you type counts."
   </p>
-  if desk.current.text == example.request.text {
+  if desk.form.text == example.request.text {
     <div>
       <button on.click={desk.set_read_back(example.garbled)}>"Try a garbled read-back"</button>
     </div>
   }
 }
 
-view HeadingChanges(earlier: Heading) {
-  now = desk.heading
+view HeadingChanges(earlier: Heading, typed: Text) {
+  now = desk.form
 
   // Both buttons go once they're pressed, so the focus needs somewhere else to be.
   fn settle(read_back: Text) {
@@ -84,7 +88,7 @@ view HeadingChanges(earlier: Heading) {
   </ul>
   <div class="row">
     <button on.click={settle("")}>"Clear the read-back"</button>
-    <button on.click={settle(desk.current.read_back)}>"Keep it for this heading"</button>
+    <button on.click={settle(typed)}>"Keep it for this heading"</button>
   </div>
 }
 

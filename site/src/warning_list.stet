@@ -4,8 +4,8 @@ import ./number_words
 
 pub view WarningList() {
   live warnings = hazards.warnings(desk.groups)
-  live in_from = unspeakable(desk.current.groups_of(desk.current.from))
-  live in_to = unspeakable(desk.current.groups_of(desk.current.to))
+  live in_from = unspeakable(desk.form.name_of(desk.form.from))
+  live in_to = unspeakable(desk.form.name_of(desk.form.to))
   live has_none = @warnings.is_empty() and @in_from.is_empty() and @in_to.is_empty()
 
   if desk.groups.is_empty() and @has_none { return }
@@ -36,7 +36,7 @@ view WarningRow(warning: Warning, station: Str? = none) {
       if station is some(label) { " in {label}" }
       " {warning.hazard.warning()}"
     </p>
-    if number_words.as_figure(desk.current.text, word) is some(rewrite) {
+    if number_words.as_figure(desk.form.text, word) is some(rewrite) {
       <button class="small" on.click={desk.set_text(rewrite.text)}>
         "Write it as {rewrite.figure}"
       </button>

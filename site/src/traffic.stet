@@ -1,0 +1,51 @@
+// A message that goes either way.
+import json { Json }
+import ./form { Form }
+import ./gaps { Piece }
+import ./incoming { Incoming }
+import ./message { Heading, Message }
+
+pub type Traffic = outgoing(Message) | incoming(Incoming)
+pub Traffic is Json
+
+pub fn Traffic.form(self) -> Form {
+  match self {
+    :outgoing(Message { number, precedence, from, to, text, readings, .. }) => Form {
+      number,
+      precedence,
+      from,
+      to,
+      text,
+      readings,
+    }
+    :incoming(taken) => taken.form
+  }
+}
+
+// An outgoing message always has a number, so it turns down a blank one.
+pub fn Traffic.with_form(self, form: Form) -> Traffic {
+  Form { number, precedence, from, to, text, readings } = form
+  match self {
+    :outgoing(sent) => {
+      heading = Heading { number: number else sent.number, precedence, from, to }
+      :outgoing(Message { ..sent, text, readings }.with_heading(heading))
+    }
+    :incoming(taken) => :incoming(Incoming { ..taken, form })
+  }
+}
+
+pub fn Traffic.pieces(self) -> List<Piece> {
+  match self {
+    :outgoing(sent) => gaps.as_pieces(sent.groups())
+    :incoming(taken) => taken.pieces()
+  }
+}
+
+pub data Stations { own: Text = "", other: Text = "" }
+
+pub fn Traffic.stations(self) -> Stations {
+  match self {
+    :outgoing(sent) => Stations { own: sent.from, other: sent.to }
+    :incoming(taken) => Stations { own: taken.form.to, other: taken.form.from }
+  }
+}
