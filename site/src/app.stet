@@ -23,17 +23,27 @@ view Page() {
         <p class="hint wide-only">"Messages for voice radio, counted and ready to read aloud"</p>
       </hgroup>
       <button on.click={@shows_log = true}><Icon name={icons.notebook_text}/>"Log"</button>
-      <button
-        class="primary"
-        aria-label="New message"
-        on.click={
-          desk.start_message()
-          Window.focus("message")
-        }
-      >
-        <Icon name={icons.plus}/>
-        <span>"New" <span class="wide-only">" message"</span></span>
-      </button>
+      <div class="starts">
+        <button
+          on.click={
+            desk.take_message()
+            Window.focus("number")
+          }
+        >
+          <Icon name={icons.ear}/>
+          "Take a message"
+        </button>
+        <button
+          class="primary"
+          on.click={
+            desk.start_message()
+            Window.focus("message")
+          }
+        >
+          <Icon name={icons.plus}/>
+          "New message"
+        </button>
+      </div>
     </header>
     <main>
       <div class="paper">

@@ -6,6 +6,7 @@ import ./example
 import ./form { Form }
 import ./gaps
 import ./group { Kind }
+import ./incoming { Count, Incoming }
 import ./logbook { Entry }
 import ./message { Message, Number, Precedence }
 import ./reply
@@ -81,11 +82,22 @@ pub fn set_read_back(read_back: Text) {
   if @current is :outgoing(sent) { save(:outgoing(sent.with_read_back(read_back))) }
 }
 
+pub fn set_count(count: Count?) {
+  if @current is :incoming(taken) { save(:incoming(Incoming { ..taken, count })) }
+}
+
 // A new message is between the same stations as the open one. If that's unused, it will do.
 pub fn start_message() {
   if @open_id is not none and @current is :outgoing(sent) and sent.is_unused() { return }
   Stations { own, other } = open_stations()
   add(page.uuid(), :outgoing(Message { number: next_number(), from: own, to: other }))
+}
+
+// The open message will do if it's just what this would start.
+pub fn take_message() {
+  Stations { own, other } = open_stations()
+  fresh = Traffic.incoming(Incoming { form: Form { from: other, to: own } })
+  if @current != fresh { add(page.uuid(), fresh) }
 }
 
 // The example's stations aren't the operator's.

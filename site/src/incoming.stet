@@ -4,7 +4,7 @@ import ./form { Form }
 import ./gaps { Piece }
 import ./message { as_read }
 
-pub type Count = Int where 1 <= it <= 9999, "Use a count from 1 to 9999."
+pub type Count = Int where 1 <= it <= 9999
 
 // `count` is the one that the other station gave. The copy's own is worked out from its text.
 pub data Incoming { form: Form = Form {}, count: Count? = none }

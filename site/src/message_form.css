@@ -12,6 +12,8 @@
 
 label, input, select { min-width: 0; width: 100% }
 
+.count input { width: 5rem }
+
 textarea { min-height: 5.5rem; padding: 0.7rem 0.85rem; font-size: 1.15rem; line-height: 1.5 }
 
 @container (width < 32rem) {

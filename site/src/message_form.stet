@@ -1,19 +1,17 @@
 import icons { Icon }
+import widgets/toasts
+import ./characters
 import ./desk
-import ./message { Precedence }
+import ./incoming { Count }
+import ./message { Number, Precedence }
 
 pub view MessageForm() {
+  live is_incoming = desk.current is :incoming(_)
+
   <div class="heading">
     <label>
       <span class="caption">"Number"</span>
-      if desk.current is :outgoing(sent) {
-        <input
-          inputmode="numeric"
-          aria-describedby={if desk.shares_number { "number-warning" } else { none }}
-          value={sent.number}
-          on.change={desk.set_number(value)}
-        />
-      }
+      <NumberField/>
     </label>
     if desk.shares_number and desk.form.number is some(number) {
       <p id="number-warning" role="alert" class="warning">
@@ -32,7 +30,7 @@ pub view MessageForm() {
     <label>
       <span class="caption">"From station"</span>
       <input
-        placeholder="Your call sign"
+        placeholder={if @is_incoming { "Their call sign" } else { "Your call sign" }}
         spellcheck="false"
         value={desk.form.from}
         on.input={desk.set_from(value)}
@@ -41,18 +39,76 @@ pub view MessageForm() {
     <label>
       <span class="caption">"To station"</span>
       <input
-        placeholder="Their call sign"
+        placeholder={if @is_incoming { "Your call sign" } else { "Their call sign" }}
         spellcheck="false"
         value={desk.form.to}
         on.input={desk.set_to(value)}
       />
     </label>
   </div>
+  if desk.current is :incoming(taken) { <CopyFields count={taken.count}/> } else { <TextField/> }
+}
+
+// Only an incoming message's number may be blank.
+view NumberField() {
+  warning: Literal? = if desk.shares_number { "number-warning" } else { none }
+
+  match desk.current {
+    :outgoing(sent) => <input
+      inputmode="numeric"
+      aria-describedby={warning}
+      value={sent.number}
+      on.change={desk.set_number(value)}
+    />
+    :incoming(taken) => <NumberOrBlank
+      id="number"
+      aria-describedby={warning}
+      label="Number"
+      number={taken.form.number}
+      on.enter={desk.set_number(value)}
+    />
+  }
+}
+
+// This reads its own text, since a field that's given a number only says "This isn't valid".
+view NumberOrBlank(label: Str, number: Number?, on.enter: Number?, ...input) {
+  fn read(typed: Str) {
+    digits = characters.simplify(typed).trim()
+    if digits.is_empty() { return on.enter(none) }
+    if digits.parse_digits(10) is some(whole) and Number.of(whole) is some(accepted) {
+      on.enter(accepted)
+    } else {
+      toasts.show("{label} has to be a whole number from 1 to 9999, in figures.", kind: :error)
+    }
+  }
+
+  <input inputmode="numeric" value={number.map(it => "{it}") else ""} on.change={read(value)} .../>
+}
+
+view TextField() {
   <label>
     <span class="caption">"Message"</span>
     <textarea
       id="message"
       placeholder="What's needed, how much, and where?"
+      value={desk.form.text}
+      on.input={desk.set_text(value)}
+    ></textarea>
+  </label>
+}
+
+view CopyFields(count: Count?) {
+  <label class="count">
+    <span class="caption">"Their group count"</span>
+    <NumberOrBlank label="Their group count" number={count} on.enter={desk.set_count(value)}/>
+  </label>
+  <label>
+    <span class="caption">"Your copy"</span>
+    <textarea
+      id="copy"
+      placeholder="Type it as written, such as “15 cots.”"
+      spellcheck="false"
+      autocorrect="off"
       value={desk.form.text}
       on.input={desk.set_text(value)}
     ></textarea>

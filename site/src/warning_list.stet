@@ -36,7 +36,9 @@ view WarningRow(warning: Warning, station: Str? = none) {
       if station is some(label) { " in {label}" }
       " {warning.hazard.warning()}"
     </p>
-    if number_words.as_figure(desk.form.text, word) is some(rewrite) {
+    // A copy's words are the other station's, so there's no offer to change them.
+    if desk.current is :outgoing(_)
+        and number_words.as_figure(desk.form.text, word) is some(rewrite) {
       <button class="small" on.click={desk.set_text(rewrite.text)}>
         "Write it as {rewrite.figure}"
       </button>

@@ -1,0 +1,135 @@
+import test_tabs { css, open_tab }
+import ./operator { enter, heading_of, log_of, open_copy, open_outgoing, script_of, to_shelter }
+
+with test_tabs
+
+test "an incoming message starts blank, with the stations swapped, and takes none of my numbers" {
+  set_time_limit(120s)
+  tab = open_outgoing()
+  tab.click("Take a message")
+  expect heading_of(tab) == "|Shelter 2|Relief 4" and tab.is_focused("Number")
+  expect tab.value("Their group count") == "" and tab.value("Your copy") == ""
+  expect script_of(tab) == to_shelter("say again message number / say again group count")
+
+  enter(tab, "Number", "41")
+  enter(tab, "Their group count", "3")
+  expect script_of(tab) == to_shelter("say again the whole text")
+
+  tab.click("New message")
+  expect heading_of(tab) == "4|Relief 4|Shelter 2"
+  expect log_of(tab) == [
+    "3|Outgoing|Relief 4|Shelter 2|Not read back",
+    "41|Incoming|Shelter 2|Relief 4|Incomplete",
+    "4|Outgoing|Relief 4|Shelter 2|Not read back",
+  ]
+}
+
+test "the first message that's taken has nothing from the example, however often it's pressed" {
+  tab = open_tab("/")
+  tab.click("Take a message")
+  tab.click("Take a message")
+  expect log_of(tab) == ["|Incoming|||Incomplete"]
+  tab.click("New message")
+  expect heading_of(tab) == "1||" and tab.value("Message") == ""
+}
+
+test "the next message that's taken keeps the stations, and nothing else" {
+  set_time_limit(120s)
+  tab = open_outgoing()
+  tab.click("Take a message")
+  (field, text) = each(("Number", "41"), ("Their group count", "3"), ("Your copy", "__"))
+  enter(tab, field, text)
+  tab.click("Take a message")
+  expect heading_of(tab) == "|Shelter 2|Relief 4" and tab.value(field) == ""
+  expect log_of(tab).size == 3
+}
+
+test "a copy, its count and its choices outlast a reload" {
+  tab = open_copy("Go to __", 4)
+  tab.click("Spell TO")
+  tab.reload()
+  expect heading_of(tab) == "41|Shelter 2|Relief 4" and tab.value("Precedence") == "priority"
+  expect tab.value("Your copy") == "Go to __" and not tab.is_checked("Spell TO")
+  expect script_of(tab) == to_shelter("say again groups three through four")
+}
+
+test "a copy is flagged, but has no cues, and isn't rewritten" {
+  tab = open_copy("figures one five", 3)
+  expect tab.texts(css("#groups .text")) == ["FIGURES", "ONE", "FIVE"]
+  expect tab.texts(css("#warnings mark")) == ["FIGURES", "ONE", "FIVE"]
+  tab.type("Your copy", "fifteen bay_2")
+  expect tab.texts(css("#groups .text")) == ["FIFTEEN", "BAY", "UNDERSCORE", "2"]
+  expect not tab.is_visible("Write it as 15")
+
+  tab.click("New message")
+  tab.type("Message", "fifteen bay__2")
+  expect tab.texts(css("#groups .text")) == ["FIFTEEN", "BAY", "UNDERSCORE", "UNDERSCORE", "2"]
+  expect tab.is_visible("Write it as 15") and tab.is_visible("group count five")
+}
+
+test "a count that isn't one is turned down, and the page says what is" {
+  set_time_limit(120s)
+  tab = open_copy("__", 2)
+  enter(tab, "Their group count", each("0", "ten", "10000", "2.5", "-3"))
+  expect tab.is_visible("Their group count has to be a whole number from 1 to 9999, in figures.")
+  expect tab.value("Their group count") == "2"
+  expect script_of(tab) == to_shelter("say again groups one through two")
+
+  enter(tab, "Their group count", " 9999")
+  expect script_of(tab) == to_shelter("say again groups one through niner niner niner niner")
+}
+
+test "a number or a count can be made blank again" {
+  tab = open_copy("water", 1)
+  enter(tab, "Their group count", "")
+  expect script_of(tab) == to_shelter("say again group count")
+  enter(tab, "Number", "")
+  expect script_of(tab) == to_shelter("say again message number / say again group count")
+}
+
+test "an incoming number is warned of if its station has used it, but a blank one isn't" {
+  set_time_limit(120s)
+  tab = open_copy("water", 1)
+  expect tab.count(css("#number-warning")) == 0
+  tab.click("Take a message")
+  tab.type("Your copy", "fuel")
+  tab.click("Take a message")
+  expect tab.count(css("#number-warning")) == 0
+
+  tab.type("From station", "SHELTER 2")
+  enter(tab, "Number", "41")
+  expect tab.texts(css("#number-warning"))
+    == ["Another saved message from this station is also number 41."]
+  enter(tab, "Number", "3")
+  expect tab.count(css("#number-warning")) == 0
+  tab.type("From station", "Relief 4")
+  expect tab.count(css("#number-warning")) == 1
+}
+
+test "a read-back follows a word's menu, and can be copied and read line by line" {
+  tab = open_copy("Ada", 1)
+  tab.click("Group 1, ADA, word")
+  tab.click("Say it and spell it")
+  lines = tab.texts(css("#script .phrase"))
+  expect lines[7] == "ADA I spell Alfa Delta Alfa"
+  tab.click("Copy the script")
+  expect tab.copied() == lines.join("\n")
+
+  tab.click("Read line by line")
+  for line in lines {
+    expect tab.texts(css("#this-line")) == [line]
+    tab.press("space")
+  }
+
+  expect tab.count(css("#this-line")) == 0 and tab.texts(css("#script .phrase")) == lines
+}
+
+test "a message with no number can be deleted and brought back" {
+  tab = open_tab("/")
+  tab.click("Take a message")
+  tab.click("Log")
+  tab.click("Delete unnumbered message")
+  expect tab.is_visible("Unnumbered message deleted.")
+  tab.click("Undo")
+  expect tab.texts(css("tbody .badge")) == ["Incomplete"]
+}
