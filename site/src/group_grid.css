@@ -32,14 +32,30 @@ li { display: grid; margin: 0; box-shadow: 0 0 0 1px var(--rule) }
   white-space: normal;
 }
 
-.position, .kind {
+.position, .which, .kind {
   color: var(--muted-foreground);
   font-size: 0.68rem;
   font-weight: 400;
   line-height: 1;
 }
 
-.position { justify-self: start; padding-inline-start: 0.2rem }
+.position { grid-area: 1 / 1; justify-self: start; padding-inline-start: 0.2rem }
+
+.which {
+  grid-area: 1 / 1;
+  justify-self: end;
+  padding-inline-end: 0.2rem;
+  color: var(--foreground);
+  font-weight: 700;
+}
+
+.gap {
+  grid-template: none;
+  background: repeating-linear-gradient(135deg, transparent 0 6px, var(--desk) 6px 12px);
+  color: var(--wrong);
+  font-style: italic;
+  font-weight: 600;
+}
 
 /* A long word shrinks to fit its box, and only wraps once it would be too small to read. */
 .text {

@@ -12,7 +12,9 @@
 
 label, input, select { min-width: 0; width: 100% }
 
-.count input { width: 5rem }
+.above-copy { display: flex; align-items: end; justify-content: space-between; gap: 0.75rem }
+.above-copy input { width: 5rem }
+.above-copy button { flex: none }
 
 textarea { min-height: 5.5rem; padding: 0.7rem 0.85rem; font-size: 1.15rem; line-height: 1.5 }
 

@@ -1,7 +1,9 @@
+import browser
 import icons { Icon }
 import widgets/toasts
 import ./characters
 import ./desk
+import ./gaps { gap_mark }
 import ./incoming { Count }
 import ./message { Number, Precedence }
 
@@ -98,19 +100,30 @@ view TextField() {
 }
 
 view CopyFields(count: Count?) {
-  <label class="count">
-    <span class="caption">"Their group count"</span>
-    <NumberOrBlank label="Their group count" number={count} on.enter={desk.set_count(value)}/>
-  </label>
+  <div class="above-copy">
+    <label>
+      <span class="caption">"Their group count"</span>
+      <NumberOrBlank label="Their group count" number={count} on.enter={desk.set_count(value)}/>
+    </label>
+    <button on.click={type_gap()}>"Mark a gap"</button>
+  </div>
   <label>
     <span class="caption">"Your copy"</span>
     <textarea
       id="copy"
-      placeholder="Type it as written, such as “15 cots.”"
+      placeholder="Type it as written, with {gap_mark} for what you missed."
       spellcheck="false"
       autocorrect="off"
       value={desk.form.text}
       on.input={desk.set_text(value)}
     ></textarea>
   </label>
+}
+
+// Like any typing, this takes the place of what's selected.
+fn type_gap() {
+  field = document.get_element_by_id("copy")?.as<HTMLTextAreaElement>() else return
+  field.set_range_text(gap_mark, field.selection_start, field.selection_end, :end)
+  desk.set_text(field.value)
+  Window.focus("copy")
 }

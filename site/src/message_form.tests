@@ -1,4 +1,5 @@
 import test_tabs { css, open_tab, wait }
+import ./operator { open_copy }
 
 with test_tabs
 
@@ -28,4 +29,23 @@ test "a number is warned of just if another message from the same station has it
       }
     }
   }
+}
+
+test "a gap is typed at the cursor, and typing goes on after it" {
+  set_time_limit(120s)
+  tab = open_copy("José 🚑 cots", 5)
+  for _ in 0..4 { tab.press("left") }
+  tab.click("Mark a gap")
+  expect tab.value("Your copy") == "José 🚑 __cots" and tab.is_focused("Your copy")
+  tab.press("x")
+  tab.reload()
+  expect tab.value("Your copy") == "José 🚑 __xcots"
+
+  tab.click("Mark a gap")
+  tab.reload()
+  expect tab.value("Your copy") == "José 🚑 __xcots__" and tab.count(css(".gap")) == 2
+
+  tab.press_in("Your copy", "ctrl+a")
+  tab.click("Mark a gap")
+  expect tab.value("Your copy") == "__"
 }
