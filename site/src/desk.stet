@@ -86,6 +86,14 @@ pub fn set_count(count: Count?) {
   if @current is :incoming(taken) { save(:incoming(Incoming { ..taken, count })) }
 }
 
+pub fn confirm() {
+  if @current is :incoming(taken) { save(:incoming(taken.confirmed())) }
+}
+
+pub fn withdraw() {
+  if @current is :incoming(taken) { save(:incoming(taken.withdrawn())) }
+}
+
 // A new message is between the same stations as the open one. If that's unused, it will do.
 pub fn start_message() {
   if @open_id is not none and @current is :outgoing(sent) and sent.is_unused() { return }

@@ -1,13 +1,19 @@
 // A message from another station, as the operator has copied it.
 import json { Json }
 import ./form { Form }
-import ./gaps { Piece }
-import ./message { as_read }
+import ./gaps { Piece, groups_in, has_gap }
+import ./group { texts }
+import ./grouping
+import ./message { Heading, as_read }
 
 pub type Count = Int where 1 <= it <= 9999
 
+// What the other station confirmed. Their count was then the number of these groups.
+pub data Confirmation { heading: Heading, groups: List<Text> }
+pub Confirmation is Json
+
 // `count` is the one that the other station gave. The copy's own is worked out from its text.
-pub data Incoming { form: Form = Form {}, count: Count? = none }
+pub data Incoming { form: Form = Form {}, count: Count? = none, confirmation: Confirmation? = none }
 pub Incoming is Json
 
 pub fn Incoming.pieces(self) -> List<Piece> {
@@ -15,4 +21,58 @@ pub fn Incoming.pieces(self) -> List<Piece> {
     :group(group) => Piece.group(as_read(group, @form.readings))
     :gap => Piece.gap
   })
+}
+
+pub table Standing | label: Str {
+  incomplete       | "Incomplete"
+  to_read_back     | "To read back"
+  received         | "Received"
+}
+
+// Whether it has a number, no gap, and their count.
+pub spec fn is_complete(taken: Incoming) -> Bool {
+  typed = gaps.split(taken.form.text)
+  taken.form.number is not none and not has_gap(typed) and taken.count == some(typed.size)
+}
+
+pub spec fn is_as_confirmed(taken: Incoming) -> Bool {
+  taken.confirmation is some(confirmed)
+    and taken.form.number == some(confirmed.heading.number)
+    and taken.form.precedence == confirmed.heading.precedence
+    and taken.form.from == confirmed.heading.from
+    and taken.form.to == confirmed.heading.to
+    and taken.count == some(confirmed.groups.size)
+    and texts(grouping.split(taken.form.text)) == confirmed.groups
+}
+
+// This is always worked out, and never stored, so it can't outlast a change.
+pub fn Incoming.standing(self) -> Standing {
+  claim (result == :incomplete) == not is_complete(self)
+  claim (result == :received) == (is_complete(self) and is_as_confirmed(self))
+
+  now = @to_confirm() else return :incomplete
+  if @confirmation == now { :received } else { :to_read_back }
+}
+
+// What they would be confirming, if the message is complete.
+fn Incoming.to_confirm(self) -> Confirmation? {
+  Form { number, precedence, from, to, text, .. } = @form
+  typed = gaps.split(text)
+  if has_gap(typed) or @count != typed.size { return none }
+  heading = Heading { number: try number, precedence, from, to }
+  Confirmation { heading, groups: texts(groups_in(typed)) }
+}
+
+pub fn Incoming.confirmed(self) -> Incoming {
+  // A complete message is received once it's confirmed. Any other is left as it was.
+  claim if is_complete(self) { result.standing() == :received } else { identical(result, self) }
+  claim identical(result.form, @form) and result.count == @count
+
+  Incoming { ..self, confirmation: @to_confirm() else return self }
+}
+
+pub fn Incoming.withdrawn(self) -> Incoming {
+  claim result.standing() != :received
+
+  Incoming { ..self, confirmation: none }
 }

@@ -5,6 +5,7 @@ import extra/data_table { DataTable, column }
 import widgets/dialog
 import ./desk
 import ./gaps
+import ./incoming { Standing }
 import ./logbook { Entry }
 import ./message { Verdict }
 
@@ -35,7 +36,7 @@ fn row_for(id: Text, entry: Entry) -> Row {
   form = entry.traffic.form()
   (direction, status) = match entry.traffic {
     :outgoing(sent) => ("Outgoing", status_of(sent.verdict()))
-    :incoming(_) => ("Incoming", "Incomplete")
+    :incoming(taken) => ("Incoming", taken.standing().label)
   }
 
   Row {
@@ -103,7 +104,7 @@ pub view LogDialog(on.close) {
 view Status(status: Str) {
   <span
     class="badge"
-    class.success={status == status_of(:confirmed)}
+    class.success={status == status_of(:confirmed) or status == Standing.received.label}
     class.warning={status == status_of(:refused([]))}
     class.danger={status == status_of(:differs([]))}
   >

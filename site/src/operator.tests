@@ -46,3 +46,14 @@ pub fn log_of(tab: BrowserTab) -> List<Text> {
   tab.click("Close")
   cells.chunks(8).map(row => "{row[1..5].join("|")}|{row[7]}").sorted()
 }
+
+pub fn open_received() -> BrowserTab {
+  tab = open_copy("Send 15 cots.", 4)
+  tab.click("They confirmed it")
+  tab
+}
+
+// The status of the log's one incoming message.
+pub fn logged_standing(tab: BrowserTab) -> Text {
+  log_of(tab).filter(row => row.contains("|Incoming|")).map(row => "{row.cut_last('|').1 else ""}").join(",")
+}

@@ -5,6 +5,7 @@ import ./desk
 import ./message { Message }
 import ./prompter { Prompter, PrompterButton }
 import ./read_back_panel { ReadBackPanel }
+import ./receipt_panel { ReceiptPanel }
 import ./spoken_lines { CopyButton, SpokenLines }
 
 table Step | label: Str {
@@ -32,7 +33,10 @@ pub view Radio() {
   <section class="radio dark" aria-label="On the air">
     match desk.current {
       :outgoing(sent) => <Sending sent={sent} step={edit @step}/>
-      :incoming(_) => <div class="panel"><ScriptPanel/></div>
+      :incoming(taken) => <div class="panel">
+        <ReceiptPanel taken={taken}/>
+        <ScriptPanel/>
+      </div>
     }
   </section>
   <Prompter on.finish={ask_for_read_back()}/>

@@ -3,6 +3,7 @@ import ./correction
 import ./desk
 import ./example
 import ./fixes { Fix }
+import ./heading_changes { HeadingChanges }
 import ./message { Heading, Message, Verdict }
 import ./prompter { PrompterButton }
 import ./spoken_lines { CopyButton, SpokenLines }
@@ -26,7 +27,7 @@ pub view ReadBackPanel(sent: Message) {
   </p>
   match @verdict {
     :unchecked => <Instructions/>
-    :other_heading(earlier) => <HeadingChanges earlier={earlier} typed={sent.read_back}/>
+    :other_heading(earlier) => <OtherHeading earlier={earlier} typed={sent.read_back}/>
     :refused(doubts) => <Doubts doubts={doubts}/>
     :confirmed => <SpokenLines id="reply" lines={correction.confirmation}/>
     :differs(found) => <Differences found={found}/>
@@ -69,9 +70,7 @@ view Instructions() {
   }
 }
 
-view HeadingChanges(earlier: Heading, typed: Text) {
-  now = desk.form
-
+view OtherHeading(earlier: Heading, typed: Text) {
   // Both buttons go once they're pressed, so the focus needs somewhere else to be.
   fn settle(read_back: Text) {
     desk.set_read_back(read_back)
@@ -79,21 +78,12 @@ view HeadingChanges(earlier: Heading, typed: Text) {
   }
 
   <ul id="changes">
-    if earlier.number != now.number { <li>"Number was {earlier.number}."</li> }
-    if earlier.precedence != now.precedence {
-      <li>"Precedence was {earlier.precedence.label}."</li>
-    }
-    if earlier.from != now.from { <li>"From station was {quoted(earlier.from)}."</li> }
-    if earlier.to != now.to { <li>"To station was {quoted(earlier.to)}."</li> }
+    <HeadingChanges earlier={earlier}/>
   </ul>
   <div class="row">
     <button on.click={settle("")}>"Clear the read-back"</button>
     <button on.click={settle(typed)}>"Keep it for this heading"</button>
   </div>
-}
-
-fn quoted(station: Str) -> Text {
-  if station.is_empty() { "blank" } else { "“{station}”" }
 }
 
 view Doubts(doubts: [Text]) {

@@ -1,0 +1,18 @@
+import ./desk
+import ./message { Heading }
+
+// A list item for each part of the open message's heading that isn't as it was.
+pub view HeadingChanges(earlier: Heading) {
+  now = desk.form
+
+  if earlier.number != now.number { <li>"Number was {earlier.number}."</li> }
+  if earlier.precedence != now.precedence {
+    <li>"Precedence was {earlier.precedence.label}."</li>
+  }
+  if earlier.from != now.from { <li>"From station was {quoted(earlier.from)}."</li> }
+  if earlier.to != now.to { <li>"To station was {quoted(earlier.to)}."</li> }
+}
+
+fn quoted(station: Str) -> Text {
+  if station.is_empty() { "blank" } else { "“{station}”" }
+}
