@@ -94,6 +94,12 @@ pub fn withdraw() {
   if @current is :incoming(taken) { save(:incoming(taken.withdrawn())) }
 }
 
+pub fn pass_on() {
+  if @current is :incoming(taken) and taken.passed_on(next_number()) is some(sent) {
+    add(page.uuid(), :outgoing(sent))
+  }
+}
+
 // A new message is between the same stations as the open one. If that's unused, it will do.
 pub fn start_message() {
   if @open_id is not none and @current is :outgoing(sent) and sent.is_unused() { return }

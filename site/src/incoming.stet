@@ -4,7 +4,7 @@ import ./form { Form }
 import ./gaps { Piece, groups_in, has_gap }
 import ./group { texts }
 import ./grouping
-import ./message { Heading, as_read }
+import ./message { Heading, Message, Number, Origin, as_read }
 
 pub type Count = Int where 1 <= it <= 9999
 
@@ -75,4 +75,22 @@ pub fn Incoming.withdrawn(self) -> Incoming {
   claim result.standing() != :received
 
   Incoming { ..self, confirmation: none }
+}
+
+// The outgoing message that passes this one on, under the operator's own number.
+pub fn Incoming.passed_on(self, number: Number) -> Message? {
+  claim (result is not none) == (is_complete(self) and is_as_confirmed(self))
+
+  // What goes out is the very groups that they confirmed, and so has their count.
+  claim if result is some(sent) {
+    @confirmation is some(confirmed)
+      and texts(sent.groups()) == confirmed.groups
+      and @count == some(sent.groups().size)
+      and sent.origin == some(Origin { sender: @form.from, groups: confirmed.groups })
+  }
+
+  if @standing() != :received { return none }
+  Form { precedence, from, to, text, readings, .. } = @form
+  origin = Origin { sender: from, groups: (try @confirmation).groups }
+  Message { number, precedence, from: to, text, readings, origin }
 }

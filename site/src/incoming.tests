@@ -20,7 +20,7 @@ table Wording | typed: Str            | groups: Str            | size: Int | has
   blank       | ""                    | ""                     | 0         | false
 }
 
-test "a message is received just while it's complete and as they confirmed it" (
+test "a message is received and passed on just while it's complete and as they confirmed it" (
   changes: List<Change>,
 ) {
   var taken = Incoming { form: Form { number: 41, text: Wording.plain.typed }, count: 4 }
@@ -48,5 +48,7 @@ test "a message is received just while it's complete and as they confirmed it" (
     if change == :withdraw { confirmed = "" }
     expect (taken.standing() != :incomplete) == is_whole
     expect (taken.standing() == :received) == (is_whole and now == confirmed)
+    expect taken.passed_on(7).map(sent => texts(sent.groups()).join(" "))
+      == if is_whole and now == confirmed { some(wording.groups) } else { none }
   }
 }

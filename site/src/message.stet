@@ -21,6 +21,10 @@ pub table Precedence | label: Str  | cue: Cue {
 pub data Heading { number: Number, precedence: Precedence, from: Text, to: Text }
 pub Heading is Json
 
+// Who sent a message that's being passed on, and the groups that were received from them.
+pub data Origin { sender: Text, groups: List<Text> }
+pub Origin is Json
+
 pub data Message {
   number: Number = 1,
   precedence: Precedence = :routine,
@@ -32,6 +36,7 @@ pub data Message {
   read_back: Text = "",
   // It's none in a message that was saved before this was kept, so ask `typed_under`.
   read_back_heading: Heading? = none,
+  origin: Origin? = none,
 }
 
 pub Message is Json
@@ -68,7 +73,18 @@ pub fn Message.with_read_back(self, read_back: Text) -> Message {
 
 // Whether nothing but the heading has been filled in.
 pub fn Message.is_unused(self) -> Bool {
-  @groups().is_empty() and @readings.is_empty() and @read_back.is_empty()
+  @groups().is_empty() and @readings.is_empty() and @read_back.is_empty() and @origin is none
+}
+
+// Whether it's being passed on, but these groups of its text aren't those that were received.
+pub fn Message.is_altered(self, groups: [Group]) -> Bool {
+  @origin is some(origin) and origin.groups != texts(groups)
+}
+
+// The name that follows "relayed from". It's empty if that line is left out.
+pub fn Message.relayed_from(self, groups: [Group]) -> List<Group> {
+  origin = @origin else return []
+  if @is_altered(groups) { [] } else { @groups_of(origin.sender) }
 }
 
 // The groups of any part of this message, each of the kind that it's to be read as.

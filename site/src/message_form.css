@@ -1,8 +1,9 @@
 .heading { display: grid; grid-template-columns: 5rem 8.5rem 1fr 1fr; gap: 0.75rem }
 
 /* It has a row to itself, just under the number. */
-#number-warning {
-  grid-area: 2 / 1 / auto / -1;
+#number-warning { grid-area: 2 / 1 / auto / -1 }
+
+#number-warning, #altered {
   display: flex;
   align-items: center;
   gap: 0.4rem;

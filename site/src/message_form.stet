@@ -41,6 +41,7 @@ pub view MessageForm() {
     <label>
       <span class="caption">"To station"</span>
       <input
+        id="to"
         placeholder={if @is_incoming { "Your call sign" } else { "Their call sign" }}
         spellcheck="false"
         value={desk.form.to}
@@ -49,6 +50,12 @@ pub view MessageForm() {
     </label>
   </div>
   if desk.current is :incoming(taken) { <CopyFields count={taken.count}/> } else { <TextField/> }
+  if desk.current is :outgoing(sent) and sent.is_altered(desk.groups) {
+    <p id="altered" role="alert" class="warning">
+      <Icon name={icons.triangle_alert}/>
+      "The text was altered from what was received, so the script doesn't say “relayed from”."
+    </p>
+  }
 }
 
 // Only an incoming message's number may be blank.

@@ -16,7 +16,7 @@ pub view ReceiptPanel(taken: Incoming) {
         <strong>"{@standing.label}."</strong> <Summary taken={taken} standing={@standing}/>
       </span>
     </p>
-    // Neither button can be pressed twice, so the focus needs somewhere else to be.
+    // None of these can be pressed twice, so the focus needs somewhere else to be.
     <div class="row">
       <button
         disabled={@standing != :to_read_back}
@@ -27,6 +27,17 @@ pub view ReceiptPanel(taken: Incoming) {
       >
         "They confirmed it"
       </button>
+      if @standing == :received {
+        <button
+          class="primary"
+          on.click={
+            desk.pass_on()
+            Window.focus("to")
+          }
+        >
+          "Pass it on"
+        </button>
+      }
       if taken.confirmation is not none {
         <button
           class="ghost"

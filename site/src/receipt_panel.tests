@@ -18,7 +18,7 @@ test "a copy is read back whatever their count, but is only confirmed if the cou
   enter(tab, "Their group count", "5")
   expect script_of(tab) == read_back and logged_standing(tab) == "Incomplete"
   expect tab.texts(css("#standing")) == ["Incomplete. You have 4 groups, and their count is 5."]
-  expect tab.is_disabled("They confirmed it")
+  expect tab.is_disabled("They confirmed it") and not tab.is_visible("Pass it on")
 }
 
 test "a message with a gap, or with no number or count, can't be confirmed" {
@@ -70,10 +70,11 @@ test "any change to what they confirmed takes that away and is named, until it's
     enter(tab, field, other)
     tab.reload()
     expect logged_standing(tab) == status and tab.texts(css("#changes li")) == [reason]
-    expect tab.texts(css("#standing strong")) == ["{status}."]
+    expect tab.texts(css("#standing strong")) == ["{status}."] and not tab.is_visible("Pass it on")
 
     enter(tab, field, confirmed)
     expect logged_standing(tab) == "Received" and tab.texts(css("#standing")) == [received]
+    expect tab.is_visible("Pass it on")
   }
 }
 

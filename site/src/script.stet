@@ -1,5 +1,6 @@
 // The whole script for sending a message, from the call to "over".
-import ./group { Group }
+import ./group { Group, texts }
+import ./grouping
 import ./message { Message, Number, Precedence }
 import ./voice { Cue, Spoken, conveys, one_by_one, speak, spells }
 
@@ -39,7 +40,15 @@ pub fn for_message(message: Message, groups: [Group]) -> List<Line> {
   claim is_break(result[start + groups.size].parts)
   claim result[result.size - 1].parts == [Spoken.cue(:read_back)]
 
-  opening = heading(message).map(procedure) + [count_line(groups.size), cues([:text_break])]
+  // It names a sender just while the groups are those that were received, right before the count.
+  spec names_sender = message.origin is some(origin)
+    and origin.groups == texts(groups)
+    and not grouping.split(origin.sender).is_empty()
+  claim every i, line in result {
+    (line.parts.first() == some(:cue(:relayed_from))) == (names_sender and i == start - 3)
+  }
+
+  opening = heading(message, groups).map(procedure) + [count_line(groups.size), cues([:text_break])]
   body = group_lines(groups, 0)
   closing: List<Line> = [cues([:text_break]), cues([:read_back])]
 
@@ -65,11 +74,14 @@ pub fn procedure(parts: List<Spoken>) -> Line { Line { role: :procedure, parts }
 
 pub fn cues(said: [Cue]) -> Line { procedure(said.map(cue => Spoken.cue(cue))) }
 
-fn heading(message: Message) -> List<List<Spoken>> {
+fn heading(message: Message, groups: [Group]) -> List<List<Spoken>> {
   claim every parts in result { not is_break(parts) }
 
-  call(message.groups_of(message.to), message.groups_of(message.from))
-    + number_and_precedence(message.number, message.precedence)
+  var lines = call(message.groups_of(message.to), message.groups_of(message.from))
+  lines += number_and_precedence(message.number, message.precedence)
+  sender = call_sign(message.relayed_from(groups))
+  if not sender.is_empty() { lines.push([Spoken.cue(:relayed_from)] + sender) }
+  lines
 }
 
 // A station that's left blank isn't called.

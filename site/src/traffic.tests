@@ -1,5 +1,8 @@
-import test_tabs { css, open_tab }
-import ./operator { enter, heading_of, log_of, open_copy, open_outgoing, script_of, to_shelter }
+import test_tabs { css, open_tab, wait }
+import ./operator {
+  enter, heading_of, log_of, logged_standing, open_copy, open_outgoing, open_received, script_of,
+  to_shelter,
+}
 
 with test_tabs
 
@@ -132,4 +135,100 @@ test "a message with no number can be deleted and brought back" {
   expect tab.is_visible("Unnumbered message deleted.")
   tab.click("Undo")
   expect tab.texts(css("tbody .badge")) == ["Incomplete"]
+}
+
+const relayed = "this is RELIEF figure four / message number four / priority / "
+  + "relayed from SHELTER figure two / group count four / break / SEND / figures one five / COTS / "
+  + "PERIOD / break / read back, over"
+
+test "a message that's passed on names its sender just while it has the groups that were received" {
+  set_time_limit(120s)
+  tab = open_received()
+  tab.click("Pass it on")
+  expect heading_of(tab) == "4|Relief 4|" and tab.is_focused("To station")
+  expect script_of(tab) == relayed and tab.count(css("#altered")) == 0
+  expect log_of(tab).has("4|Outgoing|Relief 4||Not read back")
+
+  tab.type("Message", "Send 16 cots.")
+  tab.reload()
+  expect script_of(tab)
+    == relayed.replace("relayed from SHELTER figure two / ", "").replace("one five", "one six")
+  expect tab.has_text(css("#altered"), "The text was altered")
+  expect logged_standing(tab) == "Received"
+
+  tab.type("Message", each("Send 15 cots.", "send 15 cots period"))
+  expect script_of(tab) == relayed and tab.count(css("#altered")) == 0
+  tab.click("Log")
+  tab.click("Delete message 41")
+  tab.reload()
+  expect script_of(tab) == relayed
+}
+
+test "changing or deleting either message doesn't touch the other" {
+  set_time_limit(120s)
+  taker = open_received()
+  passer = open_tab("/")
+  passer.click("Log")
+  passer.click("Send 15 cots.")
+  passer.click("Pass it on")
+  taker.type("Your copy", "Send 50 cots.")
+  taker.type("From station", "Shelter 3")
+  taker.click("They confirmed it")
+  wait(1s)
+  expect script_of(passer) == relayed
+
+  passer.click("Log")
+  passer.click("Delete message 4")
+  wait(1s)
+  expect taker.value("Your copy") == "Send 50 cots." and logged_standing(taker) == "Received"
+}
+
+test "word choices are passed on, and the message is then read back as any other is" {
+  tab = open_copy("Go to Ada", 3)
+  tab.click("Spell TO")
+  tab.click("Group 3, ADA, word")
+  tab.click("Say it and spell it")
+  tab.click("They confirmed it")
+  tab.click("Pass it on")
+  tab.type("To station", "Base")
+  expect tab.texts(css("#script .group .phrase")) == ["GO", "TO", "ADA I spell Alfa Delta Alfa"]
+  tab.click("Read-back")
+  tab.type("What they read back", "go to ada")
+  expect log_of(tab).has("4|Outgoing|Relief 4|Base|Confirmed")
+}
+
+test "a blank sender isn't named, and one that can't be spoken is flagged" {
+  set_time_limit(120s)
+  tab = open_copy("water", 1)
+  (sender, lines, flags) = each(
+    (" ", "priority / group count one", ""),
+    (
+      "🚑",
+      "priority / relayed from 🚑 / group count one",
+      "🚑 in the sender's name can't be spelled on the air, so try other words",
+    ),
+  )
+  tab.type("From station", sender)
+  tab.click("They confirmed it")
+  tab.click("Pass it on")
+  expect script_of(tab).contains(lines) and tab.count(css("#altered")) == 0
+  expect tab.texts(css("#warnings p")).join("|") == flags
+}
+
+test "a new message isn't a relay whose text was cleared" {
+  tab = open_received()
+  tab.click("Pass it on")
+  tab.type("Message", "")
+  tab.click("New message")
+  tab.type("Message", "Send 15 cots.")
+  expect tab.value("Number") == "5" and not script_of(tab).contains("relayed")
+}
+
+test "a number that's still being typed stops a message from being passed on" {
+  set_time_limit(120s)
+  tab = open_received()
+  tab.type("Number", "42")
+  tab.focus("Pass it on")
+  tab.press("enter")
+  expect log_of(tab).size == 2 and logged_standing(tab) == "To read back"
 }
