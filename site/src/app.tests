@@ -1,4 +1,5 @@
 import test_tabs { css, open_tab }
+import ./operator { open_copy }
 
 with test_tabs
 
@@ -66,6 +67,23 @@ test "the page fits a small phone, even with a very long word" {
   tab.click("Read-back")
   tab.type("What they read back", "fifty")
   expect not tab.overflows_horizontally(css("[role=tabpanel]"))
+}
+
+test "taking a message and passing it on fit a small phone too" {
+  set_time_limit(120s)
+  text = "fifteen {"chlorination".repeat(6)} tablets"
+  tab = open_copy(text, 3)
+  tab.resize(340, 700)
+  tab.click("They confirmed it")
+  expect not tab.overflows_horizontally(css(".panel"))
+  tab.type("Your copy", "{text} __ tablets")
+  for part in ["html", ".panel", "#changes"] { expect not tab.overflows_horizontally(css(part)) }
+  tab.type("Your copy", text)
+  tab.click("Pass it on")
+  tab.type("Message", "tablets")
+  expect tab.count(css("#altered")) == 1 and not tab.overflows_horizontally(css("html"))
+  tab.click("Log")
+  expect not tab.overflows_horizontally(css("dialog"))
 }
 
 test "random use doesn't break the page" {

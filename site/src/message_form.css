@@ -13,9 +13,8 @@
 
 label, input, select { min-width: 0; width: 100% }
 
-.above-copy { display: flex; align-items: end; justify-content: space-between; gap: 0.75rem }
-.above-copy input { width: 5rem }
-.above-copy button { flex: none }
+.count input { width: 5rem }
+.copy { display: grid; grid-template-columns: minmax(0, 1fr); justify-items: end; gap: 0.5rem }
 
 textarea { min-height: 5.5rem; padding: 0.7rem 0.85rem; font-size: 1.15rem; line-height: 1.5 }
 

@@ -107,24 +107,26 @@ view TextField() {
 }
 
 view CopyFields(count: Count?) {
-  <div class="above-copy">
+  <label class="count">
+    <span class="caption">"Their group count"</span>
+    <NumberOrBlank label="Their group count" number={count} on.enter={desk.set_count(value)}/>
+  </label>
+
+  // The button comes last, so that Tab goes from the count straight to the copy.
+  <div class="copy">
     <label>
-      <span class="caption">"Their group count"</span>
-      <NumberOrBlank label="Their group count" number={count} on.enter={desk.set_count(value)}/>
+      <span class="caption">"Your copy"</span>
+      <textarea
+        id="copy"
+        placeholder="Type it as written, with {gap_mark} for what you missed."
+        spellcheck="false"
+        autocorrect="off"
+        value={desk.form.text}
+        on.input={desk.set_text(value)}
+      ></textarea>
     </label>
     <button on.click={type_gap()}>"Mark a gap"</button>
   </div>
-  <label>
-    <span class="caption">"Your copy"</span>
-    <textarea
-      id="copy"
-      placeholder="Type it as written, with {gap_mark} for what you missed."
-      spellcheck="false"
-      autocorrect="off"
-      value={desk.form.text}
-      on.input={desk.set_text(value)}
-    ></textarea>
-  </label>
 }
 
 // Like any typing, this takes the place of what's selected.

@@ -49,3 +49,9 @@ test "a gap is typed at the cursor, and typing goes on after it" {
   tab.click("Mark a gap")
   expect tab.value("Your copy") == "__"
 }
+
+test "Tab goes from their count to the copy, so that a space can't press a button" {
+  tab = open_copy("", 5)
+  tab.press_in("Their group count", "tab")
+  expect tab.is_focused("Your copy")
+}
