@@ -156,6 +156,36 @@ try {
     await tab.click("Log");
     await tab.shows("tbody td:first-child", ["send 20 cots"]);
   });
+
+  // The largest count is copied, received and passed on, also with no network.
+  await visit(profile, async (tab) => {
+    const sentences = (count) => "send 15 cots ".repeat(count);
+    await tab.shows("#count", ["3 groups"]);
+    await tab.click("Take a message");
+    await tab.type("#number", "41");
+    await tab.type(".count input", "9999");
+    await tab.type("#copy", sentences(3332));
+    await tab.click("Mark a gap");
+    await tab.shows("#script .phrase", [
+      "COUNTY initials Echo Oscar Charlie",
+      "this is RELIEF figure four",
+      "say again groups niner niner niner seven through niner niner niner niner",
+      "over",
+    ]);
+
+    await tab.type("#copy", sentences(3333));
+    await tab.shows("#groups li:last-child :is(.position, .which)", ["9999", "3333rd"]);
+    await tab.click("They confirmed it");
+    await tab.shows("#standing strong", ["Received."]);
+    await tab.click("Pass it on");
+    await tab.shows("#script li:nth-child(-n+5) .phrase", [
+      "this is RELIEF figure four",
+      "message number two",
+      "routine",
+      "relayed from COUNTY initials Echo Oscar Charlie",
+      "group count niner niner niner niner",
+    ]);
+  });
 } finally {
   server.close();
   server.closeAllConnections();
