@@ -31,6 +31,10 @@ pub fn split(typed: Str) -> List<Piece> {
   has_lower_case = chars.any(unicode.is_lower)
   var pieces = List<Piece>(), start = 0
   for at in 1..chars.size {
+    invariant 0 <= start <= at and start <= chars.size
+    invariant if start == 0 { pieces.is_empty() } else { pieces.last() == some(:gap) }
+    invariant (start > 0) == any i in 1..at { chars[i - 1] == '_' and chars[i] == '_' }
+
     if chars[at - 1] != '_' or chars[at] != '_' { continue }
     if start < at {
       pieces += as_pieces(grouping.split_stretch(chars[start..at - 1], has_lower_case))

@@ -55,5 +55,8 @@ pub fn open_received() -> BrowserTab {
 
 // The status of the log's one incoming message.
 pub fn logged_standing(tab: BrowserTab) -> Text {
-  log_of(tab).filter(row => row.contains("|Incoming|")).map(row => "{row.cut_last('|').1 else ""}").join(",")
+  log_of(tab)
+    .filter(row => row.contains("|Incoming|"))
+    .map(row => "{row.cut_last('|').1 else ""}")
+    .join(",")
 }

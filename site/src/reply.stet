@@ -6,7 +6,7 @@ import ./incoming { Incoming }
 import ./message { Number, Precedence }
 import ./requests { Run }
 import ./script { Line, count_line, cues, group_lines, is_break, procedure, states_count }
-import ./voice { Spoken, conveys, one_by_one }
+import ./voice { Spoken, conveys, one_by_one, spells }
 
 pub fn for_copy(taken: Incoming, pieces: [Piece]) -> List<Line> {
   form = taken.form
@@ -37,6 +37,16 @@ fn ask_for_blanks(taken: Incoming) -> List<Line> {
 }
 
 fn ask_for(run: Run) -> Line {
+  // It gives the run's one number, or else its first and its last, digit by digit.
+  spec through = "{run.first}".char_list().size + 1
+  claim result.parts[0] == :cue(if run.first == run.last { :ask_group } else { :ask_groups })
+  claim spells(result.parts[1..through], "{run.first}")
+  claim if run.first == run.last {
+    result.parts.size == through
+  } else {
+    result.parts[through] == :cue(:through) and spells(result.parts[through + 1..], "{run.last}")
+  }
+
   first = one_by_one("{run.first}")
   if run.first == run.last { return procedure([Spoken.cue(:ask_group)] + first) }
   last = one_by_one("{run.last}")

@@ -29,6 +29,11 @@ pub fn for_gaps(pieces: [Piece], count: Size) -> List<Run> {
   spare = count - pieces.size
   var runs = List<Run>()
   for at, piece in pieces {
+    invariant every run in runs { 1 <= run.first <= run.last <= at + spare and run.first <= at }
+    invariant every number: Int {
+      names(runs, number) == any earlier in 0..at { could_hide(pieces, count, earlier, number) }
+    }
+
     if piece is not :gap { continue }
     run = Run { first: at + 1, last: at + 1 + spare }
     if runs.last() is some(previous) and run.first <= previous.last + 1 {

@@ -17,6 +17,8 @@ pub spec fn states_count(line: Line, count: Int) -> Bool {
 
 pub spec fn is_break(parts: [Spoken]) -> Bool { parts == [Spoken.cue(:text_break)] }
 
+spec fn is_relay(parts: [Spoken]) -> Bool { parts.first() == some(:cue(:relayed_from)) }
+
 pub fn for_message(message: Message, groups: [Group]) -> List<Line> {
   // The count is stated once, and is the number of groups that the script goes on to read.
   claim result.count(line => line.role == :count) == 1
@@ -44,9 +46,7 @@ pub fn for_message(message: Message, groups: [Group]) -> List<Line> {
   spec names_sender = message.origin is some(origin)
     and origin.groups == texts(groups)
     and not grouping.split(origin.sender).is_empty()
-  claim every i, line in result {
-    (line.parts.first() == some(:cue(:relayed_from))) == (names_sender and i == start - 3)
-  }
+  claim every i, line in result { is_relay(line.parts) == (names_sender and i == start - 3) }
 
   opening = heading(message, groups).map(procedure) + [count_line(groups.size), cues([:text_break])]
   body = group_lines(groups, 0)
@@ -76,6 +76,9 @@ pub fn cues(said: [Cue]) -> Line { procedure(said.map(cue => Spoken.cue(cue))) }
 
 fn heading(message: Message, groups: [Group]) -> List<List<Spoken>> {
   claim every parts in result { not is_break(parts) }
+  claim every i, parts in result {
+    is_relay(parts) == (i == result.size - 1 and not message.relayed_from(groups).is_empty())
+  }
 
   var lines = call(message.groups_of(message.to), message.groups_of(message.from))
   lines += number_and_precedence(message.number, message.precedence)
@@ -86,7 +89,7 @@ fn heading(message: Message, groups: [Group]) -> List<List<Spoken>> {
 
 // A station that's left blank isn't called.
 pub fn call(their_name: [Group], own_name: [Group]) -> List<List<Spoken>> {
-  claim every parts in result { not is_break(parts) }
+  claim every parts in result { not is_break(parts) and not is_relay(parts) }
 
   called = call_sign(their_name)
   caller = call_sign(own_name)
@@ -103,7 +106,8 @@ pub fn number_and_precedence(number: Number, precedence: Precedence) -> List<Lis
 }
 
 fn call_sign(groups: [Group]) -> List<Spoken> {
-  claim not result.has(:cue(:text_break))
+  claim not result.has(:cue(:text_break)) and not result.has(:cue(:relayed_from))
+  claim result.is_empty() == groups.is_empty()
 
   var parts = List<Spoken>()
   for group in groups { parts += speak(group) }
