@@ -52,6 +52,7 @@ pub fn split_stretch(chars: [Char], has_lower_case: Bool) -> List<Group> {
 
   var groups = List<Group>(), at = 0
   while at < chars.size {
+    // The text so far has had at least its fewest groups.
     invariant 0 <= at <= chars.size and groups.size >= fewest_groups(chars, at)
 
     if chars[at] == ' ' {

@@ -30,6 +30,8 @@ pub fn for_gaps(pieces: [Piece], count: Size) -> List<Run> {
   var runs = List<Run>()
   for at, piece in pieces {
     invariant every run in runs { 1 <= run.first <= run.last <= at + spare and run.first <= at }
+
+    // The runs so far name just what the gaps so far could hide.
     invariant every number: Int {
       names(runs, number) == any earlier in 0..at { could_hide(pieces, count, earlier, number) }
     }
