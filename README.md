@@ -6,6 +6,8 @@ misheard, writes the exact script to read aloud, and turns a wrong read-back int
 > *correction word after **the second*** MILL *should read*
 > CLINIC *I spell* Charlie Lima India November India Charlie
 
+It also takes a message from another station, asks again for what was missed, and passes it on.
+
 It's a web page with no server. Messages stay in the browser, and after one visit (over HTTPS, or on
 the same machine) it opens without a network. It's written in Stet, whose pages are experimental.
 
@@ -122,7 +124,9 @@ the other station has to know it too.
   letter, and to the count and the groups as they then stand, but not to how words are read. While any
   of those differs, or there's a gap, the message isn't received and the page says why. The operator
   can put them back, withdraw the confirmation, or confirm the message as it now is.
-- The log says "Received", "To read back" if the message could be confirmed, or else "Incomplete".
+- The log says "Received", "To read back" if the message could be confirmed, or else "Incomplete". A
+  message that was saved before the page took any is outgoing. Once it's edited, an older build of
+  the page can't read it.
 
 ### Passing it on
 
@@ -185,15 +189,37 @@ Finding the doubtful words is only tested, and where a read-back with cues could
 the proofs allow either. So it's only tested that "figure five seven" is refused, that "figures five
 zero" is 50 and not 5 ZERO, and that a right copy is confirmed when it's typed with its cues.
 
-It's proved that a new number for the log isn't one that it has, unless all 9,999 are taken. That
-rewriting a number word changes no other group is checked on every call.
+**A message is received, or passed on, only as they confirmed it.** It's proved that a message is
+received, and can be passed on, exactly when it has a number, no gap and their count, and its heading
+and groups are those of its confirmation (`incoming.stet`). It's proved that confirming a complete
+message makes it received, that confirming any other does nothing, and that withdrawing takes it away.
+What's passed on is proved to have the very groups that were confirmed. A script is proved to say
+"relayed from" just before the count, and only while it has those groups and a sender to name
+(`script.stet`). The name that it says, the rest of the new message's heading, the reasons that the
+page gives, and that the page and the log show these answers, are only tested.
+
+**A request names every group that was missed.** It's proved that however many groups each gap really
+hid, if they add up to their count, then each is in a run that's asked for. It's also proved that the
+runs have just the groups that a gap could hide, in order and unbroken (`requests.stet`), and that each
+gets a line with its numbers, digit by digit (`reply.stet`). It's proved that a copy has a gap just if
+two underscores are in a row, that two gaps are never side by side, and that a copy with none is split
+as any message is (`gaps.stet`). Where the gaps fall among the groups is only tested.
+
+The read-back of a list of groups is proved to state their count, and to give each between two breaks.
+That it's given the copy's groups, when it or another request is chosen, and the call and "over" around
+it, are only tested. So is which one a box says it is, though its number is proved (`cells.stet`).
+
+It's proved that a new number isn't one of those in use, unless all 9,999 are taken. That those are the
+log's outgoing numbers is only tested. That rewriting a number word changes no other group is checked
+on every call.
 
 All else is only tested: the sound-alikes and other flags, the warning on a shared number, the rest of
 the log, and everything that the page draws, including that it passes these rules the open message.
 Sound-alikes come from an English list, `sound_alikes.txt`, which can't be complete, and initials are
 a guess that the operator can overrule.
 `test/offline.mjs` opens the built page in Chromium, and then reopens it with the server stalled and
-with it gone. No other browser has been tried, and printing has no test.
+with it gone. It also takes a message of 9,999 groups there, and passes it on. No other browser has
+been tried, and printing has no test.
 
 ## The code
 
@@ -204,8 +230,9 @@ It's all in site/src, with each file's tests and styles beside it, and lemmas in
 | Text to groups | `characters`, `grouping`, `group`, `hazards`, `number_words` |
 | Groups to speech | `phonetics`, `voice`, `script` |
 | Read-back to correction | `read_back`, `fixes`, `places`, `correction` |
+| Taking a message | `gaps`, `cells`, `requests`, `reply` |
 | What the claims are judged by, which never runs | `listener`, `transcript` |
-| What's saved, and the page's state | `message`, `logbook`, `example`, `desk` |
+| What's saved, and the page's state | `message`, `form`, `incoming`, `traffic`, `logbook`, `example`, `desk` |
 | Views | `app`, and the rest |
 
 The page uses Stet's look, icons, tabs, menus, dialogs, toasts and data table. It leaves out
