@@ -13,10 +13,10 @@ the same machine) it opens without a network. It's written in Stet, whose pages 
 
 ## Open questions
 
-- A message that's passed on from a blank From station has no "relayed from" line, just as a blank
-  station isn't called. Should it say "relayed from" with no name?
-- In the copy `U.N. __ Camp`, the dot isn't a PERIOD, though it is in "U.N. Camp". What comes next was
-  missed, and a PERIOD that wasn't sent would leave a missed group out of the request. Is that wanted?
+- "Deliver to" can be changed at any time, but it's read on the air, and a message is received only
+  while it's just what they confirmed. So it's taken as part of the heading: changing it after a
+  confirmation or a read-back takes that away, as changing a station does, until it's put back,
+  confirmed again or kept. Should the status outlast that change instead?
 
 ## Using it
 
@@ -33,8 +33,8 @@ To copy another station's message, press "Take a message".
 2. **Read the script.** It asks for what's missing, and once nothing is, it reads the message back.
 3. **Press "They confirmed it".** The message is then received, and "Pass it on" makes it one of yours.
 
-"Log" lists the saved messages, with their direction and both stations. While it's empty, the page
-shows an example.
+"Log" lists the saved messages, with their direction and both stations. Each one's status and its
+Delete button are in view at any width from a phone's up. While it's empty, the page shows an example.
 
     stet run --watch    # serves the page, and needs Node 22.15 or later
     stet test           # a few of the tests need Chromium, and --scripts also tries it offline
@@ -46,7 +46,14 @@ shows an example.
 This is the agreed procedure. It borrows from radiogram practice, but isn't any one net's standard, so
 the other station has to know it too.
 
-- Only the text is counted, and not the number, the precedence or the stations.
+- Only the text is counted, and not the heading: the number, the precedence, the stations and "Deliver
+  to".
+- "Deliver to" says who a message is meant for, whichever way it goes. The script that sends it, and
+  the one that reads a copy back, say "deliver to" and that name straight after the precedence, before
+  any "relayed from". The name is read and flagged as a station's is.
+- "Deliver to" is optional, and its line is left out while it's blank or only spaces. Nothing asks for
+  it, no request or correction has it, and it isn't typed with their read-back. It's blank in the
+  example, after "New message" or "Take a message", and in a message that was saved without it.
 - A number may be used again, since nets restart them. There's a warning beside Number, which blocks
   nothing, while another saved message has that number and the same From station. Capitals and spaces
   at the ends of its name don't count, and two blank stations are the same.
@@ -64,7 +71,7 @@ the other station has to know it too.
 - The last dot of U.N. is also a PERIOD if a capital or a digit comes next, even in "U.N. Camp" or
   "U.S. Army".
 - A character with no spoken name, such as an emoji, is kept, counted and flagged. In a station's name
-  it isn't counted, and its flag says which station has it.
+  or "Deliver to" it isn't counted, and its flag says which field has it.
 - "Fifteen" and "15" are different groups, in a read-back too.
 - In a read-back, "figures 15" is two groups if the message has FIGURES. "Figures one five" is 15,
   unless the message has all three of those words. The other cues work in the same way.
@@ -86,8 +93,8 @@ the other station has to know it too.
   spell", a character's name joins the run unless it's spelled. So "figures one five seven" is 157 even
   if they wrote 15 SEVEN, and "figures one five two I spell tango whiskey oscar" is 15 TWO even if they
   wrote 152 TWO. Typing a read-back as written avoids both.
-- A read-back belongs to the number, precedence and stations that it was typed under, to the letter.
-  While any of those differs it gives no verdict, and the log says "Heading changed". The operator can
+- A read-back belongs to the heading that it was typed under, to the letter, including "Deliver to".
+  While any of that differs it gives no verdict, and the log says "Heading changed". The operator can
   clear it, keep it for the new heading, or put the heading back. Editing it counts as keeping it. One
   that was saved without its heading belongs to the heading that its message was saved with.
 - A number word can be rewritten as a figure, but not beside another part of the same number, as in
@@ -113,13 +120,15 @@ the other station has to know it too.
 - In a copy, two or more underscores in a row are a gap. It hides one group or more, parts groups as a
   space does, and is never counted. Gaps with no group between them are one. Boxes are numbered only
   up to the first gap. An outgoing message has no gaps.
+- The dot before a gap in `U.N. __ Camp` is no PERIOD, though it is in "U.N. Camp". What comes next was
+  missed, and a PERIOD that wasn't sent would leave a missed group out of the request.
 - The script calls the sender, and ends with "over". In between comes the first of these that applies:
   1. The number or the count is blank: "say again message number", "say again group count", or both.
   2. The copy is empty, or has gaps that their count leaves no room for: "say again the whole text".
   3. It has gaps: a request for every group that a gap could hide, given their count, and for no other.
      Each unbroken run is a line, such as "say again groups two through one three".
-  4. Otherwise: "I read back", the number, the precedence, the copy's own count, and its groups between
-     two breaks. If the counts differ, the page shows both.
+  4. Otherwise: "I read back", the number, the precedence, any "deliver to", the copy's own count, and
+     its groups between two breaks. If the counts differ, the page shows both.
 - "They confirmed it" needs a number, no gap, and counts that agree. It belongs to the heading, to the
   letter, and to the count and the groups as they then stand, but not to how words are read. While any
   of those differs, or there's a gap, the message isn't received and the page says why. The operator
@@ -130,11 +139,14 @@ the other station has to know it too.
 
 ### Passing it on
 
-- "Pass it on" opens a new outgoing message with a received one's text, precedence and word choices,
-  under the next number. It's from the station that received it, with no To station and no read-back.
+- "Pass it on" opens a new outgoing message with a received one's text, precedence, "Deliver to" and
+  word choices, under the next number. It's from the station that received it, with no To station and
+  no read-back.
 - While its groups are those that were received, its script says "relayed from" and the sender's name
   just before the count. Otherwise that line is left out, and the page says that the text was altered.
   A character in that name that can't be spoken is flagged, as in any station's.
+- A blank sender gets no "relayed from" line, just as a blank station isn't called.
+- Changing its "Deliver to" redirects it, and it keeps "relayed from".
 - Changing or deleting either message doesn't touch the other.
 
 ### What must always hold
@@ -143,6 +155,8 @@ the other station has to know it too.
   just what they confirmed.
 - If their count and all that was copied are right, a request for groups names every group that was
   missed.
+- A message with "Deliver to" blank has just the script that it had before there was such a field.
+- "Deliver to" never changes a message's groups.
 
 ## The rules, and what's proved
 
