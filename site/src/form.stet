@@ -9,6 +9,7 @@ pub data Form {
   precedence: Precedence = :routine,
   from: Text = "",
   to: Text = "",
+  deliver_to: Text = "",
   text: Text = "",
   readings: Map<Text, Kind> = Map(),
 }

@@ -30,6 +30,7 @@ pub data Message {
   precedence: Precedence = :routine,
   from: Text = "",
   to: Text = "",
+  deliver_to: Text = "",
   text: Text = "",
   // How the operator wants certain words read. A choice follows its word as the text is edited.
   readings: Map<Text, Kind> = Map(),

@@ -26,7 +26,8 @@ fn body(taken: Incoming, pieces: [Piece]) -> List<Line> {
   (some(number), some(count)) = (taken.form.number, taken.count) else return ask_for_blanks(taken)
   if pieces.is_empty() or (has_gap(pieces) and pieces.size > count) { return [cues([:ask_text])] }
   if has_gap(pieces) { return requests.for_gaps(pieces, count).map(ask_for) }
-  read_back(number, taken.form.precedence, groups_in(pieces))
+  addressee = taken.form.name_of(taken.form.deliver_to)
+  read_back(number, taken.form.precedence, addressee, groups_in(pieces))
 }
 
 fn ask_for_blanks(taken: Incoming) -> List<Line> {
@@ -53,14 +54,21 @@ fn ask_for(run: Run) -> Line {
   procedure([Spoken.cue(:ask_groups)] + first + [Spoken.cue(:through)] + last)
 }
 
-fn read_back(number: Number, precedence: Precedence, groups: [Group]) -> List<Line> {
+fn read_back(
+  number: Number,
+  precedence: Precedence,
+  addressee: [Group],
+  groups: [Group],
+) -> List<Line> {
   // The count that's read back is the number of groups between the breaks, whatever theirs is.
-  claim result.size == groups.size + 6 and states_count(result[3], groups.size)
-  claim is_break(result[4].parts) and is_break(result[result.size - 1].parts)
-  claim every i, group in groups { conveys(result[5 + i].parts, group.text) }
+  spec start = if addressee.is_empty() { 5 } else { 6 }
+  claim result.size == start + groups.size + 1 and states_count(result[start - 2], groups.size)
+  claim is_break(result[start - 1].parts) and is_break(result[result.size - 1].parts)
+  claim every i, group in groups { conveys(result[start + i].parts, group.text) }
 
-  opening = [cues([:i_read_back])] + script.number_and_precedence(number, precedence).map(procedure)
-  opening
+  heading = script.number_and_precedence(number, precedence) + script.delivery(addressee)
+  [cues([:i_read_back])]
+    + heading.map(procedure)
     + [count_line(groups.size), cues([:text_break])]
     + group_lines(groups, 0)
     + [cues([:text_break])]

@@ -9,8 +9,8 @@ fn said(taken: Incoming) -> List<Text> {
 }
 
 // The lines between the call and "over", parted by slashes.
-fn between(text: Str, count: Count?, number: Number? = 41) -> Text {
-  form = Form { number, precedence: :priority, from: "Shelter 2", to: "Relief 4", text }
+fn between(text: Str, count: Count?, number: Number? = 41, deliver_to: Str = "") -> Text {
+  form = Form { number, precedence: :priority, from: "Shelter 2", to: "Relief 4", deliver_to, text }
   lines = said(Incoming { form, count })
   expect lines[..2] == ["SHELTER figure two", "this is RELIEF figure four"]
   expect lines.last() == "over"
@@ -47,6 +47,21 @@ test "a copy with no gap is read back with its own count, whatever theirs is" {
   expect between("Send 15 cots.", each(3, 4, 5))
     == "I read back / message number four one / priority / group count four / break / SEND / "
       + "figures one five / COTS / PERIOD / break"
+}
+
+test "a read-back says who the message is for, unless that's blank" {
+  (deliver_to, line) = each(("Mill clinic", "deliver to MILL CLINIC / "), ("   ", ""))
+  expect between("Send 15 cots.", 4, deliver_to: deliver_to)
+    == "I read back / message number four one / priority / {line}group count four / break / SEND / "
+      + "figures one five / COTS / PERIOD / break"
+}
+
+test "no request says who the message is for" {
+  deliver_to = "Mill clinic"
+  expect between("Send __ cots.", 4, deliver_to: deliver_to) == "say again group two"
+  expect between("", 4, deliver_to: deliver_to) == "say again the whole text"
+  expect between("Send", none, number: none, deliver_to: deliver_to)
+    == "say again message number / say again group count"
 }
 
 test "a read-back spells sound-alikes, and follows the operator's choices" {

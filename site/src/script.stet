@@ -82,6 +82,7 @@ fn heading(message: Message, groups: [Group]) -> List<List<Spoken>> {
 
   var lines = call(message.groups_of(message.to), message.groups_of(message.from))
   lines += number_and_precedence(message.number, message.precedence)
+  lines += delivery(message.groups_of(message.deliver_to))
   sender = call_sign(message.relayed_from(groups))
   if not sender.is_empty() { lines.push([Spoken.cue(:relayed_from)] + sender) }
   lines
@@ -103,6 +104,12 @@ pub fn number_and_precedence(number: Number, precedence: Precedence) -> List<Lis
   claim every parts in result { not is_break(parts) }
 
   [[Spoken.cue(:message_number)] + one_by_one("{number}"), [:cue(precedence.cue)]]
+}
+
+// The line that says who a message is for, or no line if that's left blank.
+pub fn delivery(addressee: [Group]) -> List<List<Spoken>> {
+  name = call_sign(addressee)
+  if name.is_empty() { [] } else { [[Spoken.cue(:deliver_to)] + name] }
 }
 
 fn call_sign(groups: [Group]) -> List<Spoken> {

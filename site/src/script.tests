@@ -1,4 +1,4 @@
-import ./message { Precedence }
+import ./message { Origin, Precedence }
 import ./other_station { Notes, every_piece, take_message, typed_from }
 
 fn said(message: Message) -> Text { as_text(for_message(message, message.groups())) }
@@ -62,3 +62,32 @@ test "the other station writes down every group, and as many as it's told" (pick
 }
 
 test "it does so for every kind of group" { expect is_taken_down(every_piece()) }
+
+test "who it's for comes after the precedence and before its sender, and is read as a station is" {
+  (deliver_to, line) = each(
+    ("Mill clinic", "deliver to MILL CLINIC\n"),
+    ("EOC kitchen", "deliver to initials Echo Oscar Charlie KITCHEN\n"),
+    ("Bay 15", "deliver to BAY figures one five\n"),
+    ("Ward two", "deliver to WARD TWO I spell Tango Whiskey Oscar\n"),
+    ("Ada", "deliver to ADA I spell Alfa Delta Alfa\n"),
+    ("", ""),
+    ("   ", ""),
+    ("\t\u{a0}\u{200b}", ""),
+  )
+  origin = Origin { sender: "Camp", groups: ["WATER"] }
+  var message = Message { deliver_to, text: "water", origin }
+  message.readings["ADA"] = :spelled
+  expect said(message)
+    == "message number one\nroutine\n{line}relayed from CAMP\ngroup count one\nbreak\nWATER\nbreak\n"
+      + "read back, over"
+}
+
+test "the other station writes down the same text, whoever it's for" (
+  name: List<u8>,
+  picks: List<u8>,
+) {
+  text = typed_from(picks)
+  groups = group.texts(grouping.split(text))
+  lines = said(Message { deliver_to: typed_from(name), text }).lines()
+  expect take_message(lines.map(line => "{line}")) == Notes { groups, count: groups.size }
+}

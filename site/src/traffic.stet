@@ -10,11 +10,12 @@ pub Traffic is Json
 
 pub fn Traffic.form(self) -> Form {
   match self {
-    :outgoing(Message { number, precedence, from, to, text, readings, .. }) => Form {
+    :outgoing(Message { number, precedence, from, to, deliver_to, text, readings, .. }) => Form {
       number,
       precedence,
       from,
       to,
+      deliver_to,
       text,
       readings,
     }
@@ -24,11 +25,11 @@ pub fn Traffic.form(self) -> Form {
 
 // An outgoing message always has a number, so it turns down a blank one.
 pub fn Traffic.with_form(self, form: Form) -> Traffic {
-  Form { number, precedence, from, to, text, readings } = form
+  Form { number, precedence, from, to, deliver_to, text, readings } = form
   match self {
     :outgoing(sent) => {
       heading = Heading { number: number else sent.number, precedence, from, to }
-      :outgoing(Message { ..sent, text, readings }.with_heading(heading))
+      :outgoing(Message { ..sent, deliver_to, text, readings }.with_heading(heading))
     }
     :incoming(taken) => :incoming(Incoming { ..taken, form })
   }

@@ -36,6 +36,7 @@ pub table Cue    | phrase: Str {
   ask_groups     | "say again groups"
   through        | "through"
   i_read_back    | "I read back"
+  deliver_to     | "deliver to"
   relayed_from   | "relayed from"
   over           | "over"
 }
