@@ -68,6 +68,8 @@ pub fn set_from(from: Text) { fill_in(Form { ..@form, from }) }
 
 pub fn set_to(to: Text) { fill_in(Form { ..@form, to }) }
 
+pub fn set_deliver_to(deliver_to: Text) { fill_in(Form { ..@form, deliver_to }) }
+
 pub fn set_text(text: Text) { fill_in(Form { ..@form, text }) }
 
 pub fn set_reading(word: Text, kind: Kind) {

@@ -124,7 +124,8 @@ test "undoing brings in no text from another message" {
 
 test "no field's edits can be undone into another message" {
   set_time_limit(120s)
-  field = each("Number", "From station", "To station", "Message", "What they read back")
+  field =
+    each("Number", "From station", "To station", "Deliver to", "Message", "What they read back")
   tab = open_in_chromium()
   for text in ["water", "fuel"] {
     tab.click("New message")

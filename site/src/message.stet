@@ -72,9 +72,13 @@ pub fn Message.with_read_back(self, read_back: Text) -> Message {
   Message { ..self, read_back, read_back_heading: @heading() }
 }
 
-// Whether nothing but the heading has been filled in.
+// Whether nothing but the number, the precedence and the stations has been filled in.
 pub fn Message.is_unused(self) -> Bool {
-  @groups().is_empty() and @readings.is_empty() and @read_back.is_empty() and @origin is none
+  @deliver_to.is_empty()
+    and @groups().is_empty()
+    and @readings.is_empty()
+    and @read_back.is_empty()
+    and @origin is none
 }
 
 // Whether it's being passed on, but these groups of its text aren't those that were received.

@@ -1,4 +1,5 @@
 .heading { display: grid; grid-template-columns: 5rem 8.5rem 1fr 1fr; gap: 0.75rem }
+.deliver-to { grid-column: 1 / -1 }
 
 /* It has a row to itself, just under the number. */
 #number-warning { grid-area: 2 / 1 / auto / -1 }

@@ -48,6 +48,16 @@ pub view MessageForm() {
         on.input={desk.set_to(value)}
       />
     </label>
+    <label class="deliver-to">
+      <span class="caption">"Deliver to"</span>
+      <input
+        id="deliver-to"
+        placeholder="Who it's meant for (optional)"
+        spellcheck="false"
+        value={desk.form.deliver_to}
+        on.input={desk.set_deliver_to(value)}
+      />
+    </label>
   </div>
   if desk.current is :incoming(taken) { <CopyFields count={taken.count}/> } else { <TextField/> }
   if desk.current is :outgoing(sent) and sent.is_altered(desk.groups) {

@@ -17,7 +17,16 @@ pub fn open_outgoing() -> BrowserTab {
   tab
 }
 
-// That log, with incoming message 41 open.
+// That log, with message 3 ready to send to the clinic.
+pub fn open_for_clinic() -> BrowserTab {
+  tab = open_outgoing()
+  tab.type("Precedence", "Priority")
+  tab.type("Deliver to", "Mill clinic")
+  tab.type("Message", "Send 15 cots.")
+  tab
+}
+
+// The log with message 3, and with incoming message 41 open.
 pub fn open_copy(text: Str, count: Int) -> BrowserTab {
   tab = open_outgoing()
   tab.click("Take a message")

@@ -6,10 +6,14 @@ pub view WarningList() {
   live warnings = hazards.warnings(desk.groups)
   live in_from = unspeakable(desk.form.name_of(desk.form.from))
   live in_to = unspeakable(desk.form.name_of(desk.form.to))
+  live in_deliver_to = unspeakable(desk.form.name_of(desk.form.deliver_to))
   live in_sender =
     unspeakable(if desk.current is :outgoing(sent) { sent.relayed_from(desk.groups) } else { [] })
-  live has_none =
-    @warnings.is_empty() and @in_from.is_empty() and @in_to.is_empty() and @in_sender.is_empty()
+  live has_none = @warnings.is_empty()
+    and @in_from.is_empty()
+    and @in_to.is_empty()
+    and @in_deliver_to.is_empty()
+    and @in_sender.is_empty()
 
   if desk.groups.is_empty() and @has_none { return }
   <section aria-labelledby="warnings-title">
@@ -23,6 +27,9 @@ pub view WarningList() {
       }
       for warning in @in_to key warning.group.text {
         <WarningRow warning={warning} station="To station"/>
+      }
+      for warning in @in_deliver_to key warning.group.text {
+        <WarningRow warning={warning} station="Deliver to"/>
       }
       for warning in @in_sender key warning.group.text {
         <WarningRow warning={warning} station="the sender's name"/>

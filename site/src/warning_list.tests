@@ -1,4 +1,5 @@
 import test_tabs { css, open_tab }
+import ./operator { open_copy, open_for_clinic }
 
 with test_tabs
 
@@ -63,6 +64,15 @@ test "a character that can't be spoken is flagged in a station's name, and isn't
   expect tab.texts(css("#count")) == ["2 groups"] and tab.is_visible("group count two")
 }
 
+test "it's flagged in Deliver to as well, whichever way the message goes" {
+  set_time_limit(120s)
+  tab = if each(false, true) { open_copy("Send 15 cots.", 4) } else { open_for_clinic() }
+  tab.type("Deliver to", "Mill clinic 🏥")
+  expect tab.texts(css("#warnings p"))
+    == ["🏥 in Deliver to can't be spelled on the air, so try other words"]
+  expect tab.texts(css("#count")) == ["4 groups"] and tab.is_visible("group count four")
+}
+
 // What's typed in a field, and how it's flagged if it can't be spoken.
 table Entry | typed: Str   | flag: Str? {
   blank     | ""           | none
@@ -83,11 +93,17 @@ test "whichever fields have something that can't be spoken, each is flagged, and
     tab.type("From station", "Hotel two {from.typed}")
     for to in Entry.all {
       tab.type("To station", to.typed)
-      for text in Entry.all {
-        tab.type("Message", text.typed)
-        expect tab.texts(css("#warnings p"))
-          == flags(from, " in From station") + flags(to, " in To station") + flags(text, "")
-        expect tab.count(css("#warnings input, #warnings button")) == 0
+      for deliver_to in Entry.all {
+        tab.type("Deliver to", deliver_to.typed)
+        for text in Entry.all {
+          tab.type("Message", text.typed)
+          expect tab.texts(css("#warnings p"))
+            == flags(from, " in From station")
+              + flags(to, " in To station")
+              + flags(deliver_to, " in Deliver to")
+              + flags(text, "")
+          expect tab.count(css("#warnings input, #warnings button")) == 0
+        }
       }
     }
   }
