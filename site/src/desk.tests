@@ -213,6 +213,7 @@ table Field  | label: Str     | first: Str   | second: Str {
   precedence | "Precedence"   | "Routine"    | "Welfare"
   from       | "From station" | ""           | "Relief 4"
   to         | "To station"   | "County EOC" | "Shelter 2"
+  deliver_to | "Deliver to"   | ""           | "Mill clinic"
 }
 
 type Move = switch(Field) | hear(is_right: Bool) | keep | retype_text | reload
@@ -275,6 +276,7 @@ test "the page names each part of the heading that has changed" {
     "Precedence was Routine.",
     "From station was blank.",
     "To station was “County EOC”.",
+    "Deliver to was blank.",
   ]
 
   tab.click("Clear the read-back")

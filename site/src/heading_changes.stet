@@ -11,8 +11,11 @@ pub view HeadingChanges(earlier: Heading) {
   }
   if earlier.from != now.from { <li>"From station was {quoted(earlier.from)}."</li> }
   if earlier.to != now.to { <li>"To station was {quoted(earlier.to)}."</li> }
+  if earlier.deliver_to != now.deliver_to {
+    <li>"Deliver to was {quoted(earlier.deliver_to)}."</li>
+  }
 }
 
-fn quoted(station: Str) -> Text {
-  if station.is_empty() { "blank" } else { "“{station}”" }
+fn quoted(name: Str) -> Text {
+  if name.is_empty() { "blank" } else { "“{name}”" }
 }

@@ -41,6 +41,7 @@ pub spec fn is_as_confirmed(taken: Incoming) -> Bool {
     and taken.form.precedence == confirmed.heading.precedence
     and taken.form.from == confirmed.heading.from
     and taken.form.to == confirmed.heading.to
+    and taken.form.deliver_to == confirmed.heading.deliver_to
     and taken.count == some(confirmed.groups.size)
     and texts(grouping.split(taken.form.text)) == confirmed.groups
 }
@@ -56,10 +57,10 @@ pub fn Incoming.standing(self) -> Standing {
 
 // What they would be confirming, if the message is complete.
 fn Incoming.to_confirm(self) -> Confirmation? {
-  Form { number, precedence, from, to, text, .. } = @form
+  Form { number, precedence, from, to, deliver_to, text, .. } = @form
   typed = gaps.split(text)
   if has_gap(typed) or @count != typed.size { return none }
-  heading = Heading { number: try number, precedence, from, to }
+  heading = Heading { number: try number, precedence, from, to, deliver_to }
   Confirmation { heading, groups: texts(groups_in(typed)) }
 }
 

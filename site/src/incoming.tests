@@ -5,6 +5,7 @@ type Change =
   | precedence(Bool)
   | from(Bool)
   | to(Bool)
+  | deliver_to(Bool)
   | text(Wording)
   | spell
   | confirm
@@ -32,6 +33,7 @@ test "a message is received and passed on just while it's complete and as they c
       :precedence(is_first) => taken.form.precedence = if is_first { :routine } else { :welfare }
       :from(is_first) => taken.form.from = if is_first { "" } else { "Shelter 2" }
       :to(is_first) => taken.form.to = if is_first { "" } else { "Shelter 2" }
+      :deliver_to(is_first) => taken.form.deliver_to = if is_first { "" } else { "Mill clinic" }
       :text(chosen) => {
         wording = chosen
         taken.form.text = chosen.typed
@@ -41,8 +43,9 @@ test "a message is received and passed on just while it's complete and as they c
       :withdraw => taken = taken.withdrawn()
     }
 
-    Form { number, precedence, from, to, .. } = taken.form
-    now = "{number else 0}|{precedence.name}|{from}|{to}|{taken.count else 0}|{wording.groups}"
+    Form { number, precedence, from, to, deliver_to, .. } = taken.form
+    heading = "{number else 0}|{precedence.name}|{from}|{to}|{deliver_to}"
+    now = "{heading}|{taken.count else 0}|{wording.groups}"
     is_whole = number is not none and not wording.has_gap and taken.count == wording.size
     if change == :confirm and is_whole { confirmed = now }
     if change == :withdraw { confirmed = "" }

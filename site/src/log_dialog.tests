@@ -1,4 +1,5 @@
 import test_tabs { css, open_tab, wait }
+import ./operator { log_of, script_of }
 
 with test_tabs
 
@@ -115,4 +116,35 @@ test "messages that were saved earlier are outgoing, and keep their status" {
     "bay__2|2|Outgoing|Camp|Base|Welfare|4|Needs correction",
     "Bay__2|1|Outgoing|Camp|Base|Welfare|4|Not read back",
   ]
+}
+
+// This is how messages were saved before they had "Deliver to".
+const confirmed_earlier = `{"stet_version":2,"started":"2027-01-05T08:00:00.000Z","traffic":`
+  + `{"outgoing":{"number":3,"precedence":"routine","from":"Relief 4","to":"Shelter 2",`
+  + `"text":"Send water","readings":{},"read_back":"send water","read_back_heading":`
+  + `{"number":3,"precedence":"routine","from":"Relief 4","to":"Shelter 2"}}}}`
+
+const received_earlier = `{"stet_version":2,"started":"2027-01-05T09:00:00.000Z","traffic":`
+  + `{"incoming":{"form":{"number":41,"precedence":"priority","from":"Shelter 2","to":"Relief 4",`
+  + `"text":"Send 15 cots.","readings":{}},"count":4,"confirmation":{"heading":{"number":41,`
+  + `"precedence":"priority","from":"Shelter 2","to":"Relief 4"},`
+  + `"groups":["SEND","15","COTS","PERIOD"]}}}}`
+
+test "messages that were saved without Deliver to have it blank, and keep their status" {
+  set_time_limit(120s)
+  tab = open_tab("/")
+  tab.store_file("messages/a", confirmed_earlier.bytes)
+  tab.store_file("messages/b", received_earlier.bytes)
+  tab.reload()
+  expect log_of(tab)
+    == ["3|Outgoing|Relief 4|Shelter 2|Confirmed", "41|Incoming|Shelter 2|Relief 4|Received"]
+  for text in ["Send water", "Send 15 cots."] {
+    tab.click("Log")
+    tab.click(text)
+    expect tab.value("Deliver to") == ""
+  }
+
+  tab.click("Pass it on")
+  expect tab.value("Number") == "4" and tab.value("Deliver to") == ""
+  expect script_of(tab).contains("priority / relayed from SHELTER figure two / group count four")
 }

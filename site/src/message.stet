@@ -18,7 +18,14 @@ pub table Precedence | label: Str  | cue: Cue {
   emergency          | "Emergency" | :emergency
 }
 
-pub data Heading { number: Number, precedence: Precedence, from: Text, to: Text }
+pub data Heading {
+  number: Number,
+  precedence: Precedence,
+  from: Text,
+  to: Text,
+  deliver_to: Text = "",
+}
+
 pub Heading is Json
 
 // Who sent a message that's being passed on, and the groups that were received from them.
@@ -45,7 +52,13 @@ pub Message is Json
 pub fn Message.groups(self) -> List<Group> { @groups_of(@text) }
 
 pub fn Message.heading(self) -> Heading {
-  Heading { number: @number, precedence: @precedence, from: @from, to: @to }
+  Heading {
+    number: @number,
+    precedence: @precedence,
+    from: @from,
+    to: @to,
+    deliver_to: @deliver_to,
+  }
 }
 
 // The heading that the read-back belongs to.
@@ -56,8 +69,8 @@ pub fn Message.with_heading(self, heading: Heading) -> Message {
   claim result.heading() == heading and result.typed_under() == @typed_under()
   claim if heading != @typed_under() { result.verdict() != :confirmed }
 
-  Heading { number, precedence, from, to } = heading
-  Message { ..self, number, precedence, from, to, read_back_heading: @typed_under() }
+  Heading { number, precedence, from, to, deliver_to } = heading
+  Message { ..self, number, precedence, from, to, deliver_to, read_back_heading: @typed_under() }
 }
 
 pub fn Message.with_read_back(self, read_back: Text) -> Message {

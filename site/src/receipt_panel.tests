@@ -57,6 +57,7 @@ const changes: List<(Text, Text, Text, Text, Text)> = [
   ("Your copy", "Send 15 cots.", "Send 15 cots.__", "Incomplete", "Your copy had no gap."),
   ("From station", "Shelter 2", "Shelter 3", "To read back", "From station was “Shelter 2”."),
   ("To station", "Relief 4", "RELIEF 4", "To read back", "To station was “Relief 4”."),
+  ("Deliver to", "", "Mill clinic", "To read back", "Deliver to was blank."),
   ("Precedence", "Priority", "Routine", "To read back", "Precedence was Priority."),
   ("Number", "41", "42", "To read back", "Number was 41."),
   ("Number", "41", "", "Incomplete", "Number was 41."),
@@ -95,6 +96,19 @@ test "confirming a changed message forgets what was confirmed before" {
   expect logged_standing(tab) == "Received"
   tab.type("Your copy", "Send 15 cots.")
   expect tab.texts(css("#changes li")) == ["The groups were “SEND 50 COTS PERIOD”."]
+}
+
+test "a message isn't received, or passed on, for anyone but who they confirmed" {
+  set_time_limit(120s)
+  tab = open_copy("Send 15 cots.", 4)
+  tab.type("Deliver to", "Mill clinic")
+  tab.click("They confirmed it")
+  tab.type("Deliver to", each("Harbor depot", ""))
+  tab.reload()
+  expect tab.texts(css("#changes li")) == ["Deliver to was “Mill clinic”."]
+  expect logged_standing(tab) == "To read back" and not tab.is_visible("Pass it on")
+  tab.click("They confirmed it")
+  expect logged_standing(tab) == "Received" and tab.is_visible("Pass it on")
 }
 
 test "a change in another tab takes the confirmation away in this one" {

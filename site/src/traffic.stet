@@ -28,8 +28,8 @@ pub fn Traffic.with_form(self, form: Form) -> Traffic {
   Form { number, precedence, from, to, deliver_to, text, readings } = form
   match self {
     :outgoing(sent) => {
-      heading = Heading { number: number else sent.number, precedence, from, to }
-      :outgoing(Message { ..sent, deliver_to, text, readings }.with_heading(heading))
+      heading = Heading { number: number else sent.number, precedence, from, to, deliver_to }
+      :outgoing(Message { ..sent, text, readings }.with_heading(heading))
     }
     :incoming(taken) => :incoming(Incoming { ..taken, form })
   }
