@@ -163,6 +163,7 @@ try {
     await tab.shows("#count", ["3 groups"]);
     await tab.click("Take a message");
     await tab.type("#number", "41");
+    await tab.type("#deliver-to", "Mill clinic");
     await tab.type(".count input", "9999");
     await tab.type("#copy", sentences(3332));
     await tab.click("Mark a gap");
@@ -178,10 +179,11 @@ try {
     await tab.click("They confirmed it");
     await tab.shows("#standing strong", ["Received."]);
     await tab.click("Pass it on");
-    await tab.shows("#script li:nth-child(-n+5) .phrase", [
+    await tab.shows("#script li:nth-child(-n+6) .phrase", [
       "this is RELIEF figure four",
       "message number two",
       "routine",
+      "deliver to MILL CLINIC",
       "relayed from COUNTY initials Echo Oscar Charlie",
       "group count niner niner niner niner",
     ]);

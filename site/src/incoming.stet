@@ -82,16 +82,18 @@ pub fn Incoming.withdrawn(self) -> Incoming {
 pub fn Incoming.passed_on(self, number: Number) -> Message? {
   claim (result is not none) == (is_complete(self) and is_as_confirmed(self))
 
-  // What goes out is the very groups that they confirmed, and so has their count.
+  // What goes out is the very groups that they confirmed, and so has their count. It's for whoever
+  // they confirmed that it was for.
   claim if result is some(sent) {
     @confirmation is some(confirmed)
       and texts(sent.groups()) == confirmed.groups
       and @count == some(sent.groups().size)
+      and sent.deliver_to == confirmed.heading.deliver_to
       and sent.origin == some(Origin { sender: @form.from, groups: confirmed.groups })
   }
 
   if @standing() != :received { return none }
-  Form { precedence, from, to, text, readings, .. } = @form
+  Form { precedence, from, to, deliver_to, text, readings, .. } = @form
   origin = Origin { sender: from, groups: (try @confirmation).groups }
-  Message { number, precedence, from: to, text, readings, origin }
+  Message { number, precedence, from: to, deliver_to, text, readings, origin }
 }

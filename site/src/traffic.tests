@@ -1,4 +1,4 @@
-import test_tabs { css, open_tab, wait }
+import test_tabs { css, in_row, open_tab, wait }
 import ./operator {
   enter, heading_of, log_of, logged_standing, open_copy, open_outgoing, open_received, script_of,
   to_shelter,
@@ -162,6 +162,27 @@ test "a message that's passed on names its sender just while it has the groups t
   tab.click("Delete message 41")
   tab.reload()
   expect script_of(tab) == relayed
+}
+
+test "a message is passed on for the same addressee, and can be redirected by itself" {
+  set_time_limit(120s)
+  tab = open_copy("Send 15 cots.", 4)
+  tab.type("Deliver to", "Mill clinic")
+  tab.click("They confirmed it")
+  tab.click("Pass it on")
+  expect tab.value("Number") == "4" and tab.value("Deliver to") == "Mill clinic"
+  expect script_of(tab) == relayed.replace("priority", "priority / deliver to MILL CLINIC")
+
+  tab.type("Deliver to", "Harbor depot")
+  expect script_of(tab) == relayed.replace("priority", "priority / deliver to HARBOR DEPOT")
+  expect tab.count(css("#altered")) == 0
+
+  tab.click(each("New message", "Take a message"))
+  expect tab.value("Deliver to") == ""
+  tab.click("Log")
+  tab.click(in_row("41", "Send 15 cots."))
+  expect tab.value("Deliver to") == "Mill clinic"
+  expect log_of(tab).has("41|Incoming|Shelter 2|Relief 4|Received")
 }
 
 test "changing or deleting either message doesn't touch the other" {
