@@ -59,12 +59,12 @@ pub view LogDialog(on.close) {
     column("text", "Message"),
     column("number", "No.", numeric: true),
     column("direction", "Direction"),
-    column("from", "From"),
-    column("to", "To"),
+    column("from", "From", cell_class: "station"),
+    column("to", "To", cell_class: "station"),
     column("precedence", "Precedence"),
     column("groups", "Groups", numeric: true),
     column("status", "Status", filter: true),
-    column("started", "Started"),
+    column("started", "Started", cell_class: "started"),
     data_table.actions_column("Actions"),
   ]
   live table = data_table.table(@rows, row => row.id, @columns, default_sort: "-started")
@@ -79,7 +79,7 @@ pub view LogDialog(on.close) {
         <Icon name={icons.x}/>
       </button>
     </div>
-    <DataTable table={@table} label="Messages" empty="There are no messages yet.">
+    <DataTable table={@table} class="in-pane" label="Messages" empty="There are no messages yet.">
       view cell(row, field) {
         match field {
           "text" => <button

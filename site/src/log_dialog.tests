@@ -1,5 +1,5 @@
-import test_tabs { css, open_tab, wait }
-import ./operator { log_of, script_of }
+import test_tabs { BrowserTab, css, open_tab, wait }
+import ./operator { enter, log_of, open_received, script_of }
 
 with test_tabs
 
@@ -147,4 +147,44 @@ test "messages that were saved without Deliver to have it blank, and keep their 
   tab.click("Pass it on")
   expect tab.value("Number") == "4" and tab.value("Deliver to") == ""
   expect script_of(tab).contains("priority / relayed from SHELTER figure two / group count four")
+}
+
+// Each row's whole status and its Delete button lie inside the box that the table could scroll in.
+fn check_in_view(tab: BrowserTab, width: Int, rows: Int) {
+  tab.resize(width, 900)
+  frame = tab.bounding_box(css(".in-pane"))
+  expect frame.x >= 0.0 and frame.x + frame.width <= F64(width)
+  boxes = tab.bounding_boxes(css("tbody .badge, tbody [aria-label^=Delete]"))
+  expect boxes.size == 2 * rows
+  for box in boxes {
+    expect box.x >= frame.x and box.x + box.width <= frame.x + frame.width
+  }
+
+  expect not tab.overflows_horizontally(css("dialog, .badge, td:has(.badge)"))
+}
+
+test "each status and Delete button is in view, on a phone, a tablet and a desktop" {
+  set_time_limit(120s)
+  tab = open_received()
+  tab.click("Pass it on")
+  tab.click("Log")
+  for width in [390, 800, 900, 1280] { check_in_view(tab, width, 3) }
+}
+
+test "they stay in view at the widths between, with the widest of everything" {
+  set_time_limit(5m)
+  tab = open_tab("/")
+  enter(tab, "Number", "9999")
+  tab.type("Precedence", "Emergency")
+  tab.type("From station", "Northern District Emergency Operations Center")
+  tab.type("To station", "W".repeat(60))
+  tab.type("Message", "57 {"chlorination".repeat(6)} tablets")
+  tab.click("Read-back")
+  tab.type("What they read back", "figure five seven")
+  tab.click("Log")
+  expect tab.texts(css("tbody .badge")) == ["Read-back unclear"]
+  for width in 320..=1440 by 16 {
+    check_in_view(tab, width - 1, 1)
+    check_in_view(tab, width, 1)
+  }
 }
