@@ -5,7 +5,9 @@ import ./group { Group }
 import ./incoming { Incoming }
 import ./message { Number, Precedence }
 import ./requests { Run }
-import ./script { Line, count_line, cues, group_lines, is_break, procedure, states_count }
+import ./script {
+  Line, count_line, cues, group_lines, is_break, is_delivery, procedure, states_count,
+}
 import ./voice { Spoken, conveys, one_by_one, spells }
 
 pub fn for_copy(taken: Incoming, pieces: [Piece]) -> List<Line> {
@@ -65,6 +67,12 @@ fn read_back(
   claim result.size == start + groups.size + 1 and states_count(result[start - 2], groups.size)
   claim is_break(result[start - 1].parts) and is_break(result[result.size - 1].parts)
   claim every i, group in groups { conveys(result[start + i].parts, group.text) }
+
+  // It says who it's for just if there's a name, straight after the precedence.
+  claim result[2].parts == [Spoken.cue(precedence.cue)]
+  claim every i, line in result {
+    is_delivery(line.parts) == (not addressee.is_empty() and i == 3)
+  }
 
   heading = script.number_and_precedence(number, precedence) + script.delivery(addressee)
   [cues([:i_read_back])]

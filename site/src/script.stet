@@ -19,6 +19,8 @@ pub spec fn is_break(parts: [Spoken]) -> Bool { parts == [Spoken.cue(:text_break
 
 spec fn is_relay(parts: [Spoken]) -> Bool { parts.first() == some(:cue(:relayed_from)) }
 
+pub spec fn is_delivery(parts: [Spoken]) -> Bool { parts.first() == some(:cue(:deliver_to)) }
+
 pub fn for_message(message: Message, groups: [Group]) -> List<Line> {
   // The count is stated once, and is the number of groups that the script goes on to read.
   claim result.count(line => line.role == :count) == 1
@@ -47,6 +49,15 @@ pub fn for_message(message: Message, groups: [Group]) -> List<Line> {
     and origin.groups == texts(groups)
     and not grouping.split(origin.sender).is_empty()
   claim every i, line in result { is_relay(line.parts) == (names_sender and i == start - 3) }
+
+  // It says who it's for just if there's a name, and nothing else follows the precedence.
+  spec names_addressee = not grouping.split(message.deliver_to).is_empty()
+  spec at = start - 2 - (if names_sender { 1 } else { 0 }) - (if names_addressee { 1 } else { 0 })
+  claim at >= 2 and result[at - 1].parts == [Spoken.cue(message.precedence.cue)]
+  claim every i, line in result { is_delivery(line.parts) == (names_addressee and i == at) }
+
+  // Only the call and the number come before that, so a blank "Deliver to" adds no line anywhere.
+  claim at == call(message.groups_of(message.to), message.groups_of(message.from)).size + 2
 
   opening = heading(message, groups).map(procedure) + [count_line(groups.size), cues([:text_break])]
   body = group_lines(groups, 0)
@@ -80,6 +91,15 @@ fn heading(message: Message, groups: [Group]) -> List<List<Spoken>> {
     is_relay(parts) == (i == result.size - 1 and not message.relayed_from(groups).is_empty())
   }
 
+  spec at = call(message.groups_of(message.to), message.groups_of(message.from)).size + 2
+  spec names_addressee = not grouping.split(message.deliver_to).is_empty()
+  claim result.size
+    == at
+      + (if names_addressee { 1 } else { 0 })
+      + (if message.relayed_from(groups).is_empty() { 0 } else { 1 })
+  claim result[at - 1] == [Spoken.cue(message.precedence.cue)]
+  claim every i, parts in result { is_delivery(parts) == (names_addressee and i == at) }
+
   var lines = call(message.groups_of(message.to), message.groups_of(message.from))
   lines += number_and_precedence(message.number, message.precedence)
   lines += delivery(message.groups_of(message.deliver_to))
@@ -90,7 +110,9 @@ fn heading(message: Message, groups: [Group]) -> List<List<Spoken>> {
 
 // A station that's left blank isn't called.
 pub fn call(their_name: [Group], own_name: [Group]) -> List<List<Spoken>> {
-  claim every parts in result { not is_break(parts) and not is_relay(parts) }
+  claim every parts in result {
+    not is_break(parts) and not is_relay(parts) and not is_delivery(parts)
+  }
 
   called = call_sign(their_name)
   caller = call_sign(own_name)
@@ -108,12 +130,16 @@ pub fn number_and_precedence(number: Number, precedence: Precedence) -> List<Lis
 
 // The line that says who a message is for, or no line if that's left blank.
 pub fn delivery(addressee: [Group]) -> List<List<Spoken>> {
+  claim result.size == if addressee.is_empty() { 0 } else { 1 }
+  claim every parts in result { is_delivery(parts) }
+
   name = call_sign(addressee)
   if name.is_empty() { [] } else { [[Spoken.cue(:deliver_to)] + name] }
 }
 
 fn call_sign(groups: [Group]) -> List<Spoken> {
   claim not result.has(:cue(:text_break)) and not result.has(:cue(:relayed_from))
+  claim not result.has(:cue(:deliver_to))
   claim result.is_empty() == groups.is_empty()
 
   var parts = List<Spoken>()

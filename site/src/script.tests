@@ -91,3 +91,8 @@ test "the other station writes down the same text, whoever it's for" (
   lines = said(Message { deliver_to: typed_from(name), text }).lines()
   expect take_message(lines.map(line => "{line}")) == Notes { groups, count: groups.size }
 }
+
+test "who it's for adds its own line, and changes no other" (message: Message) {
+  others = said(message).lines().filter(line => not line.starts_with("deliver to "))
+  expect others.join("\n") == said(Message { ..message, deliver_to: "" })
+}

@@ -42,6 +42,13 @@ pub fn Traffic.pieces(self) -> List<Piece> {
   }
 }
 
+// "Deliver to" never changes a message's groups, or how they're read.
+pub proof fn redirecting_keeps_groups(traffic: Traffic, deliver_to: Text) {
+  spec redirected = traffic.with_form(Form { ..traffic.form(), deliver_to })
+  claim redirected.form().deliver_to == deliver_to
+  claim redirected.pieces() == traffic.pieces()
+}
+
 pub data Stations { own: Text = "", other: Text = "" }
 
 pub fn Traffic.stations(self) -> Stations {
