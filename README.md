@@ -20,7 +20,8 @@ the same machine) it opens without a network. It's written in Stet, whose pages 
 
 ## Using it
 
-1. **Type the message.** Each group gets a numbered box. Sound-alikes are highlighted and spelled.
+1. **Type the message,** and who it's meant for under "Deliver to", if that isn't just the other
+   station. Each group gets a numbered box. Sound-alikes are highlighted and spelled.
    Pick any word to have it said, spelled or read as initials, wherever it appears in that message.
 2. **Read the script.** "Read line by line" shows it in large type, and Space goes on.
 3. **Type their read-back,** as written ("200 cots.") or as said ("figures two zero zero cots
@@ -34,7 +35,8 @@ To copy another station's message, press "Take a message".
 3. **Press "They confirmed it".** The message is then received, and "Pass it on" makes it one of yours.
 
 "Log" lists the saved messages, with their direction and both stations. Each one's status and its
-Delete button are in view at any width from a phone's up. While it's empty, the page shows an example.
+Delete button are in view at any width from a phone's up, since below 960 pixels its rows are cards.
+While it's empty, the page shows an example.
 
     stet run --watch    # serves the page, and needs Node 22.15 or later
     stet test           # a few of the tests need Chromium, and --scripts also tries it offline
@@ -53,7 +55,8 @@ the other station has to know it too.
   any "relayed from". The name is read and flagged as a station's is.
 - "Deliver to" is optional, and its line is left out while it's blank or only spaces. Nothing asks for
   it, no request or correction has it, and it isn't typed with their read-back. It's blank in the
-  example, after "New message" or "Take a message", and in a message that was saved without it.
+  example, after "New message" or "Take a message", and in a message that was saved without it. An
+  older build of the page doesn't know it, and loses it if it edits the message.
 - A number may be used again, since nets restart them. There's a warning beside Number, which blocks
   nothing, while another saved message has that number and the same From station. Capitals and spaces
   at the ends of its name don't count, and two blank stations are the same.
@@ -207,10 +210,17 @@ zero" is 50 and not 5 ZERO, and that a right copy is confirmed when it's typed w
 received, and can be passed on, exactly when it has a number, no gap and their count, and its heading
 and groups are those of its confirmation (`incoming.stet`). It's proved that confirming a complete
 message makes it received, that confirming any other does nothing, and that withdrawing takes it away.
-What's passed on is proved to have the very groups that were confirmed. A script is proved to say
-"relayed from" just before the count, and only while it has those groups and a sender to name
-(`script.stet`). The name that it says, the rest of the new message's heading, the reasons that the
-page gives, and that the page and the log show these answers, are only tested.
+What's passed on is proved to have the very groups and "Deliver to" that were confirmed. A script is
+proved to say "relayed from" just before the count, and only while it has those groups and a sender to
+name (`script.stet`). The name that it says, the rest of the new message's heading, the reasons that
+the page gives, and that the page and the log show these answers, are only tested.
+
+**"Deliver to" adds one line, and changes no group.** It's proved that changing it leaves a message's
+groups, and a copy's gaps, as they were (`traffic.stet`). It's proved that a script says "deliver to"
+once, straight after the precedence, if the name has any groups, and otherwise has no line for it
+(`script.stet`). The same is proved of a copy's read-back, for the name that it's given (`reply.stet`).
+That it's given the right one, that a blank or spaces has no groups, the name as it's said, and that
+the heading's other lines keep their words, are only tested.
 
 **A request names every group that was missed.** It's proved that however many groups each gap really
 hid, if they add up to their count, then each is in a run that's asked for. It's also proved that the
