@@ -163,84 +163,93 @@ the other station has to know it too.
 
 ## The rules, and what's proved
 
-The proofs are about a script's parts, such as a cue, a word, a character or "which one". The English
-for those parts, such as "niner" or "the sixth", is only tested: against lists written by hand, and on
-a simulated station that has its own tables and hears only the words (`other_station.tests`).
+Three limits apply to every proof below.
+
+- **They start from the groups, and not from what was typed.** Of splitting a text, only a least number
+  is proved (`grouping.stet`): a group for each stretch between spaces or symbols, and for each such
+  symbol. That leaves out `. , : / - '` and the sign in N°, so no proof stops one of those from being
+  lost. The exact groups are only tested, as are the names of the marks, and the tidying of accents and
+  of other scripts' digits.
+- **They stop at a script's parts,** such as a cue, a word, a character or "which one". The English for
+  those, such as "niner" or "the sixth", is only tested: against lists written by hand, and on a
+  simulated station that hears only the words (`other_station.tests`). So are the message's number and
+  the names in its heading, as they're said.
+- **They don't cover the page.** It's only tested that its fields and buttons use these rules on the
+  open message, and that it shows and saves their answers.
 
 **The stated count equals the number of groups, and cues never add to it.** It's proved that a script
 states the count just before the first break, that just that many lines come before the second, and
-that each gives the listener exactly its own group (`script.stet`). A correction is proved to end with
-that count too. Of splitting the text, only a least number is proved (`grouping.stet`): a group for
-each stretch between spaces or symbols, and for each such symbol. That leaves out `. , : / - '`, which
-can be inside a group, and the sign in N°. The exact groups are only tested, and so are the names of
-the marks and the tidying of characters that comes first.
+that each line gives exactly its own group (`script.stet`). A correction is proved to close with the
+same count.
 
-**Figures are read digit by digit.** It's proved that nothing with a digit from 0 to 9 in it can be
-said as a word, whatever the operator chooses, that such a group is a cue and then each of its
-characters in order, and that no cue, word or character is shown to the reader with a numeral in it
-(`voice.stet`). Turning other scripts' digits into 0 to 9 is only tested.
+**Figures are read digit by digit.** It's proved that a group with a digit from 0 to 9 in it is said as
+a cue and then each of its characters in order, whatever the operator chooses. No cue, word or
+character to be read aloud has a numeral in it (`voice.stet`).
 
-**A correction never relies on a repeated word without saying which one.** For any message and any
-copy, it's proved that a spoken line leaves out "which one" only if its word is in the message once
-and in the copy once. It's also proved that a station which has only its copy and the spoken lines
-can follow every one, and ends up with exactly the message (`puts_any_copy_right` in
-`correction.stet`; `listener.stet` says what the station does). The number of groups that they're
-said to have is proved to be their copy's.
+**A correction never relies on a repeated word without saying which one.** It's proved that a line
+leaves out "which one" only if its word is in the message once and in their copy once. It's also proved
+that a station which follows the lines ends up with exactly the message (`correction.stet`, with the
+station in `listener.stet`), and that the page counts their copy's groups rightly.
 
-Here "their copy" is what the page takes the read-back to say. Resending the whole text would satisfy
-those proofs, so it's only tested that fixes are short and use a neighboring word. The highlights,
-the numbers in a correction's margin, and which words it spells are only tested too. Fixes start from
-a library's comparison, which is checked on every call, and if it's wrong the whole text is resent.
+Here "their copy" is what the page takes the read-back to say. If it takes that wrongly, the correction
+can spoil a copy that was right. Resending the whole text would satisfy the proofs, so it's only tested
+that fixes are short and use a neighboring word. The highlights, the numbers in the margin, and which
+words are spelled are only tested too. Fixes start from a library's comparison, which is checked on
+every call. If it's wrong, the whole text is resent.
 
-**A copy is confirmed only if it's the message.** It's proved that a confirmed read-back says the
-message's groups in order, with nothing left over but cues and a word that's then spelled
-(`message.stet`; `transcript.stet` says how a group may be typed). It's proved that one which splits
-into the message's own groups is confirmed when it's typed or kept, that one in which doubtful words
-are found is refused, and that any other is confirmed or gets a correction. None of them gets a
-verdict if either text is blank, or under another heading than its own, and it's proved that a new
-heading leaves a read-back with its old one. That the page's fields and buttons go through those
-rules, and that the heading is saved, is only tested.
+**A copy is confirmed only if it's the message.** Part of this is proved (`message.stet`):
 
-These proofs start from the split text, and trust the lists of sound-alikes and of letters' names.
-Finding the doubtful words is only tested, and where a read-back with cues could be cut in two ways,
-the proofs allow either. So it's only tested that "figure five seven" is refused, that "figures five
-zero" is 50 and not 5 ZERO, and that a right copy is confirmed when it's typed with its cues.
+- A confirmed read-back can be taken to say the message's groups, in order. All that's left over is
+  cues, and a word or its sound-alike just before its spelling (`transcript.stet`).
+- A right copy that's typed as written is confirmed.
+- A read-back in which the page finds doubtful words is refused. Any other is confirmed or corrected.
+- There's no verdict while either text is blank, or the heading isn't the one that the read-back was
+  typed or kept under.
+
+It isn't proved that the page takes a read-back with cues as the other station meant it, and it doesn't
+always: a wrong copy can be confirmed, and a right one corrected. REVIEWS.md has examples. Finding the
+doubtful words, as in "figure five seven", is only tested, and so is taking "figures five zero" as 50
+and not 5 ZERO. The proofs trust the lists of sound-alikes and of letters' names.
 
 **A message is received, or passed on, only as they confirmed it.** It's proved that a message is
 received, and can be passed on, exactly when it has a number, no gap and their count, and its heading
-and groups are those of its confirmation (`incoming.stet`). It's proved that confirming a complete
-message makes it received, that confirming any other does nothing, and that withdrawing takes it away.
-What's passed on is proved to have the very groups and "Deliver to" that were confirmed. A script is
-proved to say "relayed from" just before the count, and only while it has those groups and a sender to
-name (`script.stet`). The name that it says, the rest of the new message's heading, the reasons that
-the page gives, and that the page and the log show these answers, are only tested.
+and groups are those that were confirmed (`incoming.stet`). Confirming a complete message is proved to
+make it received, confirming any other to do nothing, and withdrawing to take that away.
+
+It's proved that "Pass it on" starts a message with the groups and "Deliver to" that were confirmed.
+Its script says "relayed from", just before the count, exactly while it has those groups and a sender
+to name (`script.stet`). The rest of its heading is only tested.
 
 **"Deliver to" adds one line, and changes no group.** It's proved that changing it leaves a message's
-groups, and a copy's gaps, as they were (`traffic.stet`). It's proved that a script says "deliver to"
-once, straight after the precedence, if the name has any groups, and otherwise has no line for it
-(`script.stet`). The same is proved of a copy's read-back, for the name that it's given (`reply.stet`).
-That it's given the right one, that a blank or spaces has no groups, the name as it's said, and that
-the heading's other lines keep their words, are only tested.
+groups, and a copy's gaps, as they were (`traffic.stet`). It's proved that a script has one "deliver
+to" line, straight after the precedence, if the name has any groups, and otherwise has none
+(`script.stet`). The same is proved of reading a copy back (`reply.stet`), though there it's only tested
+that the name comes from "Deliver to". It's also only tested that a blank or spaces has no groups, and
+that the heading's other lines keep their words.
 
-**A request names every group that was missed.** It's proved that however many groups each gap really
-hid, if they add up to their count, then each is in a run that's asked for. It's also proved that the
-runs have just the groups that a gap could hide, in order and unbroken (`requests.stet`), and that each
-gets a line with its numbers, digit by digit (`reply.stet`). It's proved that a copy has a gap just if
-two underscores are in a row, that two gaps are never side by side, and that a copy with none is split
-as any message is (`gaps.stet`). Where the gaps fall among the groups is only tested.
+**A request names every group that was missed.** This is proved so long as their count is right, each
+gap hides one whole group or more, and the rest of the copy is right (`requests.stet`). So it doesn't
+cover a group that was half heard, as in `1__`. It's also proved that a request names no group that a
+gap couldn't hide, and gives each unbroken run a line, in order and digit by digit (`reply.stet`).
 
-The read-back of a list of groups is proved to state their count, and to give each between two breaks.
-That it's given the copy's groups, when it or another request is chosen, and the call and "over" around
-it, are only tested. So is which one a box says it is, though its number is proved (`cells.stet`).
+It's proved that a copy has a gap just if two underscores are in a row, that two gaps are never side by
+side, and that a copy with none is split as any message is (`gaps.stet`). Where the gaps fall among the
+groups is only tested. A box's number is proved (`cells.stet`), and its "2nd" is only tested.
 
-It's proved that a new number isn't one of those in use, unless all 9,999 are taken. That those are the
-log's outgoing numbers is only tested. That rewriting a number word changes no other group is checked
-on every call.
+**Reading a copy back states the copy's own count.** It's proved that the count is the number of groups
+that are read between the two breaks (`reply.stet`). It's only tested that those are the copy's groups,
+that the call and "over" go around them, and when the script reads back or asks for the number, the
+count or the whole text.
 
-All else is only tested: the sound-alikes and other flags, the warning on a shared number, the rest of
-the log, and everything that the page draws, including that it passes these rules the open message.
-Sound-alikes come from an English list, `sound_alikes.txt`, which can't be complete, and initials are
-a guess that the operator can overrule.
+**A new message gets a free number.** It's proved that the number isn't among those in use, unless all
+9,999 are taken (`logbook.stet`). Finding the log's outgoing numbers is only tested.
+
+**Rewriting a number word changes no other group.** This is checked on every call.
+
+All else is only tested: the sound-alikes and other flags, the warning on a shared number, and the rest
+of the log. Sound-alikes come from an English list, `sound_alikes.txt`, which can't be complete, and
+initials are a guess that the operator can overrule.
+
 `test/offline.mjs` opens the built page in Chromium, and then reopens it with the server stalled and
 with it gone. It also takes a message of 9,999 groups there, and passes it on. No other browser has
 been tried, and printing has no test.
