@@ -75,3 +75,70 @@ Each of these follows README.md, but could hurt someone. I saw each one.
   messages, the log from 320 to 1280 pixels wide, and the print styles on screen.
 
 I tried no other browser, no real phone and no printer, and didn't repeat the offline test.
+
+## 2027-01-08, second review, at a65a630
+
+Two new bugs, both with "Mark a gap", and both seen in the built page, in Chromium. The first loses
+saved text. The code hasn't changed since the review above, so its three bugs still stand.
+
+### Bugs
+
+**1. "Mark a gap" can wipe out a copy, with nothing shown as selected and no way back.**
+
+- Input: press "Take a message", and type number 41, count 7 and the copy "Send 15 cots to Mill
+  clinic". Press Ctrl+A and Ctrl+C there. Click From station and type "Shelter 2", after which the copy
+  shows no selection. Press "Mark a gap", and then Ctrl+Z.
+- Right answer: the copy is kept, or at least Ctrl+Z brings it back. README.md offers the button as
+  another way to type `__`, and typing `__` over a selection can be undone.
+- What it did: the whole copy became `__`. Twelve presses of Ctrl+Z didn't bring it back, and after a
+  reload the log had `__` with 0 groups. Replacing a selection that can be seen is meant, but that can't
+  be undone either: double-click 150 in "Send 150 cots to Mill", press the button, and 150 is gone.
+
+**2. After "Mark a gap", undo and redo put words in the copy that nobody typed.**
+
+- Input: in a new incoming message, type the number, the count and the copy "Send 15 ". Press "Mark a
+  gap", and type " cots". Press Ctrl+Z six times, and then Ctrl+Shift+Z six times.
+- Right answer: `Send 15 __ cots` again, as it is when the underscores are typed.
+- What it did: undo stuck at `Send 15 __`, and redo made it `Send 15 __ cotsSend 15 Send 15 `.
+
+**Bug 3 of the review above isn't only on a phone held sideways.** With Deliver to "Four Mile Creek
+clinic", in a laptop's window of 1280 by 600, "Read line by line" cuts through the row that ends in
+CLINIC. "Right Way Creek clinic" loses a whole row at 1366 by 650, and overflows on an upright phone
+of 320 by 568.
+
+### For the owner to decide
+
+Each of these follows README.md or a test, but could hurt someone. I saw each one.
+
+- **A read-back that's typed as said, but with numerals or single letters, is taken wrongly.** "Send 2 5
+  gallon cans" is confirmed by `send figures 2 5 gallon cans`, though "figures two five" means that they
+  wrote 25. For "Send 15 cots now", `send figures 1 5 cots now` gets "two words after SEND should read",
+  which strikes COTS from a right copy. `initials E O C` and `I spell F I F T E E N` are corrected too.
+  Should these be joined, or refused as unclear?
+- **Caps Lock turns a right read-back into a harmful correction.** For "Come at 5 p.m. today please",
+  the read-back `COME AT 5 P.M. TODAY PLEASE` gets "strike word after initials Papa Mike", which strikes
+  TODAY. The last dot is a PERIOD before a capital. Should that hold in a text that's all capitals?
+- **Initials that are a whole name are read as a word, and the field has no way to overrule that.**
+  Deliver to "WHO" gives "deliver to WHO", with no flag, though "WHO office" is read as initials. So it
+  is with "IOM" and "KABC". A name has no box to pick unless it's in the text too. Should it have one?
+- **Trying the example makes its call signs the operator's.** On a first visit, press "Try a garbled
+  read-back" and then "New message". The script calls COUNTY EOC and says "this is RELIEF figure four",
+  and the made-up Priority request stays in the log. A test expects those stations, but README.md says
+  "Neither takes the example's". Should that button count as making the example one's own?
+- **An arrow is read as a comparison, with no flag.** "Raise dose 5 -> 10 mg" is sent as 5 DASH MORE
+  THAN 10 MG. Should `->` be flagged?
+
+### What I tried, and found right
+
+- Opening it again with the server gone, or answering 404, 502 or 503. Plain HTTP under a host name,
+  blocked storage (the page says that it can't save), and a frozen tab or the Back button after another
+  tab's edit.
+- A script, a correction, a received message and the log, each printed to PDF, and high-contrast mode.
+- Logs of 500 and 3,000 messages, where typing stays quick and the log opens in under a second. Its
+  search, sorting by number, Status filter and pages, and Delete and Undo by keyboard.
+- An input method, typing in mid-text on a slowed processor, odd numbers, broken Unicode, some 25 more
+  odd texts, 30 more phrases with number words, and a correction at a word's twelfth occurrence.
+- 1,000 random presses and edits at two widths, with no panic, and the same message after each reload.
+
+The release opens at a site's top, but is a blank page if it's served from a subfolder. I tried no other
+browser, no real phone, no screen reader and no paper.
