@@ -11,13 +11,6 @@ It also takes a message from another station, asks again for what was missed, an
 It's a web page with no server. Messages stay in the browser, and after one visit (over HTTPS, or on
 the same machine) it opens without a network. It's written in Stet, whose pages are experimental.
 
-## Open questions
-
-- "Deliver to" can be changed at any time, but it's read on the air, and a message is received only
-  while it's just what they confirmed. So it's taken as part of the heading: changing it after a
-  confirmation or a read-back takes that away, as changing a station does, until it's put back,
-  confirmed again or kept. Should the status outlast that change instead?
-
 ## Using it
 
 1. **Type the message,** and who it's meant for under "Deliver to", if that isn't just the other
@@ -52,7 +45,8 @@ the other station has to know it too.
   to".
 - "Deliver to" says who a message is meant for, whichever way it goes. The script that sends it, and
   the one that reads a copy back, say "deliver to" and that name straight after the precedence, before
-  any "relayed from". The name is read and flagged as a station's is.
+  any "relayed from". The name is read and flagged as a station's is. It's part of the heading, so
+  changing it takes away a verdict or a confirmation, as changing a station does.
 - "Deliver to" is optional, and its line is left out while it's blank or only spaces. Nothing asks for
   it, no request or correction has it, and it isn't typed with their read-back. It's blank in the
   example, after "New message" or "Take a message", and in a message that was saved without it. An
