@@ -207,6 +207,35 @@ test "a station that never heard the message hasn't confirmed it" {
   }
 }
 
+test "a key too many after reading it to a new station confirms nothing" {
+  set_time_limit(120s)
+  tab = open_confirmed()
+  tab.type("To station", "Shelter 2")
+  tab.type("Message", "Send 15 cots")
+  tab.type("What they read back", "send 15 cots")
+  tab.type("To station", "Depot 9")
+  tab.click("Script")
+  presses = tab.count(css("#script li"))
+  tab.click("Read line by line")
+  for _ in 0..presses { tab.press("space") }
+  expect tab.is_focused("What they read back")
+  tab.press("space")
+  tab.press("enter")
+  expect tab.value("What they read back") != "send 15 cots"
+  if each(false, true) { tab.reload() }
+  expect tab.texts(css("#verdict")) == [other_heading] and logged_status(tab) == "Heading changed"
+
+  tab.type("To station", "Shelter 2")
+  expect logged_status(tab) == "Confirmed"
+
+  tab.type("To station", "Depot 9")
+  tab.type("What they read back", "send 50 cots")
+  expect tab.texts(css("#reply .phrase"))[..2]
+    == ["correction word after SEND should read", "figures one five"]
+  tab.type("What they read back", "send 15 cots")
+  expect logged_status(tab) == "Confirmed"
+}
+
 // Each field of the heading, with what `open_confirmed` leaves in it and one other value.
 table Field  | label: Str     | first: Str   | second: Str {
   number     | "Number"       | "1"          | "2"
