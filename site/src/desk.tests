@@ -245,7 +245,7 @@ table Field  | label: Str     | first: Str   | second: Str {
   deliver_to | "Deliver to"   | ""           | "Mill clinic"
 }
 
-type Move = switch(Field) | hear(is_right: Bool) | keep | retype_text | reload
+type Move = switch(Field) | hear(is_right: Bool) | keep | stray_key(Text) | retype_text | reload
 
 fn check_moves(moves: [Move]) {
   tab = open_confirmed()
@@ -267,6 +267,7 @@ fn check_moves(moves: [Move]) {
         switched_when_heard = switched
         tab.click("Keep it for this heading")
       }
+      :stray_key(key) => tab.press_in("What they read back", key)
       :retype_text => tab.type("Message", "Send water{" ".repeat(i + 1)}")
       :reload => tab.reload()
     }
@@ -284,6 +285,7 @@ test "a read-back gives a verdict just while the heading is the one it was typed
   set_time_limit(5m)
   choices: List<Move> = Field.all.map(field => Move.switch(field))
     + [:hear(is_right: true), :hear(is_right: false), :keep, :retype_text, :reload]
+    + [:stray_key("space"), :stray_key("enter")]
   var rng = random.new(1)
   check_moves(List.filled_by(150, _ => choices[rng.below(choices.size)]))
 }

@@ -73,16 +73,29 @@ pub fn Message.with_heading(self, heading: Heading) -> Message {
   Message { ..self, number, precedence, from, to, deliver_to, read_back_heading: @typed_under() }
 }
 
-pub fn Message.with_read_back(self, read_back: Text) -> Message {
-  // A right copy, typed as written, is confirmed whatever heading the last one belonged to.
-  spec sent = texts(result.groups())
-  claim if not sent.is_empty() and texts(grouping.split(read_back)) == sent {
-    result.verdict() == :confirmed
+pub fn Message.with_read_back(self, edited: Text) -> Message {
+  // Spaces, capitals and cues are no change to a read-back's groups.
+  spec sent = texts(@groups())
+  spec before = grouping.split(@read_back)
+  spec after = grouping.split(edited)
+  spec is_changed = texts(before) != texts(after)
+    and read_back.copied(before, sent) != read_back.copied(after, sent)
+
+  // An edit keeps it for this heading just if it changes them.
+  claim result.read_back == edited and result.heading() == @heading()
+  claim result.typed_under() == if is_changed { @heading() } else { @typed_under() }
+
+  // So no other edit gets a verdict from a station that hasn't read the message back.
+  claim if @typed_under() != @heading() and not is_changed {
+    result.verdict() is :other_heading(_) | :unchecked
   }
 
-  claim result.heading() == @heading() and result.typed_under() == @heading()
+  // A new copy that's right, and typed as written, is confirmed whatever the last one's heading.
+  claim if not sent.is_empty() and texts(after) == sent {
+    (result.verdict() == :confirmed) == (is_changed or @typed_under() == @heading())
+  }
 
-  Message { ..self, read_back, read_back_heading: @heading() }
+  Message { ..self, read_back: edited, read_back_heading: @heading() }
 }
 
 // Whether nothing but the number, the precedence and the stations has been filled in.
