@@ -92,8 +92,9 @@ the other station has to know it too.
   wrote 152 TWO. Typing a read-back as written avoids both.
 - A read-back belongs to the heading that it was typed under, to the letter, including "Deliver to".
   While any of that differs it gives no verdict, and the log says "Heading changed". The operator can
-  clear it, keep it for the new heading, or put the heading back. Editing it counts as keeping it. One
-  that was saved without its heading belongs to the heading that its message was saved with.
+  clear it, keep it for the new heading, or put the heading back. An edit keeps it only if it changes
+  its groups, which spaces, capitals and cues alone don't. One that was saved without its heading
+  belongs to the heading that its message was saved with.
 - A number word can be rewritten as a figure, but not beside another part of the same number, as in
   "twenty five", "two hundred and five" or "fifty-second", and not in "no one".
 - The other station makes each fix before the next, so "the second MILL" counts from the start of
@@ -154,6 +155,7 @@ the other station has to know it too.
   missed.
 - A message with "Deliver to" blank has just the script that it had before there was such a field.
 - "Deliver to" never changes a message's groups.
+- A read-back from under another heading gives no verdict until it's kept, or its groups are changed.
 
 ## The rules, and what's proved
 
@@ -198,7 +200,8 @@ every call. If it's wrong, the whole text is resent.
 - A right copy that's typed as written is confirmed.
 - A read-back in which the page finds doubtful words is refused. Any other is confirmed or corrected.
 - There's no verdict while either text is blank, or the heading isn't the one that the read-back was
-  typed or kept under.
+  typed or kept under. An edit keeps it for a new heading just if it changes both the groups that are
+  typed and those that the page takes them to say.
 
 It isn't proved that the page takes a read-back with cues as the other station meant it, and it doesn't
 always: a wrong copy can be confirmed, and a right one corrected. REVIEWS.md has examples. Finding the

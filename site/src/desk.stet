@@ -84,6 +84,10 @@ pub fn set_read_back(read_back: Text) {
   if @current is :outgoing(sent) { save(:outgoing(sent.with_read_back(read_back))) }
 }
 
+pub fn keep_read_back() {
+  if @current is :outgoing(sent) { save(:outgoing(sent.kept())) }
+}
+
 pub fn set_count(count: Count?) {
   if @current is :incoming(taken) { save(:incoming(Incoming { ..taken, count })) }
 }

@@ -299,6 +299,18 @@ test "editing a read-back keeps it for the new heading, and not for the old one"
   check_moves([:switch(:to), :hear(is_right: true), :reload, :switch(:to)])
 }
 
+test "other capitals or cues for the same groups don't keep it" {
+  tab = open_confirmed()
+  tab.type("To station", "Shelter 2")
+  tab.press_in("What they read back", "ctrl+a")
+  edited = each("SEND  Water", "send I spell whiskey alfa tango echo romeo")
+  tab.paste("What they read back", edited)
+  expect tab.value("What they read back") == edited
+  expect tab.texts(css("#verdict")) == [other_heading]
+  tab.click("Keep it for this heading")
+  expect tab.texts(css("#verdict")) == [matches]
+}
+
 test "the page names each part of the heading that has changed" {
   tab = open_confirmed()
   for field in Field.all { tab.type(field.label, field.second) }

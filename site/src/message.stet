@@ -95,7 +95,26 @@ pub fn Message.with_read_back(self, edited: Text) -> Message {
     (result.verdict() == :confirmed) == (is_changed or @typed_under() == @heading())
   }
 
-  Message { ..self, read_back: edited, read_back_heading: @heading() }
+  message = Message { ..self, read_back: edited }
+  if @typed_under() != @heading() and @changes_groups(edited) { message.kept() } else { message }
+}
+
+fn Message.changes_groups(self, edited: Str) -> Bool {
+  sent = texts(@groups())
+  before = grouping.split(@read_back)
+  after = grouping.split(edited)
+  texts(before) != texts(after) and read_back.copied(before, sent) != read_back.copied(after, sent)
+}
+
+// The same message, with its read-back kept for the heading that it has now.
+pub fn Message.kept(self) -> Message {
+  claim result.heading() == @heading() and result.typed_under() == @heading()
+  claim result.read_back == @read_back
+  claim if not @groups().is_empty() and texts(grouping.split(@read_back)) == texts(@groups()) {
+    result.verdict() == :confirmed
+  }
+
+  Message { ..self, read_back_heading: @heading() }
 }
 
 // Whether nothing but the number, the precedence and the stations has been filled in.

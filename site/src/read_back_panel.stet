@@ -27,7 +27,7 @@ pub view ReadBackPanel(sent: Message) {
   </p>
   match @verdict {
     :unchecked => <Instructions/>
-    :other_heading(earlier) => <OtherHeading earlier={earlier} typed={sent.read_back}/>
+    :other_heading(earlier) => <OtherHeading earlier={earlier}/>
     :refused(doubts) => <Doubts doubts={doubts}/>
     :confirmed => <SpokenLines id="reply" lines={correction.confirmation}/>
     :differs(found) => <Differences found={found}/>
@@ -70,10 +70,10 @@ view Instructions() {
   }
 }
 
-view OtherHeading(earlier: Heading, typed: Text) {
+view OtherHeading(earlier: Heading) {
   // Both buttons go once they're pressed, so the focus needs somewhere else to be.
-  fn settle(read_back: Text) {
-    desk.set_read_back(read_back)
+  fn settle(is_kept: Bool) {
+    if is_kept { desk.keep_read_back() } else { desk.set_read_back("") }
     Window.focus("read-back")
   }
 
@@ -81,8 +81,8 @@ view OtherHeading(earlier: Heading, typed: Text) {
     <HeadingChanges earlier={earlier}/>
   </ul>
   <div class="row">
-    <button on.click={settle("")}>"Clear the read-back"</button>
-    <button on.click={settle(typed)}>"Keep it for this heading"</button>
+    <button on.click={settle(false)}>"Clear the read-back"</button>
+    <button on.click={settle(true)}>"Keep it for this heading"</button>
   </div>
 }
 
