@@ -141,6 +141,55 @@ test "a run that's led by a plural takes in a digit's name that isn't spelled" {
   expect written("figures one five seven") == "157"
 }
 
+test "lone digits or letters after a cue may be one group or several, so they're refused" {
+  (text, read_back, doubtful) = each(
+    ("Send 2 5 gallon cans", "send figures 2 5 gallon cans", "figures 2 5"),
+    ("Send 15 cots now", "send figures 1 5 cots now", "figures 1 5"),
+    ("Call EOC now", "call initials E O C now", "initials e o c"),
+    ("Send fifteen cots", "send fifteen I spell F I F T E E N cots", "I spell f i f t e e n"),
+    ("See figures 2 5", "see figures 2 5 7", "figures 2 5 7"),
+  )
+  expect judged(text, read_back) == :refused([doubtful])
+}
+
+test "they aren't with no cue, with a cue each, or as the message's own words" {
+  (text, read_back) = each(
+    ("Send 2 5 gallon cans", "send 2 5 gallon cans"),
+    ("Send 2 5 gallon cans", "send figure 2 figure 5 gallon cans"),
+    ("Send 15 cots now", "send figures 15 cots now"),
+    ("See figures 2 5", "see figures 2 5"),
+  )
+  expect judged(text, read_back) == :confirmed
+}
+
+test "nor is a lone one before another kind, a longer group, a spelling or an x-ray" {
+  (text, read_back) = each(
+    ("Bay 5 B", "bay figure 5 B"),
+    ("Bay B 5", "bay initial B 5"),
+    ("Send 2 15 gallon cans", "send figure 2 15 gallon cans"),
+    ("Plan B to go", "plan initial B I spell tango oscar go"),
+    ("Plan B x-ray", "plan initial B x-ray"),
+  )
+  expect judged(text, read_back) == :confirmed
+}
+
+test "the word after initials is that one group, whatever its capitals" {
+  (text, read_back) = each(
+    ("Ask FEMA for 15 cots", "ask initials fema for figures 15 cots"),
+    ("Ask FEMA for 15 cots", "ASK INITIALS FEMA FOR FIGURES 15 COTS"),
+    ("Ask USAID for cots", "ask initials USAID for cots"),
+  )
+  expect judged(text, read_back) == :confirmed
+}
+
+test "but not if the message has INITIALS, after the singular, or for a letter's name" {
+  expect written("sign initials here", sent: "sign initials there") == "SIGN|INITIALS|HERE"
+  expect written("need initial assessment today") == "NEED|INITIAL|ASSESSMENT|TODAY"
+  expect written("initials mike") == "M"
+  expect written("initials mike {spelling("MIKE")}") == "INITIALS|MIKE"
+  expect written("initials, N95") == "INITIALS|COMMA|N95"
+}
+
 const pieces =
   "15 2.5 .5 1,500 7 N95 X EOC to two seven zero hotel can't decimal water , . - / ' x-ray"
 

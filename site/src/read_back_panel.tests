@@ -64,3 +64,27 @@ test "a read-back that can be taken in two ways is refused, until it's typed as 
   tab.type("What they read back", "send 15 to camp")
   expect tab.texts(css("#verdict")) == ["Their copy matches, with 4 groups."]
 }
+
+test "numerals typed one by one after a cue are quoted, and neither confirmed nor corrected" {
+  tab = open_tab("/")
+  tab.type("Message", each("Send 2 5 gallon cans", "Send 25 gallon cans"))
+  tab.click("Read-back")
+  tab.type("What they read back", "send figures 2 5 gallon cans")
+  expect tab.texts(css("#doubts li")) == ["“figures 2 5”"] and tab.count(css("#reply")) == 0
+  tab.click("Log")
+  expect tab.texts(css("tbody .badge")) == ["Read-back unclear"]
+}
+
+test "wrong initials are corrected as one group, and a stray INITIAL is struck" {
+  tab = open_tab("/")
+  tab.type("Message", "Ask FEMA for 15 cots")
+  tab.click("Read-back")
+  tab.type("What they read back", "ask initials fima for 15 cots")
+  expect tab.texts(css("#reply .phrase")).join(" / ")
+    == "correction word after ASK should read / initials Foxtrot Echo Mike Alfa / "
+      + "group count five / read back, over"
+
+  tab.type("Message", "Need assessment today")
+  tab.type("What they read back", "need initial assessment today")
+  expect tab.texts(css("#reply .phrase"))[0] == "correction strike word after NEED"
+}
