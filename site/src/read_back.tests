@@ -272,3 +272,68 @@ test "no message is confirmed but the one that they wrote down" (sayings: List<S
 test "nor is one by any two groups in a row" {
   expect not confirms_another_copy([each(Saying.all), each(Saying.all)])
 }
+
+// A group of their copy, and the cue that comes before its characters.
+table Noted     | text: Str | cue: Str {
+  digit         | "2"       | "figure"
+  plural_digit  | "5"       | "figures"
+  figure        | "25"      | "figures"
+  clipped       | "150"     | "figure"
+  letter        | "B"       | "initial"
+  known_letters | "EOC"     | "initials"
+  like_a_word   | "FEMA"    | "initials"
+  long_letters  | "USAID"   | "initials"
+  mixed         | "N95"     | "mixed group"
+  spelled       | "COTS"    | "cots I spell"
+}
+
+type Typing = as_written | whole_after_cue | by_names | one_by_one
+
+fn typed_as(noted: Noted, typing: Typing) -> Text {
+  match typing {
+    :as_written => noted.text
+    :whole_after_cue => if noted == :spelled { noted.text } else { "{noted.cue} {noted.text}" }
+    :by_names => "{noted.cue} {voice.aloud(voice.one_by_one(noted.text))}"
+    :one_by_one => "{noted.cue} {noted.text.char_list().map(c => "{c}").join(" ")}"
+  }
+}
+
+fn check_typing(their_copy: [(Noted, Typing)]) {
+  text = "send {their_copy.map(((noted, _)) => noted.text).join(" ")}"
+  typed = "send {their_copy.map(((noted, typing)) => typed_as(noted, typing)).join(" ")}"
+  for read_back in [typed, typed.lower_ascii(), typed.upper_ascii()] {
+    verdict = judged(text, read_back)
+    expect verdict is :confirmed | :refused(_)
+
+    // Nor does it confirm the message that the page would take it for, if that's another.
+    guess = written(read_back).replace("|", " ")
+    expect guess == text.upper_ascii() or judged(guess, read_back) is :refused(_)
+
+    if their_copy.all(((noted, typing)) => is_clear(noted, typing)) { expect verdict == :confirmed }
+  }
+}
+
+// Whether it has just one meaning, whatever comes before it.
+fn is_clear(noted: Noted, typing: Typing) -> Bool {
+  match typing {
+    :as_written => noted.text.size > 1
+    :whole_after_cue => true
+    :by_names => noted != :clipped
+    :one_by_one => noted.text.size == 1
+  }
+}
+
+test "however a right copy is typed, it's never corrected or taken for another" (
+  their_copy: List<(Noted, Typing)>,
+) {
+  set_time_limit(120s)
+  check_typing(their_copy)
+}
+
+test "nor are any two groups in a row" {
+  set_time_limit(120s)
+  ways = Noted.all.flat_map(noted => Typing.all.map(typing => (noted, typing)))
+  for first in ways {
+    for second in ways { check_typing([first, second]) }
+  }
+}
