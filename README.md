@@ -72,12 +72,17 @@ the other station has to know it too.
 - "Fifteen" and "15" are different groups, in a read-back too.
 - In a read-back, "figures 15" is two groups if the message has FIGURES. "Figures one five" is 15,
   unless the message has all three of those words. The other cues work in the same way.
+- "Initials" and the word after it are that one group, whatever its capitals, unless the message has
+  INITIALS. A letter's name there is still its letter. The singular "initial" only takes a word that
+  looks like initials, so "initial assessment" is two groups.
 - In a read-back, "I spell" and its letters take the place of the word typed just before them, if
   they spell that word or a listed sound-alike of it. Otherwise they're one more group, so a name
   that was typed by ear has to be deleted once it's spelled differently.
 - A read-back that can be taken in two ways is refused. It gets neither a confirmation nor a
   correction, and the log says "Read-back unclear". The page quotes the doubtful words, and asks for
-  them as written. This goes for a saved read-back too. There are two kinds:
+  them as written. This goes for a saved read-back too. There are three kinds:
+  - A cue is followed by two or more lone digits or letters. "Figures 2 5" could be 25, or 2 and 5. The
+    I of "I spell" and the X of "x-ray" aren't lone letters.
   - "Figure" or "initial", in the singular, is followed by the names of two or more characters.
     "Figure five seven" could be 57 or 5 SEVEN.
   - A character named after a cue comes straight before "I spell", and is a listed sound-alike of the

@@ -36,6 +36,13 @@ fn doubtful_size(said: [Group], sent: [Text]) -> Int? {
   claim if words_of(said).all(word => sent.has(word)) { result is none }
 
   lead = try lead_of(said)
+
+  // "Figures 2 5" is 25, or else 2 and 5.
+  lone = lone_characters(said[lead.words.size..], lead.kind)
+  if lone > 1 and not are_in_message(said[..lead.words.size + lone], sent) {
+    return lead.words.size + lone
+  }
+
   run = run_of_characters(said[lead.words.size..], lead.kind)
   size = lead.words.size + run.size
   if run.size == 0 or are_in_message(said[..size], sent) { return none }
@@ -50,6 +57,18 @@ fn doubtful_size(said: [Group], sent: [Text]) -> Int? {
 
   // "Figure five seven" is 57, or else 5 SEVEN.
   if lead is :figure | :initial and run.text.size > 1 { size } else { none }
+}
+
+// How many of these groups, from the first on, are single digits or letters that suit this kind.
+fn lone_characters(said: [Group], kind: Kind) -> Int {
+  claim 0 <= result <= said.size
+
+  for at, group in said {
+    starts_phrase = starts_with(said[at..], Lead.i_spell.words) or starts_with(said[at..], x_ray)
+    if starts_phrase or not (group.text.char_list() is [c] and fits(c, kind)) { return at }
+  }
+
+  said.size
 }
 
 // This is only a guess if the read-back has `doubts`.
@@ -113,8 +132,14 @@ fn cued_group(said: [Group], sent: [Text]) -> Phrase? {
 
   // "Casualty figures 50" is how a copy is written, if the message has FIGURES.
   whole = try rest.first()
-  if whole.kind != lead.kind or are_in_message(said[..lead.words.size], sent) { return none }
+  if not can_follow(lead, whole) or are_in_message(said[..lead.words.size], sent) { return none }
   Phrase { text: whole.text, size: lead.words.size + 1 }
+}
+
+// A word's kind is only a guess from its capitals, which the cue "initials" overrules.
+fn can_follow(lead: Lead, whole: Group) -> Bool {
+  names_letter = phonetics.character_named(whole.text) is some('A'..='Z')
+  whole.kind == lead.kind or (lead == :initials and whole.kind == :word and not names_letter)
 }
 
 // If the message itself has all these words, taking them for a cue could hide a mistake.

@@ -294,20 +294,26 @@ fn typed_as(noted: Noted, typing: Typing) -> Text {
     :as_written => noted.text
     :whole_after_cue => if noted == :spelled { noted.text } else { "{noted.cue} {noted.text}" }
     :by_names => "{noted.cue} {voice.aloud(voice.one_by_one(noted.text))}"
-    :one_by_one => "{noted.cue} {noted.text.char_list().map(c => "{c}").join(" ")}"
+    :one_by_one => "{noted.cue} {spaced(noted.text)}"
   }
 }
 
+fn spaced(text: Str) -> Text { text.char_list().map(c => "{c}").join(" ") }
+
 fn check_typing(their_copy: [(Noted, Typing)]) {
-  text = "send {their_copy.map(((noted, _)) => noted.text).join(" ")}"
-  typed = "send {their_copy.map(((noted, typing)) => typed_as(noted, typing)).join(" ")}"
+  var text = "SEND", parted = "SEND", typed = "send"
+  for (noted, typing) in their_copy {
+    text.add(" {noted.text}")
+    parted.add(" {if typing == :one_by_one { spaced(noted.text) } else { noted.text }}")
+    typed.add(" {typed_as(noted, typing)}")
+  }
+
   for read_back in [typed, typed.lower_ascii(), typed.upper_ascii()] {
     verdict = judged(text, read_back)
     expect verdict is :confirmed | :refused(_)
 
-    // Nor does it confirm the message that the page would take it for, if that's another.
-    guess = written(read_back).replace("|", " ")
-    expect guess == text.upper_ascii() or judged(guess, read_back) is :refused(_)
+    // Nor does it confirm a message that has a group for each character that was typed alone.
+    if parted != text { expect judged(parted, read_back) is :refused(_) }
 
     if their_copy.all(((noted, typing)) => is_clear(noted, typing)) { expect verdict == :confirmed }
   }
