@@ -1,4 +1,4 @@
-import test_tabs { css, open_tab }
+import test_tabs { BoundingBox, BrowserTab, css, open_tab }
 
 with test_tabs
 
@@ -51,4 +51,61 @@ test "a correction can be prompted too" {
   tab.click(css("#this-line"))
   tab.press("space")
   expect tab.texts(css("#progress")) == ["Group 2 of 19"]
+}
+
+fn open_prompter(deliver_to: Str, text: Str, width: Int, height: Int) -> BrowserTab {
+  tab = open_tab("/")
+  tab.click("New message")
+  tab.paste("Deliver to", deliver_to)
+  tab.paste("Message", text)
+  tab.resize(width, height)
+  tab.click("Read line by line")
+  tab
+}
+
+fn is_inside(inner: BoundingBox, outer: BoundingBox) -> Bool {
+  inner.x >= outer.x - 1.0
+    and inner.y >= outer.y - 1.0
+    and inner.x + inner.width <= outer.x + outer.width + 1.0
+    and inner.y + inner.height <= outer.y + outer.height + 1.0
+}
+
+fn is_in_window(tab: BrowserTab, target: Str) -> Bool {
+  is_inside(tab.bounding_box(target), tab.bounding_box(css(".prompter")))
+}
+
+// For each word of the current line, whether all of it can be seen.
+fn words_in_view(tab: BrowserTab) -> List<Bool> {
+  expect is_in_window(tab, css(".lines")) and is_in_window(tab, css("#next"))
+  frame = tab.bounding_box(css(".lines"))
+  tab.bounding_boxes(css("#this-line .phrase > span")).map(word => is_inside(word, frame))
+}
+
+fn says_there_is_more(tab: BrowserTab) -> Bool {
+  tab.count(css("#more")) == 1 and is_in_window(tab, css("#more"))
+}
+
+test "a long name and two phone numbers are shown whole, on a phone or a laptop" {
+  set_time_limit(120s)
+  (width, height) = each((667, 320), (844, 340), (320, 568), (1280, 600), (1366, 650))
+  text = "Call 555-123-4567 555-987-6543 today"
+  tab = open_prompter("Right Way Creek clinic", text, width, height)
+  for _ in 0..11 {
+    expect words_in_view(tab).all(is_seen => is_seen) and not says_there_is_more(tab)
+    tab.scroll_by(css("#this-line"), 0.0, 500.0)
+    expect words_in_view(tab).all(is_seen => is_seen)
+    tab.press("space")
+  }
+
+  expect tab.is_focused("What they read back")
+}
+
+test "a figure of 300 digits says that there's more, and scrolls to its last digit" {
+  set_time_limit(120s)
+  tab = open_prompter("", "1234567890".repeat(30), 667, 320)
+  for _ in 0..4 { tab.press("space") }
+  expect words_in_view(tab).size == 301 and words_in_view(tab)[0] and not words_in_view(tab)[300]
+  expect says_there_is_more(tab)
+  tab.scroll_by(css(".lines"), 0.0, 5000.0)
+  expect words_in_view(tab)[300] and says_there_is_more(tab)
 }
