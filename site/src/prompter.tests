@@ -1,3 +1,4 @@
+import random
 import test_tabs { BoundingBox, BrowserTab, css, open_tab }
 
 with test_tabs
@@ -108,4 +109,40 @@ test "a figure of 300 digits says that there's more, and scrolls to its last dig
   expect says_there_is_more(tab)
   tab.scroll_by(css(".lines"), 0.0, 5000.0)
   expect words_in_view(tab)[300] and says_there_is_more(tab)
+}
+
+// Presses Space until the line changes, as an operator does who reads only what's shown.
+fn read_line(tab: BrowserTab) {
+  line = tab.attribute(css("progress"), "value")
+  var seen = words_in_view(tab)
+  expect tab.bounding_box(css("#this-line .phrase > :first-child")).height >= 16.0
+  while tab.count(css("progress")) == 1 and tab.attribute(css("progress"), "value") == line {
+    in_view = words_in_view(tab)
+    expect says_there_is_more(tab) == in_view.has(false)
+    for i, is_seen in in_view {
+      if is_seen { seen[i] = true }
+    }
+
+    tab.press("space")
+  }
+
+  expect not seen.has(false)
+}
+
+// Opening a page is slow, so this is one long script, in a window that changes before each line.
+test "whatever the line and the window, nothing is hidden unsaid, and Space passes over nothing" {
+  set_time_limit(5m)
+  var rng = random.new(1), groups = List<Text>()
+  for size in [1, 4, 12, 25, 50, 120] {
+    for characters in ["7", "N9", "w"] { groups.push(characters.repeat(size)) }
+  }
+
+  rng.shuffle(edit groups)
+  tab = open_prompter("Right Way Creek clinic ".repeat(6), groups.join(" "), 667, 320)
+  for _ in 0..groups.size + 7 {
+    tab.resize(320 + rng.below(1100), 280 + rng.below([40, 500][rng.below(2)]))
+    read_line(tab)
+  }
+
+  expect tab.is_focused("What they read back")
 }
