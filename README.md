@@ -100,6 +100,10 @@ the other station has to know it too.
   clear it, keep it for the new heading, or put the heading back. An edit keeps it only if it changes
   its groups, which spaces, capitals and cues alone don't. One that was saved without its heading
   belongs to the heading that its message was saved with.
+- "Read line by line" shows the whole of the current line. If need be it leaves out the lines on either
+  side, and then shrinks the type, down to the browser's ordinary size. If the line still can't fit, the
+  page says that there's more. It can then be scrolled, and Next and Back go through it a row at a time
+  before they leave it.
 - A number word can be rewritten as a figure, but not beside another part of the same number, as in
   "twenty five", "two hundred and five" or "fifty-second", and not in "no one".
 - The other station makes each fix before the next, so "the second MILL" counts from the start of
@@ -161,6 +165,7 @@ the other station has to know it too.
 - A message with "Deliver to" blank has just the script that it had before there was such a field.
 - "Deliver to" never changes a message's groups.
 - A read-back from under another heading gives no verdict until it's kept, or its groups are changed.
+- "Read line by line" never hides part of the current line without saying so.
 
 ## The rules, and what's proved
 

@@ -111,6 +111,23 @@ test "a figure of 300 digits says that there's more, and scrolls to its last dig
   expect words_in_view(tab)[300] and says_there_is_more(tab)
 }
 
+test "Back goes up through a line that's too long, and a larger window shows it whole" {
+  set_time_limit(120s)
+  tab = open_prompter("", "water".repeat(200), 667, 320)
+  for _ in 0..4 { tab.press("space") }
+  expect tab.texts(css("#more")) == ["There's more of this line. Press Next or scroll."]
+  start = tab.bounding_box(css("#this-line"))
+  tab.click("Next")
+  expect tab.bounding_box(css("#this-line")).y == start.y - 20.0
+  tab.click("Back")
+  expect tab.bounding_box(css("#this-line")) == start
+
+  tab.scroll_by(css(".lines"), 0.0, 5000.0)
+  expect tab.texts(css("#more")) == ["End of line. There's more above."]
+  tab.resize(1280, 800)
+  expect words_in_view(tab) == [true] and not says_there_is_more(tab)
+}
+
 // Presses Space until the line changes, as an operator does who reads only what's shown.
 fn read_line(tab: BrowserTab) {
   line = tab.attribute(css("progress"), "value")
@@ -140,7 +157,7 @@ test "whatever the line and the window, nothing is hidden unsaid, and Space pass
   rng.shuffle(edit groups)
   tab = open_prompter("Right Way Creek clinic ".repeat(6), groups.join(" "), 667, 320)
   for _ in 0..groups.size + 7 {
-    tab.resize(320 + rng.below(1100), 280 + rng.below([40, 500][rng.below(2)]))
+    tab.resize(320 + rng.below(1100), 200 + rng.below([150, 600][rng.below(2)]))
     read_line(tab)
   }
 
