@@ -52,6 +52,41 @@ test "a gap is typed at the cursor, and typing goes on after it" {
   expect tab.value("Your copy") == "__"
 }
 
+test "a gap goes after a selection that can't be seen, and can be undone" {
+  set_time_limit(120s)
+  tab = open_copy("Send 15 cots to Mill clinic", 7)
+  tab.press_in("Your copy", "ctrl+a")
+  tab.click("From station")
+  tab.type("From station", "Shelter 2")
+  tab.click("Mark a gap")
+  expect tab.value("Your copy") == "Send 15 cots to Mill clinic__"
+  tab.press("ctrl+z")
+  expect tab.value("Your copy") == "Send 15 cots to Mill clinic" and tab.count(css(".gap")) == 0
+}
+
+test "it goes after a selected figure too" {
+  set_time_limit(120s)
+  tab = open_copy("Send 150 cots", 4)
+  for _ in 0..5 { tab.press("left") }
+  for _ in 0..3 { tab.press("shift+left") }
+  tab.click("Mark a gap")
+  expect tab.value("Your copy") == "Send 150__ cots"
+}
+
+test "undoing and redoing a gap brings back the same copy" {
+  set_time_limit(120s)
+  tab = open_copy("Send 15 ", 4)
+  tab.click("Mark a gap")
+  for key in ["space", "c", "o", "t", "s"] { tab.press(key) }
+  for key in ["ctrl+z", "ctrl+shift+z"] {
+    for _ in 0..6 { tab.press(key) }
+  }
+
+  expect tab.value("Your copy") == "Send 15 __ cots"
+  tab.reload()
+  expect tab.value("Your copy") == "Send 15 __ cots"
+}
+
 test "Tab goes from their count to the copy, so that a space can't press a button" {
   tab = open_copy("", 5)
   tab.press_in("Their group count", "tab")
