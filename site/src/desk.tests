@@ -144,6 +144,38 @@ test "no field's edits can be undone into another message" {
   expect tab.value(field) == opened
 }
 
+// Each button that changes a field's text, the way to that field, and what's typed there first.
+table Rewriter | button: Str               | way: Str         | field: Str            | typed: Str {
+  gap          | "Mark a gap"              | "Take a message" | "Your copy"           | "go "
+  figure       | "Write it as 15"          | "New message"    | "Message"             | "go fifteen"
+  clear        | "Clear the read-back"     | "Read-back"      | "What they read back" | "go"
+  garble       | "Try a garbled read-back" | "Read-back"      | "What they read back" | " "
+}
+
+test "after any button that changes a text, undo and redo only show what the field has held" {
+  set_time_limit(120s)
+  rewriter = each(Rewriter.all)
+  tab = open_in_chromium()
+  tab.click(rewriter.way)
+  tab.type(rewriter.field, rewriter.typed)
+  if rewriter == :clear { tab.type("To station", "Base") }
+  tab.click(rewriter.button)
+  changed = tab.value(rewriter.field)
+  tab.press_in(rewriter.field, "ctrl+end")
+  tab.press("x")
+  expect tab.value(rewriter.field) == "{changed}x"
+
+  for key in ["ctrl+z", "ctrl+shift+z"] {
+    for _ in 0..12 {
+      tab.press(key)
+      shown = tab.value(rewriter.field)
+      expect "{changed}x".starts_with(shown) or rewriter.typed.starts_with(shown)
+    }
+  }
+
+  expect tab.value(rewriter.field) == "{changed}x"
+}
+
 test "typing doesn't run on into another message when a second tab deletes the open one" {
   writer = open_tab("/")
   writer.type("Message", "water")

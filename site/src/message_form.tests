@@ -87,6 +87,27 @@ test "undoing and redoing a gap brings back the same copy" {
   expect tab.value("Your copy") == "Send 15 __ cots"
 }
 
+test "whatever is selected, a gap goes just after it, and one undo takes out just the gap" {
+  set_time_limit(5m)
+  text = "1_ b"
+  tab = open_copy(text, 3)
+  is_seen = each(true, false)
+  for anchor in 0..=text.size {
+    for cursor in 0..=text.size {
+      tab.press_in("Your copy", "home")
+      for _ in 0..anchor { tab.press("right") }
+      for _ in cursor..anchor { tab.press("shift+left") }
+      for _ in anchor..cursor { tab.press("shift+right") }
+      if not is_seen { tab.click("From station") }
+      tab.click("Mark a gap")
+      end = max(anchor, cursor)
+      expect tab.value("Your copy") == "{text[..end]}__{text[end..]}"
+      tab.press("ctrl+z")
+      expect tab.value("Your copy") == text
+    }
+  }
+}
+
 test "Tab goes from their count to the copy, so that a space can't press a button" {
   tab = open_copy("", 5)
   tab.press_in("Their group count", "tab")
