@@ -127,6 +127,8 @@ the other station has to know it too.
 - In a copy, two or more underscores in a row are a gap. It hides one group or more, parts groups as a
   space does, and is never counted. Gaps with no group between them are one. Boxes are numbered only
   up to the first gap. An outgoing message has no gaps.
+- "Mark a gap" types `__` at the cursor, or just after a selection, even one that no longer shows. Undo
+  and redo treat it as typing.
 - The dot before a gap in `U.N. __ Camp` is no PERIOD, though it is in "U.N. Camp". What comes next was
   missed, and a PERIOD that wasn't sent would leave a missed group out of the request.
 - The script calls the sender, and ends with "over". In between comes the first of these that applies:
@@ -166,6 +168,7 @@ the other station has to know it too.
 - "Deliver to" never changes a message's groups.
 - A read-back from under another heading gives no verdict until it's kept, or its groups are changed.
 - "Read line by line" never hides part of the current line without saying so.
+- "Mark a gap" never removes anything from a copy.
 
 ## The rules, and what's proved
 

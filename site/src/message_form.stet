@@ -139,10 +139,12 @@ view CopyFields(count: Count?) {
   </div>
 }
 
-// Like any typing, this takes the place of what's selected.
+// The browser types the gap itself, since it can only undo its own edits.
 fn type_gap() {
   field = document.get_element_by_id("copy")?.as<HTMLTextAreaElement>() else return
-  field.set_range_text(gap_mark, field.selection_start, field.selection_end, :end)
-  desk.set_text(field.value)
-  Window.focus("copy")
+  field.focus()
+  field.set_selection_range(field.selection_end, field.selection_end)
+  if not document.exec_command(:insert_text, gap_mark) {
+    toasts.show("This browser wouldn't mark it. Type {gap_mark} instead.", kind: :error)
+  }
 }

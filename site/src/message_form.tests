@@ -49,7 +49,7 @@ test "a gap is typed at the cursor, and typing goes on after it" {
 
   tab.press_in("Your copy", "ctrl+a")
   tab.click("Mark a gap")
-  expect tab.value("Your copy") == "__"
+  expect tab.value("Your copy") == "José 🚑 __xcots____"
 }
 
 test "a gap goes after a selection that can't be seen, and can be undone" {
