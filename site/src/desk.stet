@@ -35,6 +35,11 @@ var example_id = page.uuid()
 // Fields are keyed by this, since a browser keeps a field's focus and its undo history.
 pub live current_id: Text = @open_id else @example_id
 
+// A browser would undo and redo old keystrokes into a text that a button has replaced. So the two
+// fields that this can happen to are keyed by how often it has.
+pub var text_replacements = 0
+pub var read_back_replacements = 0
+
 pub live current: Traffic = if @open_id is some(id) {
   @entries[id].traffic
 } else {
@@ -72,6 +77,11 @@ pub fn set_deliver_to(deliver_to: Text) { fill_in(Form { ..@form, deliver_to }) 
 
 pub fn set_text(text: Text) { fill_in(Form { ..@form, text }) }
 
+pub fn replace_text(text: Text) {
+  set_text(text)
+  @text_replacements += 1
+}
+
 pub fn set_reading(word: Text, kind: Kind) {
   var changed = copy @form
   changed.readings[word] = kind
@@ -82,6 +92,11 @@ fn fill_in(changed: Form) { save(@current.with_form(changed)) }
 
 pub fn set_read_back(read_back: Text) {
   if @current is :outgoing(sent) { save(:outgoing(sent.with_read_back(read_back))) }
+}
+
+pub fn replace_read_back(read_back: Text) {
+  set_read_back(read_back)
+  @read_back_replacements += 1
 }
 
 pub fn keep_read_back() {

@@ -109,6 +109,7 @@ view TextField() {
     <span class="caption">"Message"</span>
     <textarea
       id="message"
+      key={desk.text_replacements}
       placeholder="What's needed, how much, and where?"
       value={desk.form.text}
       on.input={desk.set_text(value)}

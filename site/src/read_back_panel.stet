@@ -15,6 +15,7 @@ pub view ReadBackPanel(sent: Message) {
     <span class="caption">"What they read back"</span>
     <textarea
       id="read-back"
+      key={desk.read_back_replacements}
       spellcheck="false"
       autocapitalize="off"
       autocorrect="off"
@@ -65,7 +66,7 @@ view Instructions() {
   </p>
   if desk.form.text == example.request.text {
     <div>
-      <button on.click={desk.set_read_back(example.garbled)}>"Try a garbled read-back"</button>
+      <button on.click={desk.replace_read_back(example.garbled)}>"Try a garbled read-back"</button>
     </div>
   }
 }
@@ -73,7 +74,7 @@ view Instructions() {
 view OtherHeading(earlier: Heading) {
   // Both buttons go once they're pressed, so the focus needs somewhere else to be.
   fn settle(is_kept: Bool) {
-    if is_kept { desk.keep_read_back() } else { desk.set_read_back("") }
+    if is_kept { desk.keep_read_back() } else { desk.replace_read_back("") }
     Window.focus("read-back")
   }
 

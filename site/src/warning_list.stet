@@ -52,7 +52,7 @@ view WarningRow(warning: Warning, station: Str? = none) {
     // A copy's words are the other station's, so there's no offer to change them.
     if desk.current is :outgoing(_)
         and number_words.as_figure(desk.form.text, word) is some(rewrite) {
-      <button class="small" on.click={desk.set_text(rewrite.text)}>
+      <button class="small" on.click={desk.replace_text(rewrite.text)}>
         "Write it as {rewrite.figure}"
       </button>
     }
