@@ -125,6 +125,25 @@ test "dotted initials are one group, and keep a dot that may end the sentence" {
   expect grouped("plan B.Go") == "PLAN B PERIOD GO"
 }
 
+test "an address keeps all of its dots" {
+  expect grouped("Email j.r.smith@aid.org") == "EMAIL J PERIOD R PERIOD SMITH AT AID PERIOD ORG"
+  expect grouped("j.b@aid.org") == "J PERIOD B AT AID PERIOD ORG"
+  expect grouped("www.a.b.org") == "WWW PERIOD A PERIOD B PERIOD ORG"
+  expect grouped("a.b@10.0.0.1") == "A PERIOD B AT 10.0.0.1"
+}
+
+test "initials beside one are still a group" {
+  expect grouped("Meet U.N. staff at 5 p.m.") == "MEET UN STAFF AT 5 PM"
+  expect grouped("U.N. a.b@x\np.m. @ U.S.") == "UN A PERIOD B AT X PM AT US"
+}
+
+test "the sign for a number may have a dot in it" {
+  expect grouped(each("Calle N.º 5", "Calle n.°5", "Calle Nº 5")) == "CALLE NUMBER 5"
+  expect grouped("45°N") == "45 DEGREES N"
+  expect grouped("N.º5,www.a.b") == "NUMBER 5 COMMA WWW PERIOD AB"
+  expect grouped("N.º5,a.b.org") == "NUMBER 5 COMMA A PERIOD B PERIOD ORG"
+}
+
 // Each piece of text, and the groups that it makes, worked out by hand.
 table Piece    | typed: Str                   | groups: Str {
   word         | "cots"                       | "COTS"
