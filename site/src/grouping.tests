@@ -1,3 +1,4 @@
+import unicode
 import ./group { texts }
 
 fn grouped(typed: Str) -> Text { texts(split(typed)).join(" ") }
@@ -77,7 +78,7 @@ test "it's NUMBER however it's typed, and wherever a word could stand" {
   ends: List<(Text, Text)> = [
     ("", ""), (" 5", "5"), ("5", "5"), (".5", "period 5"), ("-5", "dash 5"), ("B", "b"),
   ]
-  for sign in ["Nº", "N°", "nº", "n°", "№", "N\u{200b}º"] {
+  for sign in ["Nº", "N°", "nº", "n°", "№", "N\u{200b}º", "N.º", "N.°", "n.º", "n.°"] {
     for start in ["", "calle ", "5 ", "(", "av.", "km 5,", "'", "b-"] {
       for (end, read) in ends {
         expect grouped("{start}{sign}{end}") == grouped("{start} number {read}")
@@ -87,13 +88,30 @@ test "it's NUMBER however it's typed, and wherever a word could stand" {
 }
 
 test "any other degree sign is DEGREES" {
-  for start in ["", "5", "C", "O", "N ", "N.", "45N", "can", "ca\u{ad}n", "rock'n", "U.N", "вN"] {
+  starts: List<Text> = [
+    "",
+    "5",
+    "C",
+    "O",
+    "N ",
+    "N. ",
+    "N..",
+    "C.",
+    "45N",
+    "45N.",
+    "can",
+    "ca\u{ad}n",
+    "rock'n",
+    "U.N",
+    "вN",
+  ]
+  for start in starts {
     for sign in "º°˚".chars {
       expect grouped("{start}{sign}.5") == grouped("{start} degrees period 5")
     }
   }
 
-  expect grouped("N˚ 5") == "N DEGREES 5"
+  expect grouped("N˚ 5") == "N DEGREES 5" and grouped("N.˚ 5") == "N PERIOD DEGREES 5"
 }
 
 test "what can't be seen doesn't split a word or a figure" {
@@ -176,6 +194,31 @@ test "every letter and digit is in a group, in order" (presses: List<u8>) {
   kept = texts(split(typed).filter(group => group.kind != :punctuation)).join("")
   expect kept.char_list().filter(is_letter_or_digit)
     == typed.upper_ascii().char_list().filter(is_letter_or_digit)
+}
+
+// What a station writes for a group of an address.
+fn in_address(group: Group) -> Text {
+  match group.text {
+    "PERIOD" => "."
+    "AT" => "@"
+    "SLASH" => "/"
+    "DASH" => "-"
+    else => group.text
+  }
+}
+
+fn address_from(picks: [u8]) -> Text {
+  parts: List<Text> = ["a.", "B.", "n.", "c", "xy", ".", "1", "2.5", "/", "b-"]
+  picks.map(n => parts[Int(n) % parts.size]).join("")
+}
+
+test "an address can be written again from its groups, and leaves its neighbors' alone" (
+  start: List<u8>,
+  end: List<u8>,
+) {
+  address = address_from(start) + each("@", ".org", ".Uk", ".рф") + address_from(end)
+  expect split(address).map(in_address).join("") == unicode.upper(address)
+  expect grouped("U.N {address} p.m.") == "UN {grouped(address)} PM"
 }
 
 test "a station that copies the groups counts the same ones" (presses: List<u8>) {
