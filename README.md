@@ -62,11 +62,15 @@ the other station has to know it too.
   hyphens.
 - "-5 cots" may be an item in a list, and the text can't settle that. So such a MINUS in the text is
   flagged, and a space after the hyphen makes it DASH. The word "minus" and the sign ± aren't flagged.
-- A lone N or n with º or ° straight after it is the one group NUMBER, and so is №. Any other degree
-  sign is DEGREES, as in "45°N", or after the N of "45N" or "U.N".
+- A lone N or n with º or ° straight after it, or with just a dot between them, is the one group NUMBER,
+  and so is №. Any other degree sign is DEGREES, as in "45°N", or after the N of "45N" or "U.N".
 - Case and accents are dropped, and U.N. is the initials UN. A single letter is read as an initial.
 - The last dot of U.N. is also a PERIOD if a capital or a digit comes next, even in "U.N. Camp" or
   "U.S. Army".
+- A stretch between spaces is taken for an address if it has an @, or a dot with two letters straight
+  after it. Each of its dots is PERIOD, unless it's in a figure or in N.º, so "j.b@aid.org" starts J
+  PERIOD B. That goes for copies, read-backs and names too. In a copy, a gap ends a stretch as a space
+  does.
 - A character with no spoken name, such as an emoji, is kept, counted and flagged. In a station's name
   or "Deliver to" it isn't counted, and its flag says which field has it.
 - "Fifteen" and "15" are different groups, in a read-back too.
@@ -176,7 +180,7 @@ Three limits apply to every proof below.
 
 - **They start from the groups, and not from what was typed.** Of splitting a text, only a least number
   is proved (`grouping.stet`): a group for each stretch between spaces or symbols, and for each such
-  symbol. That leaves out `. , : / - '` and the sign in N°, so no proof stops one of those from being
+  symbol. That leaves out `. , : / - '` and the sign in N° or N.°, so no proof stops one of those from being
   lost. The exact groups are only tested, as are the names of the marks, and the tidying of accents and
   of other scripts' digits.
 - **They stop at a script's parts,** such as a cue, a word, a character or "which one". The English for

@@ -39,6 +39,11 @@ test "a capital beyond a gap doesn't add a PERIOD to initials" {
   expect shown("U.N. __ Camp") == "UN … CAMP"
 }
 
+test "nor does an address beyond a gap, which may hide a space" {
+  expect shown("U.N.__bob@aid.org") == "UN … BOB AT AID PERIOD ORG"
+  expect shown("j.b@__.a.b.org") == "J PERIOD B AT … PERIOD A PERIOD B PERIOD ORG"
+}
+
 test "a copy has the groups that it would have with spaces for its gaps" (parts: List<List<u8>>) {
   stretches = parts.map(picks => typed_from(picks))
   gap = each("__", " ___ ", "__ __")

@@ -1,5 +1,5 @@
 // Splits what an operator types into groups. Nothing that can be seen is left out, apart from
-// accents and the dots in initials such as U.N.
+// accents and the dots in U.N. or N.º.
 import unicode
 import ./characters { fraction_text, is_fraction, is_latin_letter, is_letter, mark_name, text_of }
 import ./group { Group, is_figure_sign }
@@ -17,11 +17,13 @@ const stressed_words = """
   """
 
 // A group has to start after a space, and on both sides of a symbol that can't be inside one. The
-// sign in a lone N° is part of its N's group.
+// sign in a lone N° or N.° is part of its N's group.
 spec fn must_start_group(chars: [Char], at: Int) -> Bool {
   c = chars.get(at) else ' '
   before = chars.get(at - 1) else ' '
-  follows_lone_n = before is 'N' | 'n' and not is_letter_or_digit(chars.get(at - 2) else ' ')
+  n_at = if before == '.' { at - 2 } else { at - 1 }
+  follows_lone_n =
+    chars.get(n_at) is some('N' | 'n') and not is_letter_or_digit(chars.get(n_at - 1) else ' ')
   c != ' '
     and not (may_be_inside_group(before) and may_be_inside_group(c))
     and not (c == '°' and follows_lone_n)
@@ -50,17 +52,18 @@ pub fn split(typed: Str) -> List<Group> {
 pub fn split_stretch(chars: [Char], has_lower_case: Bool) -> List<Group> {
   claim result.size >= fewest_groups(chars, chars.size)
 
-  var groups = List<Group>(), at = 0
+  var groups = List<Group>(), at = 0, is_in_address = starts_address(chars, 0)
   while at < chars.size {
     // The text so far has had at least its fewest groups.
     invariant 0 <= at <= chars.size and groups.size >= fewest_groups(chars, at)
 
     if chars[at] == ' ' {
       at += 1
-    } else if is_number_sign(chars, at) {
+      is_in_address = starts_address(chars, at)
+    } else if number_sign_end(chars, at) is some(end) {
       groups.push(Group("NUMBER", :punctuation))
-      at += 2
-    } else if dotted_initials_end(chars, at) is some(end) {
+      at = end
+    } else if not is_in_address and dotted_initials_end(chars, at) is some(end) {
       groups.push(Group(text_of(chars[at..end].filter(is_latin_letter)).upper_ascii(), :initials))
       proof needs_one_group(chars, at, end)
       at = end
@@ -114,6 +117,21 @@ fn can_precede_figure(c: Char) -> Bool {
     and c is not '.' | ')' | ']' | '}' | '%' | '°' | '˚' | '№' | '²' | '³'
 }
 
+// Whether the text from here to the next space may be an e-mail or web address, whose dots all
+// matter.
+fn starts_address(chars: [Char], start: Int) -> Bool {
+  for at in start..chars.size {
+    match chars[at] {
+      ' ' => return false
+      '@' => return true
+      '.' if is_letter(char_at(chars, at + 1)) and is_letter(char_at(chars, at + 2)) => return true
+      else => {}
+    }
+  }
+
+  false
+}
+
 // Where initials such as "U.N." or "p.m." end, if some start here.
 fn dotted_initials_end(chars: [Char], start: Int) -> Int? {
   claim if result is some(end) { start < end and is_unbroken(chars, start, end) }
@@ -133,11 +151,14 @@ fn is_lone_letter(chars: [Char], at: Int) -> Bool {
   is_latin_letter(char_at(chars, at)) and word_end(chars, at) == at + 1
 }
 
-// Whether this is N°, which stands for №.
-fn is_number_sign(chars: [Char], at: Int) -> Bool {
-  char_at(chars, at) is 'N' | 'n'
-    and char_at(chars, at + 1) == '°'
-    and not is_letter_or_digit(char_at(chars, at - 1))
+// Where N° or N.° ends, if one starts here. Both stand for №.
+fn number_sign_end(chars: [Char], at: Int) -> Int? {
+  if char_at(chars, at) is not 'N' | 'n' or is_letter_or_digit(char_at(chars, at - 1)) {
+    return none
+  }
+
+  sign = if char_at(chars, at + 1) == '.' { at + 2 } else { at + 1 }
+  if char_at(chars, sign) == '°' { sign + 1 } else { none }
 }
 
 fn may_start_sentence(rest: [Char]) -> Bool {
