@@ -95,10 +95,8 @@ the other station has to know it too.
   Only the cue's own kind of character counts, so "figure five hotel" is 5 HOTEL. A word followed by
   its own exact spelling is a group by itself, and no part of the run before it. A cue and its run
   are taken as written if they're all the message's own words.
-- That rule has a limit: nothing else is refused. After "figures", "initials", "mixed group" or "I
-  spell", a character's name joins the run unless it's spelled. So "figures one five seven" is 157 even
-  if they wrote 15 SEVEN, and "figures one five two I spell tango whiskey oscar" is 15 TWO even if they
-  wrote 152 TWO. Typing a read-back as written avoids both.
+- Nothing else is refused. After "figures", "initials", "mixed group" or "I spell", a character's name
+  joins the run unless it's spelled.
 - A read-back belongs to the heading that it was typed under, to the letter, including "Deliver to".
   While any of that differs it gives no verdict, and the log says "Heading changed". The operator can
   clear it, keep it for the new heading, or put the heading back. An edit keeps it only if it changes
@@ -174,6 +172,51 @@ the other station has to know it too.
 - "Read line by line" never hides part of the current line without saying so.
 - "Mark a gap" never removes anything from a copy.
 
+## Limits
+
+**A read-back that's typed with cues can be taken wrongly.** Typing it as written avoids these.
+
+- A wrong copy can be confirmed. "Figures one five seven" is 157 even if they wrote 15 SEVEN, and
+  "figures one five two I spell tango whiskey oscar" is 15 TWO even if they wrote 152 TWO. The page
+  doesn't ask for their count, which would show it.
+- A right copy can be corrected if the message has a cue's words. With FIGURES, ONE and TWO in it,
+  "figures one two" is those three groups and not 12. With INITIALS in it, "initials fema" is two.
+- Lone digits or letters are only refused in a row, straight after their cue. "Figures one 5" is 1 and
+  5, "figures 2 decimal 5" is three groups, and so is "I spell cots".
+- "Initials mike" is the letter M.
+
+**Other limits of a read-back:**
+
+- If they wrote a stray INITIALS before a word, it's taken for the cue, and the copy is confirmed.
+- If the message has a cue's word before lone digits or letters, a mistake in those is refused and not
+  corrected, even when it's typed as written. So it is with "see figures 2 6" for "See figures 2 5".
+- In capitals, the last dot of "5 P.M. TODAY" is a PERIOD, so a right copy of "5 p.m. today" is corrected.
+- Any change of groups keeps a read-back for a new heading, even a stray letter that's then deleted.
+
+**Some text is read in a way that may not be meant, with no flag.**
+
+- A decimal point or a minus straight after a word is lost. "Morphine.5" has PERIOD 5, "temp−5" has DASH
+  5, and "-5--10" is MINUS 5 DASH DASH 10.
+- An arrow is a comparison, so "5 -> 10" is 5 DASH MORE THAN 10.
+- A name that's all initials, such as "WHO", is read as a word. It has no box in which to overrule that,
+  unless it's in the text too.
+- An address is only known by its @ or its dot and two letters. So "a.b.c" is ABC, and "U.N.Camp" is U
+  PERIOD N PERIOD CAMP. The copy `j.r.__@aid.org` starts with JR until its gap is filled.
+- "N. º" with a space, and "R.N.º", still end in DEGREES.
+
+**The page:**
+
+- A group that was half heard, as in `1__`, counts as heard, so a request may leave it out.
+- A saved message is split by today's rules. One that was confirmed while an address lost its dots, or
+  while N.º was three groups, may need confirming again. If it was passed on, it counts as altered.
+- "Try a garbled read-back" saves the example in the log, and the next message then takes its stations.
+- "Write it as 15", "Clear the read-back" and "Try a garbled read-back" can't be undone, and nor can
+  what was typed in that field before them. After another tab has changed a field, undo and redo there
+  can garble it.
+- "Read line by line" goes back to the top of a line when the window changes size. It's been tried in
+  windows down to 320 by 200, and a lower one may have no room for the line.
+- The release is a blank page if it's served from a subfolder.
+
 ## The rules, and what's proved
 
 Three limits apply to every proof below.
@@ -214,16 +257,17 @@ every call. If it's wrong, the whole text is resent.
 
 - A confirmed read-back can be taken to say the message's groups, in order. All that's left over is
   cues, and a word or its sound-alike just before its spelling (`transcript.stet`).
-- A right copy that's typed as written is confirmed.
+- A right copy that's typed as written is confirmed, under its own heading.
 - A read-back in which the page finds doubtful words is refused. Any other is confirmed or corrected.
 - There's no verdict while either text is blank, or the heading isn't the one that the read-back was
   typed or kept under. An edit keeps it for a new heading just if it changes both the groups that are
   typed and those that the page takes them to say.
 
 It isn't proved that the page takes a read-back with cues as the other station meant it, and it doesn't
-always: a wrong copy can be confirmed, and a right one corrected. REVIEWS.md has examples. Finding the
-doubtful words, as in "figure five seven", is only tested, and so is taking "figures five zero" as 50
-and not 5 ZERO. The proofs trust the lists of sound-alikes and of letters' names.
+always: a wrong copy can be confirmed, and a right one corrected, as "Limits" says. Finding the
+doubtful words, as in "figure five seven" or "figures 2 5", is only tested. So is taking "figures five
+zero" as 50 and not 5 ZERO, or "initials fema" as FEMA. The proofs trust the lists of sound-alikes and
+of letters' names.
 
 **A message is received, or passed on, only as they confirmed it.** It's proved that a message is
 received, and can be passed on, exactly when it has a number, no gap and their count, and its heading
@@ -261,7 +305,8 @@ count or the whole text.
 **Rewriting a number word changes no other group.** This is checked on every call.
 
 All else is only tested: the sound-alikes and other flags, the warning on a shared number, and the rest
-of the log. Sound-alikes come from an English list, `sound_alikes.txt`, which can't be complete, and
+of the log. So are an address's dots, on generated addresses, and the prompter's fit and "Mark a gap",
+in Chromium. Sound-alikes come from an English list, `sound_alikes.txt`, which can't be complete, and
 initials are a guess that the operator can overrule.
 
 `test/offline.mjs` opens the built page in Chromium, and then reopens it with the server stalled and
