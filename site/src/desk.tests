@@ -1,5 +1,6 @@
 import random
 import test_tabs { BrowserTab, css, open_tab, wait }
+import ./operator { logged_status }
 
 with test_tabs
 
@@ -194,13 +195,6 @@ test "typing goes on when the first key turns the example into a message" {
   tab.type("Message", "w")
   tab.press("e")
   expect tab.value("Message") == "we"
-}
-
-fn logged_status(tab: BrowserTab) -> Text {
-  tab.click("Log")
-  status = tab.texts(css("tbody .badge")).join("|")
-  tab.click("Close")
-  status
 }
 
 fn open_confirmed() -> BrowserTab {

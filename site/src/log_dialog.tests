@@ -1,5 +1,5 @@
 import test_tabs { BrowserTab, css, open_tab, wait }
-import ./operator { enter, log_of, open_received, script_of }
+import ./operator { enter, log_of, logged_status, open_received, rows_in_log, script_of }
 
 with test_tabs
 
@@ -16,7 +16,7 @@ test "the log lists messages newest first, and opens one" {
   }
 
   tab.click("Log")
-  expect tab.texts(css("tbody td:nth-child(-n+8)")).chunks(8).map(cells => cells.join("|")) == [
+  expect rows_in_log(tab) == [
     "fuel low|3|Outgoing|Camp|Base|Routine|2|Not read back",
     "15 cots, now|2|Outgoing|Camp|Base|Routine|4|Needs correction",
     "water|1|Outgoing|Camp|Base|Routine|1|Confirmed",
@@ -110,7 +110,7 @@ test "messages that were saved earlier are outgoing, and keep their status" {
   tab.reload()
   expect tab.texts(css("#groups .kind"))[0] == "spelled"
   tab.click("Log")
-  expect tab.texts(css("tbody td:nth-child(-n+8)")).chunks(8).map(cells => cells.join("|")) == [
+  expect rows_in_log(tab) == [
     "bay__2|4|Outgoing|Camp|Base|Welfare|4|Confirmed",
     "bay__2|3|Outgoing|Camp|Base|Welfare|4|Heading changed",
     "bay__2|2|Outgoing|Camp|Base|Welfare|4|Needs correction",
@@ -136,8 +136,10 @@ test "messages that were saved without Deliver to have it blank, and keep their 
   tab.store_file("messages/a", confirmed_earlier.bytes)
   tab.store_file("messages/b", received_earlier.bytes)
   tab.reload()
-  expect log_of(tab)
-    == ["3|Outgoing|Relief 4|Shelter 2|Confirmed", "41|Incoming|Shelter 2|Relief 4|Received"]
+  expect log_of(tab) == [
+    "Send 15 cots.|41|Incoming|Shelter 2|Relief 4|Priority|4|Received",
+    "Send water|3|Outgoing|Relief 4|Shelter 2|Routine|2|Confirmed",
+  ]
   for text in ["Send water", "Send 15 cots."] {
     tab.click("Log")
     tab.click(text)
@@ -181,8 +183,8 @@ test "they stay in view at the widths between, with the widest of everything" {
   tab.type("Message", "57 {"chlorination".repeat(6)} tablets")
   tab.click("Read-back")
   tab.type("What they read back", "figure five seven")
+  expect logged_status(tab) == "Read-back unclear"
   tab.click("Log")
-  expect tab.texts(css("tbody .badge")) == ["Read-back unclear"]
   for width in 320..=1440 by 16 {
     check_in_view(tab, width - 1, 1)
     check_in_view(tab, width, 1)

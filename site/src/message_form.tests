@@ -1,6 +1,6 @@
 import test_tabs { css, open_tab, wait }
 import ./operator {
-  log_of, logged_standing, open_copy, open_for_clinic, open_outgoing, script_of, to_shelter,
+  log_of, logged_status, open_copy, open_for_clinic, open_outgoing, script_of, to_shelter,
 }
 
 with test_tabs
@@ -155,7 +155,7 @@ test "who a copy is for is read back and saved, but is in no request" {
       + "break / SEND / figures one five / COTS / PERIOD / break"
   )
   tab.click("They confirmed it")
-  expect logged_standing(tab) == "Received"
+  expect logged_status(tab, "Incoming") == "Received"
 }
 
 test "the example is for nobody, and so is the next message, even after one that had nothing else" {

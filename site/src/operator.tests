@@ -1,4 +1,4 @@
-// Steps that an operator takes on the page, for the tests of incoming messages.
+// What an operator does on the page and reads from it, for any page test.
 import test_tabs { BrowserTab, css, open_tab }
 
 // Types in a field, and leaves it so that a number takes effect.
@@ -37,6 +37,13 @@ pub fn open_copy(text: Str, count: Int) -> BrowserTab {
   tab
 }
 
+// That log, with message 41 received.
+pub fn open_received() -> BrowserTab {
+  tab = open_copy("Send 15 cots.", 4)
+  tab.click("They confirmed it")
+  tab
+}
+
 pub fn script_of(tab: BrowserTab) -> Text { tab.texts(css("#script .phrase")).join(" / ") }
 
 // The whole script for message 41, given what comes between the call and "over".
@@ -48,24 +55,23 @@ pub fn heading_of(tab: BrowserTab) -> Text {
   "{tab.value("Number")}|{tab.value("From station")}|{tab.value("To station")}"
 }
 
-// Each row of the log as its number, direction, stations and status, in the order of that text.
+// The rows of a log that's open, as "text|number|direction|from|to|precedence|groups|status".
+pub fn rows_in_log(tab: BrowserTab) -> List<Text> {
+  tab.texts(css("tbody td:nth-child(-n+8)")).chunks(8).map(cells => cells.join("|"))
+}
+
+// Opens the log, reads its rows, and closes it.
 pub fn log_of(tab: BrowserTab) -> List<Text> {
   tab.click("Log")
-  cells = tab.texts(css("tbody td:nth-child(-n+8)"))
+  rows = rows_in_log(tab)
   tab.click("Close")
-  cells.chunks(8).map(row => "{row[1..5].join("|")}|{row[7]}").sorted()
+  rows
 }
 
-pub fn open_received() -> BrowserTab {
-  tab = open_copy("Send 15 cots.", 4)
-  tab.click("They confirmed it")
-  tab
-}
-
-// The status of the log's one incoming message.
-pub fn logged_standing(tab: BrowserTab) -> Text {
+// The status of every message in the log, or of just those that go one way.
+pub fn logged_status(tab: BrowserTab, direction: Str? = none) -> Text {
   log_of(tab)
-    .filter(row => row.contains("|Incoming|"))
-    .map(row => "{row.cut_last('|').1 else ""}")
+    .filter(row => direction.map(only => row.contains("|{only}|")) else true)
+    .map(row => "{row.cut_last('|').1 else panic("a row has several cells")}")
     .join(",")
 }

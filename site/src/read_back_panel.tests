@@ -1,4 +1,5 @@
 import test_tabs { css, open_tab }
+import ./operator { logged_status }
 
 with test_tabs
 
@@ -53,9 +54,7 @@ test "a read-back that can be taken in two ways is refused, until it's typed as 
   expect tab.texts(css("#doubts li")) == ["“figures one five two I spell tango oscar”"]
   expect tab.is_visible("Ask what they wrote there, and type it as written, such as “15 to”.")
   expect tab.count(css("#reply, #comparison, .confirmed")) == 0
-  tab.click("Log")
-  expect tab.texts(css("tbody .badge")) == ["Read-back unclear"]
-  tab.click("Close")
+  expect logged_status(tab) == "Read-back unclear"
 
   tab.type("What they read back", "send 152 to camp")
   expect tab.texts(css("#reply .phrase"))[..2]
@@ -71,8 +70,7 @@ test "numerals typed one by one after a cue are quoted, and neither confirmed no
   tab.click("Read-back")
   tab.type("What they read back", "send figures 2 5 gallon cans")
   expect tab.texts(css("#doubts li")) == ["“figures 2 5”"] and tab.count(css("#reply")) == 0
-  tab.click("Log")
-  expect tab.texts(css("tbody .badge")) == ["Read-back unclear"]
+  expect logged_status(tab) == "Read-back unclear"
 }
 
 test "wrong initials are corrected as one group, and a stray INITIAL is struck" {

@@ -1,5 +1,5 @@
 import test_tabs { css, open_tab, wait }
-import ./operator { enter, logged_standing, open_copy, open_received, script_of, to_shelter }
+import ./operator { enter, logged_status, open_copy, open_received, script_of, to_shelter }
 
 with test_tabs
 
@@ -11,19 +11,19 @@ test "a copy is read back whatever their count, but is only confirmed if the cou
     "I read back / message number four one / priority / group count four / break / SEND / "
       + "figures one five / COTS / PERIOD / break"
   )
-  expect script_of(tab) == read_back and logged_standing(tab) == "To read back"
+  expect script_of(tab) == read_back and logged_status(tab, "Incoming") == "To read back"
   expect tab.texts(css("#standing")) == ["To read back. The counts agree, at 4 groups."]
   expect tab.is_enabled("They confirmed it")
 
   enter(tab, "Their group count", "5")
-  expect script_of(tab) == read_back and logged_standing(tab) == "Incomplete"
+  expect script_of(tab) == read_back and logged_status(tab, "Incoming") == "Incomplete"
   expect tab.texts(css("#standing")) == ["Incomplete. You have 4 groups, and their count is 5."]
   expect tab.is_disabled("They confirmed it") and not tab.is_visible("Pass it on")
 }
 
 test "a message with a gap, or with no number or count, can't be confirmed" {
   tab = open_copy("Send 15 __ cots.", 4)
-  expect tab.is_disabled("They confirmed it") and logged_standing(tab) == "Incomplete"
+  expect tab.is_disabled("They confirmed it") and logged_status(tab, "Incoming") == "Incomplete"
   expect tab.texts(css("#standing"))
     == ["Incomplete. Your copy has a gap. You have 4 groups, and their count is 4."]
 
@@ -38,11 +38,11 @@ test "a message stays received through a reload, and when its groups are typed a
   tab = open_received()
   expect tab.is_focused(css("#standing"))
   tab.reload()
-  expect tab.texts(css("#standing")) == [received] and logged_standing(tab) == "Received"
+  expect tab.texts(css("#standing")) == [received] and logged_status(tab, "Incoming") == "Received"
   tab.type("Your copy", "send 15 cots period")
   tab.click("Group 1, SEND, word")
   tab.click("Say it and spell it")
-  expect logged_standing(tab) == "Received" and tab.count(css("#unreceived")) == 0
+  expect logged_status(tab, "Incoming") == "Received" and tab.count(css("#unreceived")) == 0
 }
 
 // A field, what was confirmed in it, another value, and then the log's status and the reason.
@@ -70,11 +70,12 @@ test "any change to what they confirmed takes that away and is named, until it's
   for (field, confirmed, other, status, reason) in changes {
     enter(tab, field, other)
     tab.reload()
-    expect logged_standing(tab) == status and tab.texts(css("#changes li")) == [reason]
+    expect logged_status(tab, "Incoming") == status and tab.texts(css("#changes li")) == [reason]
     expect tab.texts(css("#standing strong")) == ["{status}."] and not tab.is_visible("Pass it on")
 
     enter(tab, field, confirmed)
-    expect logged_standing(tab) == "Received" and tab.texts(css("#standing")) == [received]
+    expect logged_status(tab, "Incoming") == "Received"
+      and tab.texts(css("#standing")) == [received]
     expect tab.is_visible("Pass it on")
   }
 }
@@ -86,14 +87,15 @@ test "a confirmation can be withdrawn, even while the message differs from it" {
   tab.click("Withdraw confirmation")
   tab.type("Your copy", "Send 15 cots.")
   tab.reload()
-  expect logged_standing(tab) == "To read back" and not tab.is_visible("Withdraw confirmation")
+  expect logged_status(tab, "Incoming") == "To read back"
+    and not tab.is_visible("Withdraw confirmation")
 }
 
 test "confirming a changed message forgets what was confirmed before" {
   tab = open_received()
   tab.type("Your copy", "Send 50 cots.")
   tab.click("They confirmed it")
-  expect logged_standing(tab) == "Received"
+  expect logged_status(tab, "Incoming") == "Received"
   tab.type("Your copy", "Send 15 cots.")
   expect tab.texts(css("#changes li")) == ["The groups were “SEND 50 COTS PERIOD”."]
 }
@@ -106,9 +108,9 @@ test "a message isn't received, or passed on, for anyone but who they confirmed"
   tab.type("Deliver to", each("Harbor depot", ""))
   tab.reload()
   expect tab.texts(css("#changes li")) == ["Deliver to was “Mill clinic”."]
-  expect logged_standing(tab) == "To read back" and not tab.is_visible("Pass it on")
+  expect logged_status(tab, "Incoming") == "To read back" and not tab.is_visible("Pass it on")
   tab.click("They confirmed it")
-  expect logged_standing(tab) == "Received" and tab.is_visible("Pass it on")
+  expect logged_status(tab, "Incoming") == "Received" and tab.is_visible("Pass it on")
 }
 
 test "a change in another tab takes the confirmation away in this one" {

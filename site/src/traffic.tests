@@ -1,7 +1,7 @@
 import test_tabs { css, in_row, open_tab, wait }
 import ./operator {
-  enter, heading_of, log_of, logged_standing, open_copy, open_outgoing, open_received, script_of,
-  to_shelter,
+  enter, heading_of, log_of, logged_status, open_copy, open_outgoing, open_received, rows_in_log,
+  script_of, to_shelter,
 }
 
 with test_tabs
@@ -20,10 +20,10 @@ test "an incoming message starts blank, with the stations swapped, and takes non
 
   tab.click("New message")
   expect heading_of(tab) == "4|Relief 4|Shelter 2"
-  expect log_of(tab) == [
-    "3|Outgoing|Relief 4|Shelter 2|Not read back",
-    "41|Incoming|Shelter 2|Relief 4|Incomplete",
-    "4|Outgoing|Relief 4|Shelter 2|Not read back",
+  expect log_of(tab).sorted() == [
+    "(no text yet)|3|Outgoing|Relief 4|Shelter 2|Routine|0|Not read back",
+    "(no text yet)|41|Incoming|Shelter 2|Relief 4|Routine|0|Incomplete",
+    "(no text yet)|4|Outgoing|Relief 4|Shelter 2|Routine|0|Not read back",
   ]
 }
 
@@ -31,7 +31,7 @@ test "the first message that's taken has nothing from the example, however often
   tab = open_tab("/")
   tab.click("Take a message")
   tab.click("Take a message")
-  expect log_of(tab) == ["|Incoming|||Incomplete"]
+  expect log_of(tab) == ["(no text yet)||Incoming|||Routine|0|Incomplete"]
   tab.click("New message")
   expect heading_of(tab) == "1||" and tab.value("Message") == ""
 }
@@ -134,7 +134,7 @@ test "a message with no number can be deleted and brought back" {
   tab.click("Delete unnumbered message")
   expect tab.is_visible("Unnumbered message deleted.")
   tab.click("Undo")
-  expect tab.texts(css("tbody .badge")) == ["Incomplete"]
+  expect rows_in_log(tab) == ["(no text yet)||Incoming|||Routine|0|Incomplete"]
 }
 
 const relayed = "this is RELIEF figure four / message number four / priority / "
@@ -147,14 +147,14 @@ test "a message that's passed on names its sender just while it has the groups t
   tab.click("Pass it on")
   expect heading_of(tab) == "4|Relief 4|" and tab.is_focused("To station")
   expect script_of(tab) == relayed and tab.count(css("#altered")) == 0
-  expect log_of(tab).has("4|Outgoing|Relief 4||Not read back")
+  expect log_of(tab).has("Send 15 cots.|4|Outgoing|Relief 4||Priority|4|Not read back")
 
   tab.type("Message", "Send 16 cots.")
   tab.reload()
   expect script_of(tab)
     == relayed.replace("relayed from SHELTER figure two / ", "").replace("one five", "one six")
   expect tab.has_text(css("#altered"), "The text was altered")
-  expect logged_standing(tab) == "Received"
+  expect logged_status(tab, "Incoming") == "Received"
 
   tab.type("Message", each("Send 15 cots.", "send 15 cots period"))
   expect script_of(tab) == relayed and tab.count(css("#altered")) == 0
@@ -182,7 +182,7 @@ test "a message is passed on for the same addressee, and can be redirected by it
   tab.click("Log")
   tab.click(in_row("41", "Send 15 cots."))
   expect tab.value("Deliver to") == "Mill clinic"
-  expect log_of(tab).has("41|Incoming|Shelter 2|Relief 4|Received")
+  expect log_of(tab).has("Send 15 cots.|41|Incoming|Shelter 2|Relief 4|Priority|4|Received")
 }
 
 test "changing or deleting either message doesn't touch the other" {
@@ -201,7 +201,8 @@ test "changing or deleting either message doesn't touch the other" {
   passer.click("Log")
   passer.click("Delete message 4")
   wait(1s)
-  expect taker.value("Your copy") == "Send 50 cots." and logged_standing(taker) == "Received"
+  expect taker.value("Your copy") == "Send 50 cots."
+    and logged_status(taker, "Incoming") == "Received"
 }
 
 test "word choices are passed on, and the message is then read back as any other is" {
@@ -215,7 +216,7 @@ test "word choices are passed on, and the message is then read back as any other
   expect tab.texts(css("#script .group .phrase")) == ["GO", "TO", "ADA I spell Alfa Delta Alfa"]
   tab.click("Read-back")
   tab.type("What they read back", "go to ada")
-  expect log_of(tab).has("4|Outgoing|Relief 4|Base|Confirmed")
+  expect log_of(tab).has("Go to Ada|4|Outgoing|Relief 4|Base|Priority|3|Confirmed")
 }
 
 test "a blank sender isn't named, and one that can't be spoken is flagged" {
@@ -251,5 +252,5 @@ test "a number that's still being typed stops a message from being passed on" {
   tab.type("Number", "42")
   tab.focus("Pass it on")
   tab.press("enter")
-  expect log_of(tab).size == 2 and logged_standing(tab) == "To read back"
+  expect log_of(tab).size == 2 and logged_status(tab, "Incoming") == "To read back"
 }
