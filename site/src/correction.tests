@@ -1,7 +1,8 @@
+import ./drawn { Supply, listed, typed_from, vocabulary }
 import ./group { texts }
 import ./grouping { split }
 import ./message { Message }
-import ./other_station { Notes, every_piece, take_correction, typed_from }
+import ./other_station { Notes, take_correction }
 
 fn corrected(sent: Str, heard: Str) -> List<Text> {
   groups = split(sent)
@@ -70,15 +71,11 @@ fn is_put_right(sent: Str, heard: Str) -> Bool {
   take_correction(copied, said) == Notes { groups: texts(groups), count: groups.size }
 }
 
-type Supply = water | fuel | cots | rice | soap
-
-fn written(supplies: [Supply]) -> Text { supplies.map(it => it.name.upper_ascii()).join(" ") }
-
 test "a station that does as it's told ends up with the message" (
   sent: List<Supply>,
   heard: List<Supply>,
 ) {
-  expect is_put_right(written(sent), written(heard))
+  expect is_put_right(listed(sent), listed(heard))
 }
 
 type Mishap = lost(at: u8) | added(at: u8, pick: u8) | misheard(at: u8, pick: u8)
@@ -98,8 +95,8 @@ test "so it does after mishaps to groups of any kind" (picks: List<u8>, mishaps:
 }
 
 test "a resent group has its own number in the margin" (sent: List<Supply>, heard: List<Supply>) {
-  groups = split(written(sent))
-  for line in for_fixes(groups, fixes.compare(groups, texts(split(written(heard))))) {
+  groups = split(listed(sent))
+  for line in for_fixes(groups, fixes.compare(groups, texts(split(listed(heard))))) {
     if line.role is :group(number) {
       expect voice.aloud(line.parts).starts_with(groups[number - 1].text)
     }
@@ -107,14 +104,14 @@ test "a resent group has its own number in the margin" (sent: List<Supply>, hear
 }
 
 test "any group can be resent, and can be a landmark" {
-  for piece in every_piece().words() {
+  for word in vocabulary.words() {
     for (sent, heard) in [
-      ("soap {piece}", "soap"),
-      ("soap {piece}", "soap rope"),
-      ("{piece} soap", "{piece} rope"),
-      ("soap {piece}", "{piece}"),
-      ("{piece}", "{piece} rope"),
-      ("{piece} {piece} soap", "{piece} {piece} rope"),
+      ("soap {word}", "soap"),
+      ("soap {word}", "soap rope"),
+      ("{word} soap", "{word} rope"),
+      ("soap {word}", "{word}"),
+      ("{word}", "{word} rope"),
+      ("{word} {word} soap", "{word} {word} rope"),
     ] {
       expect is_put_right(sent, heard)
     }
@@ -122,7 +119,7 @@ test "any group can be resent, and can be a landmark" {
 }
 
 test "a lost passage and a whole text are resent with every kind of group" {
-  expect is_put_right("soap {every_piece()}", "soap") and is_put_right(every_piece(), "rope")
+  expect is_put_right("soap {vocabulary}", "soap") and is_put_right(vocabulary, "rope")
 
   (sent, heard) = ("15 and 2.5 and N95 and , and EOC", "50 and 25 and N9 and . and EOD")
   expect first_line(sent, heard) == "correction I say again the whole text"

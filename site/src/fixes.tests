@@ -1,3 +1,4 @@
+import ./drawn { Supply, listed }
 import ./grouping { split }
 
 fn compared(sent: Str, heard: Str) -> List<Text> {
@@ -40,8 +41,6 @@ test "texts with nothing in common have no landmark" {
   expect compared("send cots", "lend pots") == ["all: LEND POTS>SEND COTS"]
 }
 
-type Supply = water | fuel | cots | rice
-
 test "each fix holds its own stretch of the message and of the read-back" (
   sent: List<Supply>,
   heard: List<Supply>,
@@ -59,9 +58,9 @@ test "each fix holds its own stretch of the message and of the read-back" (
 }
 
 test "one misheard group gets one fix, beside a landmark" (start: List<Supply>, end: List<Supply>) {
-  (before, after) = (start.map(it => it.name).join(" "), end.map(it => it.name).join(" "))
-  found = compared("{before} soap {after}", "{before} rope {after}")
-  expect found.size == 1 and found[0].ends_with(": ROPE>SOAP")
+  (before, after) = (listed(start), listed(end))
+  found = compared("{before} tape {after}", "{before} rope {after}")
+  expect found.size == 1 and found[0].ends_with(": ROPE>TAPE")
   expect found[0].starts_with("all") == (start.is_empty() and end.is_empty())
 }
 

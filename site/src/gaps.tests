@@ -1,4 +1,4 @@
-import ./other_station { typed_from }
+import ./drawn { typed_from }
 
 fn shown(typed: Str) -> Text {
   split(typed).map(piece => if piece is :group(group) { group.text } else { "…" }).join(" ")

@@ -125,18 +125,3 @@ pub fn take_message(said: [Text]) -> Notes {
 
   notes
 }
-
-// These have every kind of group, and the words of the procedure itself.
-const pieces = """
-  water fuel 7 15 50 2.5 .5 1,500 14:30 1/2 10-15 N95 2.5kg x EOC kg to two seven hotel can't
-  . , ? - / < ± the first occurrence of word words after before should read insert strike correction
-  figures initial mixed group count break i spell over
-  """
-
-// A text to type, with a piece for each pick.
-pub fn typed_from(picks: [u8]) -> Text {
-  choices = pieces.words().list()
-  picks.map(n => choices[Int(n) % choices.size]).join(" ")
-}
-
-pub fn every_piece() -> Text { pieces }

@@ -1,3 +1,4 @@
+import ./drawn { typed_from }
 import ./group { texts }
 import ./grouping
 import ./message { Message, Verdict }
@@ -190,22 +191,17 @@ test "but not if the message has INITIALS, after the singular, or for a letter's
   expect written("initials, N95") == "INITIALS|COMMA|N95"
 }
 
-const pieces =
+const without_cue_words =
   "15 2.5 .5 1,500 7 N95 X EOC to two seven zero hotel can't decimal water , . - / ' x-ray"
 
-// No cued group here can be said in these words alone, as "figure seven" could be in the pieces'.
+// No cued group here can be said in these words alone, as "figure seven" could be with those above.
 const with_cue_words =
   "figure figures initial initials mixed group I spell 15 2.5 7 N95 X EOC to two hotel water ,"
-
-fn typed_from(picks: [u8], among: Str = pieces) -> Text {
-  choices = among.words().list()
-  picks.map(n => choices[Int(n) % choices.size]).join(" ")
-}
 
 fn said_aloud(text: Str) -> Text { voice.aloud(Message { text }.groups().flat_map(voice.speak)) }
 
 test "the script, typed word for word, reads back as the message" (picks: List<u8>) {
-  text = typed_from(picks, among: each(pieces, with_cue_words))
+  text = typed_from(picks, among: each(without_cue_words, with_cue_words))
   expect written(said_aloud(text), sent: text) == texts(grouping.split(text)).join("|")
 }
 
@@ -215,7 +211,7 @@ test "a spoken copy is confirmed, but not with a group more or a group fewer" (
   end: List<u8>,
 ) {
   set_time_limit(120s)
-  among = each(pieces, with_cue_words)
+  among = each(without_cue_words, with_cue_words)
   short = "send {typed_from(start + end, among: among)}"
   long = "send {typed_from(start + [extra] + end, among: among)}"
   expect Message { text: long, read_back: said_aloud(long) }.verdict() == :confirmed
@@ -227,7 +223,7 @@ test "a spelling that comes without its word leaves what was said before it" (
   picks: List<u8>,
   last: u8,
 ) {
-  text = typed_from(picks + [last])
+  text = typed_from(picks + [last], among: without_cue_words)
   expect written("{said_aloud(text)} I spell alfa delta alfa")
     == "{texts(grouping.split(text)).join("|")}|ADA"
 }

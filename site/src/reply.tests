@@ -1,8 +1,9 @@
+import ./drawn { typed_from }
 import ./form { Form }
 import ./group { texts }
-import ./incoming { Count }
-import ./other_station { Notes, take_message, typed_from }
 import ./grouping
+import ./incoming { Count }
+import ./other_station { Notes, take_message }
 
 fn said(taken: Incoming) -> List<Text> {
   for_copy(taken, taken.pieces()).map(line => voice.aloud(line.parts))

@@ -1,5 +1,6 @@
+import ./drawn { typed_from, vocabulary }
 import ./message { Origin, Precedence }
-import ./other_station { Notes, every_piece, take_message, typed_from }
+import ./other_station { Notes, take_message }
 
 fn said(message: Message) -> Text { as_text(for_message(message, message.groups())) }
 
@@ -61,7 +62,7 @@ test "the other station writes down every group, and as many as it's told" (pick
   expect is_taken_down(typed_from(picks))
 }
 
-test "it does so for every kind of group" { expect is_taken_down(every_piece()) }
+test "it does so for every kind of group" { expect is_taken_down(vocabulary) }
 
 test "who it's for comes after the precedence and before its sender, and is read as a station is" {
   (deliver_to, line) = each(
