@@ -1,5 +1,5 @@
 import test_tabs { css, open_tab }
-import ./operator { open_copy }
+import ./operator { open_copy, open_for_clinic, script_of }
 
 with test_tabs
 
@@ -102,4 +102,24 @@ test "a long message is counted and corrected" {
   tab.paste("What they read back", sentence.repeat(50))
   tab.press("x")
   expect tab.is_visible("correction strike word after occurrence five zero of PERIOD")
+}
+
+test "an address keeps its dots in a name, a message, a read-back and a copy" {
+  set_time_limit(120s)
+  dotted = "initial Juliett PERIOD initial Romeo PERIOD"
+  tab = open_for_clinic()
+  tab.type("Deliver to", "j.r.smith@aid.org")
+  expect script_of(tab).contains("deliver to {dotted} SMITH")
+
+  tab.type("Message", "Email j.r.smith@aid.org")
+  expect tab.texts(css("#count")) == ["10 groups"]
+  tab.click("Read-back")
+  tab.type("What they read back", "email jr smith@aid.org")
+  expect tab.texts(css("#verdict")) == ["1 difference. They have 7 groups, and you sent 10."]
+  tab.type("What they read back", "email j.r.smith@aid.org")
+  expect tab.texts(css("#verdict")) == ["Their copy matches, with 10 groups."]
+
+  tab.click("Take a message")
+  tab.type("Your copy", "__ j.r.smith@aid.org")
+  expect tab.texts(css("#count")) == ["9 groups"]
 }

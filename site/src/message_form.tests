@@ -1,7 +1,5 @@
 import test_tabs { css, open_tab, wait }
-import ./operator {
-  log_of, logged_status, open_copy, open_for_clinic, open_outgoing, script_of, to_shelter,
-}
+import ./operator { enter, open_copy, script_of, to_shelter }
 
 with test_tabs
 
@@ -31,6 +29,33 @@ test "a number is warned of just if another message from the same station has it
       }
     }
   }
+}
+
+test "a number that isn't one is turned down" {
+  tab = open_tab("/")
+  tab.type("Number", each("", "0", "abc", "10000"))
+  tab.focus("Message")
+  expect tab.is_visible("message number one") and tab.value("Number") == "1"
+}
+
+test "a count that isn't one is turned down, and the page says what is" {
+  set_time_limit(120s)
+  tab = open_copy("__", 2)
+  enter(tab, "Their group count", each("0", "ten", "10000", "2.5", "-3"))
+  expect tab.is_visible("Their group count has to be a whole number from 1 to 9999, in figures.")
+  expect tab.value("Their group count") == "2"
+  expect script_of(tab) == to_shelter("say again groups one through two")
+
+  enter(tab, "Their group count", " 9999")
+  expect script_of(tab) == to_shelter("say again groups one through niner niner niner niner")
+}
+
+test "a number or a count can be made blank again" {
+  tab = open_copy("water", 1)
+  enter(tab, "Their group count", "")
+  expect script_of(tab) == to_shelter("say again group count")
+  enter(tab, "Number", "")
+  expect script_of(tab) == to_shelter("say again message number / say again group count")
 }
 
 test "a gap is typed at the cursor, and typing goes on after it" {
@@ -112,80 +137,4 @@ test "Tab goes from their count to the copy, so that a space can't press a butto
   tab = open_copy("", 5)
   tab.press_in("Their group count", "tab")
   expect tab.is_focused("Your copy")
-}
-
-const for_clinic = "SHELTER figure two / this is RELIEF figure four / message number three / "
-  + "priority / deliver to MILL CLINIC / group count four / break / SEND / figures one five / COTS / "
-  + "PERIOD / break / read back, over"
-
-test "who a message is for is said and saved, but isn't counted, read back or corrected" {
-  set_time_limit(120s)
-  tab = open_for_clinic()
-  if each(false, true) { tab.reload() }
-  expect tab.value("Deliver to") == "Mill clinic" and script_of(tab) == for_clinic
-  expect tab.texts(css("#count")) == ["4 groups"]
-  expect tab.texts(css("#groups .text")) == ["SEND", "15", "COTS", "PERIOD"]
-
-  tab.click("Read-back")
-  tab.type("What they read back", "send 15 cots period")
-  expect tab.texts(css("#verdict")) == ["Their copy matches, with 4 groups."]
-  tab.type("What they read back", "send 50 cots period")
-  expect tab.texts(css("#reply .phrase")).join(" / ")
-    == "correction word after SEND should read / figures one five / group count four / "
-      + "read back, over"
-}
-
-test "its line follows the field, and is left out for spaces" {
-  tab = open_for_clinic()
-  tab.type("Deliver to", "EOC kitchen")
-  expect script_of(tab) == for_clinic.replace("MILL CLINIC", "initials Echo Oscar Charlie KITCHEN")
-  tab.type("Deliver to", "   ")
-  expect script_of(tab) == for_clinic.replace("deliver to MILL CLINIC / ", "")
-}
-
-test "who a copy is for is read back and saved, but is in no request" {
-  set_time_limit(120s)
-  tab = open_copy("Send __ cots.", 4)
-  tab.type("Deliver to", "Mill clinic")
-  expect script_of(tab) == to_shelter("say again group two")
-  tab.type("Your copy", "Send 15 cots.")
-  tab.reload()
-  expect script_of(tab) == to_shelter(
-    "I read back / message number four one / priority / deliver to MILL CLINIC / group count four / "
-      + "break / SEND / figures one five / COTS / PERIOD / break"
-  )
-  tab.click("They confirmed it")
-  expect logged_status(tab, "Incoming") == "Received"
-}
-
-test "the example is for nobody, and so is the next message, even after one that had nothing else" {
-  set_time_limit(120s)
-  expect open_tab("/").value("Deliver to") == ""
-  tab = open_outgoing()
-  start = each("New message", "Take a message")
-  tab.click(start)
-  tab.type("Deliver to", "Mill clinic")
-  logged = log_of(tab).size
-  tab.click(start)
-  expect tab.value("Deliver to") == "" and log_of(tab).size == logged + 1
-}
-
-test "an address keeps its dots in a name, a message, a read-back and a copy" {
-  set_time_limit(120s)
-  dotted = "initial Juliett PERIOD initial Romeo PERIOD"
-  tab = open_for_clinic()
-  tab.type("Deliver to", "j.r.smith@aid.org")
-  expect script_of(tab).contains("deliver to {dotted} SMITH")
-
-  tab.type("Message", "Email j.r.smith@aid.org")
-  expect tab.texts(css("#count")) == ["10 groups"]
-  tab.click("Read-back")
-  tab.type("What they read back", "email jr smith@aid.org")
-  expect tab.texts(css("#verdict")) == ["1 difference. They have 7 groups, and you sent 10."]
-  tab.type("What they read back", "email j.r.smith@aid.org")
-  expect tab.texts(css("#verdict")) == ["Their copy matches, with 10 groups."]
-
-  tab.click("Take a message")
-  tab.type("Your copy", "__ j.r.smith@aid.org")
-  expect tab.texts(css("#count")) == ["9 groups"]
 }

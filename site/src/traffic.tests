@@ -70,26 +70,6 @@ test "a copy is flagged, but has no cues, and isn't rewritten" {
   expect tab.is_visible("Write it as 15") and tab.is_visible("group count five")
 }
 
-test "a count that isn't one is turned down, and the page says what is" {
-  set_time_limit(120s)
-  tab = open_copy("__", 2)
-  enter(tab, "Their group count", each("0", "ten", "10000", "2.5", "-3"))
-  expect tab.is_visible("Their group count has to be a whole number from 1 to 9999, in figures.")
-  expect tab.value("Their group count") == "2"
-  expect script_of(tab) == to_shelter("say again groups one through two")
-
-  enter(tab, "Their group count", " 9999")
-  expect script_of(tab) == to_shelter("say again groups one through niner niner niner niner")
-}
-
-test "a number or a count can be made blank again" {
-  tab = open_copy("water", 1)
-  enter(tab, "Their group count", "")
-  expect script_of(tab) == to_shelter("say again group count")
-  enter(tab, "Number", "")
-  expect script_of(tab) == to_shelter("say again message number / say again group count")
-}
-
 test "an incoming number is warned of if its station has used it, but a blank one isn't" {
   set_time_limit(120s)
   tab = open_copy("water", 1)
