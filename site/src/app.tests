@@ -69,7 +69,7 @@ test "the page fits a small phone, even with a very long word" {
   expect not tab.overflows_horizontally(css("[role=tabpanel]"))
 }
 
-test "taking a message and passing it on fit a small phone too" {
+test "taking a message and passing it on fit a small phone" {
   set_time_limit(120s)
   text = "fifteen {"chlorination".repeat(6)} tablets"
   tab = open_copy(text, 3)

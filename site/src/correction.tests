@@ -56,7 +56,7 @@ test "a text that's wrong all through is sent again, since that's shorter" {
     == "correction I say again the whole text, RICE, AND, FUEL, AND, COTS, AND, SOAP, group count seven, read back, over"
 }
 
-test "the same mistakes in a long text are fixed one by one" {
+test "four mistakes in a long text are fixed one by one" {
   rest = " and more".repeat(30)
   said = corrected("rice and fuel and cots and soap{rest}", "ice and gruel and pots and rope{rest}")
   expect said.count(line => line.starts_with("correction word ")) == 4
@@ -80,7 +80,10 @@ test "a station that does as it's told ends up with the message" (
 
 type Mishap = lost(at: u8) | added(at: u8, pick: u8) | misheard(at: u8, pick: u8)
 
-test "so it does after mishaps to groups of any kind" (picks: List<u8>, mishaps: List<Mishap>) {
+test "a station ends up with the message after mishaps to groups of any kind" (
+  picks: List<u8>,
+  mishaps: List<Mishap>,
+) {
   var heard = copy picks
   for mishap in mishaps {
     if heard.is_empty() { break }

@@ -21,7 +21,7 @@ test "the first new message takes nothing from the example" {
   expect tab.value("Message") == "" and tab.is_focused("Message")
 }
 
-test "a later one keeps the stations and takes one number, however often New is pressed" {
+test "a later message keeps the stations and takes one number, however often New is pressed" {
   tab = open_tab("/")
   tab.type("Number", "41")
   tab.click("Read-back")
@@ -115,7 +115,7 @@ test "typing goes on when the first key turns the example into a message" {
   expect tab.value("Message") == "we"
 }
 
-test "the example is for nobody, and so is the next message, even after one that had nothing else" {
+test "Deliver to is blank in the example, and in the next message after one that had only that" {
   set_time_limit(120s)
   expect open_tab("/").value("Deliver to") == ""
   tab = open_outgoing()

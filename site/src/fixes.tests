@@ -21,7 +21,7 @@ test "a wrong, a missing and an extra group are each found by the word before" {
     == ["after SEND: 50>15", "after AND: >CLEAN", "after TODAY: PLEASE>"]
 }
 
-test "the word that follows is used at the start, or if it's clearer" {
+test "a fix is found by the word after it at the start, or if that's clearer" {
   expect compared("send cots", "lend cots") == ["before COTS: LEND>SEND"]
   expect compared("send cots send fuel today", "send cots send food today")
     == ["before TODAY: FOOD>FUEL"]
@@ -32,7 +32,7 @@ test "a repeated word says which one" {
   expect compared("send cots send fuel", "send cots send food") == ["after SEND #2: FOOD>FUEL"]
 }
 
-test "so does a word that's only repeated in the read-back" {
+test "a word that's only repeated in the read-back says which one" {
   expect compared("fuel is low send cots", "send is low send pots")
     == ["before IS: SEND>FUEL", "after SEND #1: POTS>COTS"]
 }

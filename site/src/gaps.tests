@@ -23,7 +23,9 @@ test "something that can't be seen doesn't keep two underscores apart" {
   expect shown("Send _\u{200b}_") == "SEND …"
 }
 
-test "no word is taken for a cue" { expect shown("figures one five") == "FIGURES ONE FIVE" }
+test "no word of a copy is taken for a cue" {
+  expect shown("figures one five") == "FIGURES ONE FIVE"
+}
 
 test "a gap parts groups as a space does" {
   expect shown("1__5") == "1 … 5" and shown("2.__5") == "2 PERIOD … 5"
@@ -39,7 +41,7 @@ test "a capital beyond a gap doesn't add a PERIOD to initials" {
   expect shown("U.N. __ Camp") == "UN … CAMP"
 }
 
-test "nor does an address beyond a gap, which may hide a space" {
+test "an address beyond a gap, which may hide a space, doesn't add a PERIOD to initials" {
   expect shown("U.N.__bob@aid.org") == "UN … BOB AT AID PERIOD ORG"
   expect shown("j.b@__.a.b.org") == "J PERIOD B AT … PERIOD A PERIOD B PERIOD ORG"
 }

@@ -27,7 +27,7 @@ test "a copy that's only a gap has a box, and no groups" {
   expect tab.texts(css("#count")) == ["0 groups"] and tab.texts(css("#groups li")) == ["gap"]
 }
 
-test "repeated figures and marks say which they are too, but only in a copy" {
+test "repeated figures and marks say which they are, but only in a copy" {
   tab = open_copy("5, 5, five comma", 6)
   expect tab.texts(css("#groups .which")) == ["1st", "1st", "2nd", "2nd", "3rd"]
   tab.click("New message")

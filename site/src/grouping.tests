@@ -74,7 +74,7 @@ test "the sign for a number isn't read as degrees" {
   expect texts(split("20ºC at 45°N")) == ["20", "DEGREES", "C", "AT", "45", "DEGREES", "N"]
 }
 
-test "it's NUMBER however it's typed, and wherever a word could stand" {
+test "the sign for a number is NUMBER however it's typed, and wherever a word could stand" {
   ends: List<(Text, Text)> = [
     ("", ""), (" 5", "5"), ("5", "5"), (".5", "period 5"), ("-5", "dash 5"), ("B", "b"),
   ]
@@ -87,7 +87,7 @@ test "it's NUMBER however it's typed, and wherever a word could stand" {
   }
 }
 
-test "any other degree sign is DEGREES" {
+test "a degree sign that doesn't follow a lone N is DEGREES" {
   starts: List<Text> = [
     "",
     "5",
@@ -123,7 +123,7 @@ test "words keep their apostrophes and lose their accents" {
   expect grouped("nurses' tent") == "NURSES APOSTROPHE TENT"
 }
 
-test "so does a letter that has two accents" { expect grouped("Ọ̀yọ́") == "OYO" }
+test "a letter that has two accents loses both" { expect grouped("Ọ̀yọ́") == "OYO" }
 
 test "what has no name is kept" { expect texts(split("вода🚑now")) == ["ВОДА", "🚑", "NOW"] }
 
@@ -150,7 +150,7 @@ test "an address keeps all of its dots" {
   expect grouped("a.b@10.0.0.1") == "A PERIOD B AT 10.0.0.1"
 }
 
-test "initials beside one are still a group" {
+test "initials beside an address are still a group" {
   expect grouped("Meet U.N. staff at 5 p.m.") == "MEET UN STAFF AT 5 PM"
   expect grouped("U.N. a.b@x\np.m. @ U.S.") == "UN A PERIOD B AT X PM AT US"
 }

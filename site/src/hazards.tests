@@ -12,7 +12,7 @@ test "sound-alikes are listed once each, in order" {
   ]
 }
 
-test "so are words that sound like procedure, and symbols that have no name" {
+test "words that sound like procedure, and symbols that have no name, are listed" {
   expect warned("water over hotel 🚑") == [
     "OVER ×1 could be taken for a cue",
     "HOTEL ×1 could be taken for the letter H",
@@ -57,7 +57,7 @@ test "no word that sounds like a digit is sent without its spelling" {
   expect split(words).all(group => with_care(group).kind == :spelled)
 }
 
-test "nor is a word that the other station would act on" {
+test "no word that the other station would act on is sent without its spelling" {
   words = "break correction figure figures initial initials insert mixed out over spell strike"
   expect split(words).all(group => with_care(group).kind == :spelled)
 }

@@ -42,7 +42,7 @@ test "a station that never heard the message hasn't confirmed it" {
   }
 }
 
-test "a key too many after reading it to a new station confirms nothing" {
+test "a key too many after reading a message to a new station confirms nothing" {
   set_time_limit(120s)
   tab = open_confirmed()
   tab.type("To station", "Shelter 2")
@@ -134,7 +134,7 @@ test "editing a read-back keeps it for the new heading, and not for the old one"
   check_moves([:switch(:to), :hear(is_right: true), :reload, :switch(:to)])
 }
 
-test "other capitals or cues for the same groups don't keep it" {
+test "other capitals or cues for the same groups don't keep a read-back for a new heading" {
   tab = open_confirmed()
   tab.type("To station", "Shelter 2")
   tab.press_in("What they read back", "ctrl+a")
@@ -161,7 +161,7 @@ test "the page names each part of the heading that has changed" {
   expect tab.is_focused("What they read back")
 }
 
-test "a message that was saved earlier stays confirmed, but only under its own heading" {
+test "a read-back that was saved without its heading confirms only its message's heading" {
   set_time_limit(120s)
   field = each(Field.all)
   tab = open_tab("/")

@@ -106,7 +106,7 @@ test "each status and Delete button is in view, on a phone, a tablet and a deskt
   for width in [390, 800, 900, 1280] { check_in_view(tab, width, 3) }
 }
 
-test "they stay in view at the widths between, with the widest of everything" {
+test "a status and its Delete button are in view at any width, with the widest of everything" {
   set_time_limit(5m)
   tab = open_tab("/")
   enter(tab, "Number", "9999")

@@ -89,7 +89,7 @@ test "a gap goes after a selection that can't be seen, and can be undone" {
   expect tab.value("Your copy") == "Send 15 cots to Mill clinic" and tab.count(css(".gap")) == 0
 }
 
-test "it goes after a selected figure too" {
+test "a gap goes after a selected figure" {
   set_time_limit(120s)
   tab = open_copy("Send 150 cots", 4)
   for _ in 0..5 { tab.press("left") }

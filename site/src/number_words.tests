@@ -6,7 +6,7 @@ test "a number word becomes a figure, and the rest is left as it was typed" {
   expect as_figure("to camp", "TO") is none
 }
 
-test "it isn't offered where the amount could change" {
+test "a figure isn't offered where the amount could change" {
   for typed in [
     "twenty five", "twenty-five", "five hundred", "five 2 kg bags", "two point five", "go .five",
   ] {
@@ -24,7 +24,7 @@ test "each number word becomes its own figure" {
     == "19 18 17 16 15 14 13 12 11 10 9 8 7 6 5 4 3 2 1 0 90 80 70 60 50 40 30 20"
 }
 
-test "it isn't offered for any part of a longer number" {
+test "a figure isn't offered for any part of a longer number" {
   typed = each(
     "fifty dozen",
     "fifty thousand",
@@ -44,7 +44,7 @@ test "fifty-second street doesn't become 50 second street" {
   expect as_figure("six {unit} aid kits", "SIX")?.text == "6 {unit} aid kits"
 }
 
-test "it isn't offered across the and in a number, or in no one" {
+test "a figure isn't offered across the AND in a number, or in NO ONE" {
   expect as_figure("two hundred and fifty tents", "FIFTY") is none
   expect as_figure("Send one truck. No{each(" ", "-")}one is hurt", "ONE") is none
 }

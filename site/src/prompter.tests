@@ -43,7 +43,7 @@ test "a reading that's abandoned starts again from the top" {
   expect tab.texts(css("#this-line")) == ["COUNTY initials Echo Oscar Charlie"]
 }
 
-test "a correction can be prompted too" {
+test "a correction can be read line by line" {
   tab = open_tab("/")
   tab.click("Read-back")
   tab.click("Try a garbled read-back")

@@ -24,7 +24,7 @@ test "who a message is for is said and saved, but isn't counted, read back or co
       + "read back, over"
 }
 
-test "its line follows the field, and is left out for spaces" {
+test "the line for Deliver to follows its field, and is left out for spaces" {
   tab = open_for_clinic()
   tab.type("Deliver to", "EOC kitchen")
   expect script_of(tab) == for_clinic.replace("MILL CLINIC", "initials Echo Oscar Charlie KITCHEN")

@@ -27,12 +27,12 @@ test "a spelling overrules a sound-alike that it follows" {
   expect written("figure five to I spell tango whiskey oscar camp") == "5|TWO|CAMP"
 }
 
-test "it doesn't overrule a whole group that came with its own cue" {
+test "a spelling doesn't overrule a whole group that came with its own cue" {
   expect written("go figures 50 I spell tango oscar camp") == "GO|50|TO|CAMP"
   expect written("go to I spell x-ray I spell tango oscar camp") == "GO|TO|X|TO|CAMP"
 }
 
-test "nor does it take the place of some other word, or of a figure's last digit" {
+test "a spelling doesn't take the place of some other word, or of a figure's last digit" {
   expect written("go figures five zero I spell tango oscar camp") == "GO|50|TO|CAMP"
   expect written("go 50 I spell tango oscar camp") == "GO|50|TO|CAMP"
   expect written("do not I spell golf oscar") == "DO|NOT|GO"
@@ -83,7 +83,7 @@ test "a figure's last digit may be the word that's spelled next, so that's refus
   expect judged("Send 15 to camp", "send 15 to camp") == :confirmed
 }
 
-test "so is every digit that has a sound-alike, after any cue that takes digits" {
+test "a digit is refused before its sound-alike's spelling, after any cue that takes digits" {
   start = each("figure", "figures one", "figures one decimal", "mixed group alfa")
   (digit, alike) = each(
     ("one", "WON"),
@@ -131,7 +131,7 @@ test "what has just one meaning isn't refused" {
   expect judged(text, read_back) == :confirmed
 }
 
-test "nor are words that are all the message's own" {
+test "a cue and its run aren't refused if they're all the message's own words" {
   text = each("See figure five seven", "Initial alfa hotel", "Figures one two I spell tango oscar")
   expect judged(text, text.lower_ascii()) == :confirmed
   expect judged(text, "{text} water") is :differs(_)
@@ -153,7 +153,7 @@ test "lone digits or letters after a cue may be one group or several, so they're
   expect judged(text, read_back) == :refused([doubtful])
 }
 
-test "they aren't with no cue, with a cue each, or as the message's own words" {
+test "lone digits aren't refused with no cue, with a cue each, or as the message's own words" {
   (text, read_back) = each(
     ("Send 2 5 gallon cans", "send 2 5 gallon cans"),
     ("Send 2 5 gallon cans", "send figure 2 figure 5 gallon cans"),
@@ -163,7 +163,7 @@ test "they aren't with no cue, with a cue each, or as the message's own words" {
   expect judged(text, read_back) == :confirmed
 }
 
-test "nor is a lone one before another kind, a longer group, a spelling or an x-ray" {
+test "a lone character isn't refused before another kind, a longer group, a spelling or an x-ray" {
   (text, read_back) = each(
     ("Bay 5 B", "bay figure 5 B"),
     ("Bay B 5", "bay initial B 5"),
@@ -183,7 +183,7 @@ test "the word after initials is that one group, whatever its capitals" {
   expect judged(text, read_back) == :confirmed
 }
 
-test "but not if the message has INITIALS, after the singular, or for a letter's name" {
+test "a word doesn't join the message's own INITIALS, or INITIAL, and a letter's name is a letter" {
   expect written("sign initials here", sent: "sign initials there") == "SIGN|INITIALS|HERE"
   expect written("need initial assessment today") == "NEED|INITIAL|ASSESSMENT|TODAY"
   expect written("initials mike") == "M"
@@ -265,7 +265,7 @@ test "no message is confirmed but the one that they wrote down" (sayings: List<S
   expect not confirms_another_copy(sayings)
 }
 
-test "nor is one by any two groups in a row" {
+test "no two sayings in a row confirm a message that they didn't write down" {
   expect not confirms_another_copy([each(Saying.all), each(Saying.all)])
 }
 
@@ -332,7 +332,7 @@ test "however a right copy is typed, it's never corrected or taken for another" 
   check_typing(their_copy)
 }
 
-test "nor are any two groups in a row" {
+test "however two right groups in a row are typed, they're never corrected or taken for others" {
   set_time_limit(120s)
   ways = Noted.all.flat_map(noted => Typing.all.map(typing => (noted, typing)))
   for first in ways {

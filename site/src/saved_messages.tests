@@ -23,7 +23,7 @@ fn without_direction(number: Int, heard: Str, heard_by: Str) -> Text {
     + "\"{heard_by}\"}}}"
 }
 
-test "messages that were saved earlier are outgoing, and keep their status" {
+test "messages that were saved without a direction are outgoing, and keep their status" {
   set_time_limit(120s)
   tab = open_tab("/")
   tab.store_file("messages/a", without_direction(1, "", "Base").bytes)

@@ -62,9 +62,11 @@ test "the other station writes down every group, and as many as it's told" (pick
   expect is_taken_down(typed_from(picks))
 }
 
-test "it does so for every kind of group" { expect is_taken_down(vocabulary) }
+test "the other station writes down and counts every kind of group" {
+  expect is_taken_down(vocabulary)
+}
 
-test "who it's for comes after the precedence and before its sender, and is read as a station is" {
+test "Deliver to comes after the precedence and before the sender, and is read as a station is" {
   (deliver_to, line) = each(
     ("Mill clinic", "deliver to MILL CLINIC\n"),
     ("EOC kitchen", "deliver to initials Echo Oscar Charlie KITCHEN\n"),
@@ -83,7 +85,7 @@ test "who it's for comes after the precedence and before its sender, and is read
       + "read back, over"
 }
 
-test "the other station writes down the same text, whoever it's for" (
+test "the other station writes down the same text, whoever the message is for" (
   name: List<u8>,
   picks: List<u8>,
 ) {
@@ -93,7 +95,7 @@ test "the other station writes down the same text, whoever it's for" (
   expect take_message(lines.map(line => "{line}")) == Notes { groups, count: groups.size }
 }
 
-test "who it's for adds its own line, and changes no other" (message: Message) {
+test "Deliver to adds its own line, and changes no other" (message: Message) {
   others = said(message).lines().filter(line => not line.starts_with("deliver to "))
   expect others.join("\n") == said(Message { ..message, deliver_to: "" })
 }

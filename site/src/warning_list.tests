@@ -64,7 +64,7 @@ test "a character that can't be spoken is flagged in a station's name, and isn't
   expect tab.texts(css("#count")) == ["2 groups"] and tab.is_visible("group count two")
 }
 
-test "it's flagged in Deliver to as well, whichever way the message goes" {
+test "a character that can't be spoken is flagged in Deliver to, whichever way the message goes" {
   set_time_limit(120s)
   tab = if each(false, true) { open_copy("Send 15 cots.", 4) } else { open_for_clinic() }
   tab.type("Deliver to", "Mill clinic 🏥")
