@@ -9,6 +9,31 @@ test "the page opens on an example" {
   expect tab.texts(css("#groups mark")) == ["FIFTEEN", "TO", "TO"]
 }
 
+test "the example in README.md runs as it's shown" {
+  tab = open_tab("/")
+  tab.click("New message")
+  tab.type("From station", "Relief 4")
+  tab.type("To station", "Base")
+  tab.type("Message", "Send 15 cots to Mill school and 20 to Mill clinic")
+  expect script_of(tab)
+    == "BASE / this is RELIEF figure four / message number one / routine / group count one one / "
+      + "break / SEND / figures one five / COTS / TO I spell Tango Oscar / MILL / SCHOOL / AND / "
+      + "figures two zero / TO I spell Tango Oscar / MILL / CLINIC / break / read back, over"
+
+  tab.click("Read-back")
+  tab.type("What they read back", "send 15 cots to mill school and 20 to mill creek")
+  expect tab.texts(css("#reply .phrase")) == [
+    "correction word after the second MILL should read",
+    "CLINIC I spell Charlie Lima India November India Charlie",
+    "group count one one",
+    "read back, over",
+  ]
+
+  tab.type("What they read back", "send 15 cots to mill school and 20 to mill clinic")
+  expect tab.texts(css("#verdict")) == ["Their copy matches, with 11 groups."]
+  expect tab.texts(css("#reply .phrase")) == ["that is correct, over"]
+}
+
 test "the boxes and the count follow the text" {
   tab = open_tab("/")
   tab.type("Message", "Two 15 kg, N95 masks")

@@ -26,6 +26,36 @@ test "the log lists messages newest first, and opens one" {
   expect tab.value("Number") == "2" and tab.texts(css("del")) == ["50"]
 }
 
+test "each status has its color, and a message's groups are counted without its gaps" {
+  set_time_limit(120s)
+  tab = open_received()
+  for (text, count) in [("fuel", "1"), ("Send __ cots __", "4")] {
+    tab.click("Take a message")
+    enter(tab, "Number", "42")
+    enter(tab, "Their group count", count)
+    tab.type("Your copy", text)
+  }
+
+  for heard in ["57", "figure five seven", "75", "57"] {
+    tab.click("New message")
+    tab.type("Message", "57")
+    tab.click("Read-back")
+    tab.type("What they read back", heard)
+  }
+
+  tab.type("To station", "Base")
+  tab.click("Log")
+  expect tab.texts(css(".badge.success")).sorted() == ["Confirmed", "Received"]
+  expect tab.texts(css(".badge.warning")) == ["Read-back unclear"]
+  expect tab.texts(css(".badge.danger")) == ["Needs correction"]
+  expect tab.texts(css("tbody .badge:not(.success, .warning, .danger)")).sorted()
+    == ["Heading changed", "Incomplete", "Not read back", "To read back"]
+
+  rows = rows_in_log(tab)
+  expect rows.has("Send __ cots __|42|Incoming|Shelter 2|Relief 4|Routine|2|Incomplete")
+  expect rows.has("(no text yet)|3|Outgoing|Relief 4|Shelter 2|Routine|0|Not read back")
+}
+
 test "a deleted message can be brought back" {
   tab = open_tab("/")
   tab.type("Message", "need water")

@@ -38,6 +38,18 @@ test "a number that isn't one is turned down" {
   expect tab.is_visible("message number one") and tab.value("Number") == "1"
 }
 
+test "an incoming number has to be in figures, of any script" {
+  tab = open_copy("water", 1)
+  enter(tab, "Number", "ten")
+  expect tab.is_visible("Number has to be a whole number from 1 to 9999, in figures.")
+  expect tab.value("Number") == "41" and tab.is_visible("message number four one")
+
+  enter(tab, "Number", "007")
+  expect tab.value("Number") == "7" and tab.is_visible("message number seven")
+  enter(tab, "Number", "٨")
+  expect tab.value("Number") == "8" and tab.is_visible("message number eight")
+}
+
 test "a count that isn't one is turned down, and the page says what is" {
   set_time_limit(120s)
   tab = open_copy("__", 2)

@@ -33,6 +33,22 @@ test "the arrows stop at each end, and Space goes on after Back" {
   expect tab.texts(css("#progress")) == ["Group 2 of 2"]
 }
 
+test "Down and Page Down go on, and Up and Page Up go back" {
+  tab = open_tab("/")
+  tab.click("New message")
+  tab.type("Message", "15 cots")
+  tab.click("Read line by line")
+  for (key, line) in [
+    ("down", "routine"),
+    ("pagedown", "group count two"),
+    ("up", "routine"),
+    ("pageup", "message number one"),
+  ] {
+    tab.press(key)
+    expect tab.texts(css("#this-line")) == [line]
+  }
+}
+
 test "a reading that's abandoned starts again from the top" {
   tab = open_tab("/")
   tab.click("Read line by line")

@@ -73,6 +73,19 @@ test "numerals typed one by one after a cue are quoted, and neither confirmed no
   expect logged_status(tab) == "Read-back unclear"
 }
 
+test "each doubtful part of a read-back is quoted, in order" {
+  tab = open_tab("/")
+  tab.type("Message", "Send N95 masks")
+  tab.click("Read-back")
+  tab.type("What they read back", "send mixed group n 9 5 masks")
+  expect tab.texts(css("#verdict")) == ["This read-back can be taken in two ways."]
+  expect tab.texts(css("#doubts li")) == ["“mixed group n 9 5”"]
+
+  tab.type("Message", "Send 15 cots to EOC")
+  tab.type("What they read back", "send figures 1 5 cots to initial echo oscar charlie")
+  expect tab.texts(css("#doubts li")) == ["“figures 1 5”", "“initial echo oscar charlie”"]
+}
+
 test "wrong initials are corrected as one group, and a stray INITIAL is struck" {
   tab = open_tab("/")
   tab.type("Message", "Ask FEMA for 15 cots")

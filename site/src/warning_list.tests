@@ -108,3 +108,25 @@ test "whichever fields have something that can't be spoken, each is flagged, and
     }
   }
 }
+
+test "a relay's flags come in the heading's order, and its sender's goes with its text" {
+  set_time_limit(120s)
+  tab = open_copy("water 💧", 2)
+  tab.type("From station", "Camp 🚑")
+  tab.click("They confirmed it")
+  tab.click("Pass it on")
+  tab.type("From station", "Relief 📻")
+  tab.type("To station", "Base ⛺")
+  tab.type("Deliver to", "Clinic 🏥")
+  flagged = [
+    "📻 in From station",
+    "⛺ in To station",
+    "🏥 in Deliver to",
+    "🚑 in the sender's name",
+    "💧",
+  ].map(what => "{what} can't be spelled on the air, so try other words")
+  expect tab.texts(css("#warnings p")) == flagged
+
+  tab.type("Message", "")
+  expect tab.texts(css("#warnings p")) == flagged[..3]
+}
