@@ -59,7 +59,7 @@ pub fn for_fixes(groups: [Group], fixes: [Fix]) -> List<Line> {
     lines += say_fix(fix)
   }
 
-  whole = say_again(groups)
+  whole = resend_text(groups)
   if fixes.size > few_fixes and length(whole) < length(lines) { lines = whole }
   closing = [count_line(groups.size), cues([:read_back])]
   prove steps_in(closing) == ending
@@ -94,18 +94,18 @@ pub proof fn puts_any_copy_right(groups: [Group], heard: [Text]) {
 
 fn length(lines: [Line]) -> Int { lines.sum(line => line.parts.size) }
 
-fn say_again(groups: [Group]) -> List<Line> {
+fn resend_text(groups: [Group]) -> List<Line> {
   claim steps_in(result) == starting_over(groups)
 
   text = group_lines(groups, 0)
   proof listener.groups_are_heard(text, groups)
-  [cues([:correction, :say_again])] + text
+  [cues([:correction, :resending_text])] + text
 }
 
 fn say_fix(fix: Fix) -> List<Line> {
   claim steps_in(result) == steps_for(fix)
 
-  landmark = fix.place.landmark() else return say_again(fix.sent)
+  landmark = fix.place.landmark() else return resend_text(fix.sent)
   resent = fix.sent.map(group => if fix.sent.size <= few_groups { spelled(group) } else { group })
   text = group_lines(resent, fix.at)
   proof listener.groups_are_heard(text, fix.sent)

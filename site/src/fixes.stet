@@ -3,7 +3,7 @@ import diff
 import ./group { Group, texts }
 import ./places { Place, Versions, says_which, start_of }
 
-// One stretch that differs. `at` is its position in the message, and either list may be empty.
+// What to do about one difference. `at` is its position in the message. Either list may be empty.
 pub data Fix { at: Int, heard: List<Text>, sent: List<Group>, place: Place }
 
 // What a listener's copy says once they've made a fix, or none if they can't tell where it goes.
@@ -34,9 +34,9 @@ pub fn compare(groups: [Group], heard: [Text]) -> List<Fix> {
   claim are_in_order(result, groups.size)
 
   if heard == texts(groups) { return [] }
-  if follow(stretches(texts(groups), heard), groups, heard) is some(fixes) { return fixes }
+  if follow(differences(texts(groups), heard), groups, heard) is some(fixes) { return fixes }
   var copied: List<Text> = heard
-  [make_fix(edit copied, Stretch { at: 0, sent: groups.size, heard: heard.size }, groups, heard)]
+  [make_fix(edit copied, Difference { at: 0, sent: groups.size, heard: heard.size }, groups, heard)]
 }
 
 spec fn are_in_order(fixes: [Fix], size: Int) -> Bool {
@@ -44,9 +44,9 @@ spec fn are_in_order(fixes: [Fix], size: Int) -> Bool {
     and every i in 1..fixes.size { fixes[i - 1].at + fixes[i - 1].sent.size <= fixes[i].at }
 }
 
-// The library's comparison isn't proved, so this is none unless its stretches really do lead from
-// what was heard to the message.
-fn follow(proposed: [Stretch], groups: [Group], heard: [Text]) -> List<Fix>? {
+// The library's comparison isn't proved, so this is none unless its differences really do lead
+// from what was heard to the message.
+fn follow(proposed: [Difference], groups: [Group], heard: [Text]) -> List<Fix>? {
   claim if result is some(found) {
     after_fixes(heard, found) == some(texts(groups)[..])
       and found.sum(surplus) == heard.size - groups.size
@@ -58,24 +58,24 @@ fn follow(proposed: [Stretch], groups: [Group], heard: [Text]) -> List<Fix>? {
 
   sent = texts(groups)
   var fixes = List<Fix>(), copied: List<Text> = heard, done = 0
-  for stretch in proposed {
+  for difference in proposed {
     invariant after_fixes(heard, fixes) == some(copied[..])
     invariant fixes.sum(surplus) == heard.size - copied.size
     invariant are_in_order(fixes, done) and done <= groups.size
 
-    if stretch.at < done or not stretch.fits(sent, copied) { return none }
-    fixes.push(make_fix(edit copied, stretch, groups, heard))
-    done = stretch.at + stretch.sent
+    if difference.at < done or not difference.fits(sent, copied) { return none }
+    fixes.push(make_fix(edit copied, difference, groups, heard))
+    done = difference.at + difference.sent
   }
 
   if copied == sent { fixes } else { none }
 }
 
 // Where a difference starts in the message, and how many groups each side has there.
-type Stretch { at: Int, sent: Int = 0, heard: Int = 0 }
+type Difference { at: Int, sent: Int = 0, heard: Int = 0 }
 
-// Whether the stretch is inside both texts, and has the same neighbors in each.
-fn Stretch.fits(self, sent: [Text], copied: [Text]) -> Bool {
+// Whether the difference is inside both texts, and has the same neighbors in each.
+fn Difference.fits(self, sent: [Text], copied: [Text]) -> Bool {
   @at >= 0
     and 0 <= @sent <= sent.size - @at
     and 0 <= @heard <= copied.size - @at
@@ -84,14 +84,20 @@ fn Stretch.fits(self, sent: [Text], copied: [Text]) -> Bool {
 }
 
 // Words a fix, and makes it in `copied` as the listener will.
-fn make_fix(edit copied: List<Text>, stretch: Stretch, groups: [Group], heard: [Text]) -> Fix {
-  proved require stretch.fits(texts(groups), copied)
+fn make_fix(
+  edit copied: List<Text>,
+  difference: Difference,
+  groups: [Group],
+  heard: [Text],
+) -> Fix {
+  proved require difference.fits(texts(groups), copied)
   claim after_fix(old copied, result) == some(copied[..])
   claim says_which(result.place, texts(groups)) and says_which(result.place, heard)
-  claim result.at == stretch.at and result.sent.size == stretch.sent
+  claim result.at == difference.at and result.sent.size == difference.sent
   claim surplus(result) == (old copied).size - copied.size
 
-  (at, sent_end, heard_end) = (stretch.at, stretch.at + stretch.sent, stretch.at + stretch.heard)
+  at = difference.at
+  (sent_end, heard_end) = (at + difference.sent, at + difference.heard)
   sent = texts(groups)
   place = places.describe(
     Versions { sent, heard, copied },
@@ -105,33 +111,33 @@ fn make_fix(edit copied: List<Text>, stretch: Stretch, groups: [Group], heard: [
   fix
 }
 
-fn stretches(sent: [Text], heard: [Text]) -> List<Stretch> {
-  var found: List<Stretch> = [Stretch { at: 0 }]
+fn differences(sent: [Text], heard: [Text]) -> List<Difference> {
+  var found: List<Difference> = [Difference { at: 0 }]
   for change in diff.items(heard, sent) {
     last = found.size - 1
     match change {
-      :same(_, at) => found.push(Stretch { at: at + 1 })
+      :same(_, at) => found.push(Difference { at: at + 1 })
       :removed(_) => found[last].heard += 1
       :added(_) => found[last].sent += 1
     }
   }
 
-  found.filter(stretch => stretch.sent + stretch.heard > 0)
+  found.filter(difference => difference.sent + difference.heard > 0)
 }
 
-pub type Piece = same(Text) | wrong(Text) | wanted(Text)
+pub type Markup = same(Text) | wrong(Text) | wanted(Text)
 
 // The read-back as a proofreader would mark it, with each mistake followed by what it should be.
-pub fn marked_up(groups: [Group], fixes: [Fix]) -> List<Piece> {
-  var pieces = List<Piece>(), done = 0
+pub fn marked_up(groups: [Group], fixes: [Fix]) -> List<Markup> {
+  var markup = List<Markup>(), done = 0
   for fix in fixes {
-    pieces += groups[done..fix.at].map(group => Piece.same(group.text))
-    if not fix.heard.is_empty() { pieces.push(:wrong(fix.heard.join(" "))) }
-    if not fix.sent.is_empty() { pieces.push(:wanted(texts(fix.sent).join(" "))) }
+    markup += groups[done..fix.at].map(group => Markup.same(group.text))
+    if not fix.heard.is_empty() { markup.push(:wrong(fix.heard.join(" "))) }
+    if not fix.sent.is_empty() { markup.push(:wanted(texts(fix.sent).join(" "))) }
     done = fix.at + fix.sent.size
   }
 
-  pieces + groups[done..].map(group => Piece.same(group.text))
+  markup + groups[done..].map(group => Markup.same(group.text))
 }
 
 // How many groups the other station has.

@@ -41,7 +41,7 @@ test "texts with nothing in common have no landmark" {
   expect compared("send cots", "lend pots") == ["all: LEND POTS>SEND COTS"]
 }
 
-test "each fix holds its own stretch of the message and of the read-back" (
+test "each fix holds its own part of the message and of the read-back" (
   sent: List<Supply>,
   heard: List<Supply>,
 ) {
@@ -65,11 +65,11 @@ test "one misheard group gets one fix, beside a landmark" (start: List<Supply>, 
 }
 
 // The message and the read-back, as someone would read them off the highlights.
-fn read_off(pieces: [Piece]) -> (Text, Text) {
+fn read_off(markup: [Markup]) -> (Text, Text) {
   var sent = List<Text>(), heard = List<Text>()
-  for piece in pieces {
-    if piece is :same(text) | :wanted(text) { sent.push(text) }
-    if piece is :same(text) | :wrong(text) { heard.push(text) }
+  for marked in markup {
+    if marked is :same(text) | :wanted(text) { sent.push(text) }
+    if marked is :same(text) | :wrong(text) { heard.push(text) }
   }
 
   (sent.join(" "), heard.join(" "))
@@ -84,9 +84,9 @@ test "the highlights show both texts in full" (sent: List<Supply>, heard: List<S
 
 test "a comparison that's wrong, incomplete or out of order isn't used" {
   (groups, heard) = (split("rice and fuel"), texts(split("ice and gruel")))
-  (rice, fuel) = (Stretch { at: 0, sent: 1, heard: 1 }, Stretch { at: 2, sent: 1, heard: 1 })
+  (rice, fuel) = (Difference { at: 0, sent: 1, heard: 1 }, Difference { at: 2, sent: 1, heard: 1 })
   expect follow([rice, fuel], groups, heard)?.size == 2
   expect follow([rice], groups, heard) is none
   expect follow([fuel, rice], groups, heard) is none
-  expect follow([rice, Stretch { ..fuel, heard: 2 }], groups, heard) is none
+  expect follow([rice, Difference { ..fuel, heard: 2 }], groups, heard) is none
 }

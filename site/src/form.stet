@@ -16,7 +16,7 @@ pub data Form {
 
 pub Form is Json
 
-// The groups of a station's name, each of the kind that it's to be read as.
-pub fn Form.name_of(self, station: Str) -> List<Group> {
-  grouping.split(station).map(group => as_read(group, @readings))
+// The groups of a name in the heading, each of the kind that it's to be read as.
+pub fn Form.name_of(self, name: Str) -> List<Group> {
+  grouping.split(name).map(group => as_read(group, @readings))
 }

@@ -37,12 +37,12 @@ pub fn split(typed: Str) -> List<Piece> {
 
     if chars[at - 1] != '_' or chars[at] != '_' { continue }
     if start < at {
-      pieces += as_pieces(grouping.split_stretch(chars[start..at - 1], has_lower_case))
+      pieces += as_pieces(grouping.split_simplified(chars[start..at - 1], has_lower_case))
     }
 
     if pieces.last() is not some(:gap) { pieces.push(:gap) }
     start = at + 1
   }
 
-  pieces + as_pieces(grouping.split_stretch(chars[start..], has_lower_case))
+  pieces + as_pieces(grouping.split_simplified(chars[start..], has_lower_case))
 }

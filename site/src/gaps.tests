@@ -47,7 +47,7 @@ test "an address beyond a gap, which may hide a space, doesn't add a PERIOD to i
 }
 
 test "a copy has the groups that it would have with spaces for its gaps" (parts: List<List<u8>>) {
-  stretches = parts.map(picks => typed_from(picks))
+  heard = parts.map(picks => typed_from(picks))
   gap = each("__", " ___ ", "__ __")
-  expect groups_in(split(stretches.join(gap))) == grouping.split(stretches.join(" "))
+  expect groups_in(split(heard.join(gap))) == grouping.split(heard.join(" "))
 }

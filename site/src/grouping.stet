@@ -45,11 +45,11 @@ pub fn split(typed: Str) -> List<Group> {
   claim result.size >= fewest_groups(seen, seen.size)
 
   chars = characters.simplify(typed).char_list()
-  split_stretch(chars, chars.any(unicode.is_lower))
+  split_simplified(chars, chars.any(unicode.is_lower))
 }
 
 // Splits some or all of a simplified text. `has_lower_case` is about the whole of it.
-pub fn split_stretch(chars: [Char], has_lower_case: Bool) -> List<Group> {
+pub fn split_simplified(chars: [Char], has_lower_case: Bool) -> List<Group> {
   claim result.size >= fewest_groups(chars, chars.size)
 
   var groups = List<Group>(), at = 0, is_in_address = starts_address(chars, 0)

@@ -162,8 +162,8 @@ test "the sign for a number may have a dot in it" {
   expect grouped("N.º5,a.b.org") == "NUMBER 5 COMMA A PERIOD B PERIOD ORG"
 }
 
-// Each piece of text, and the groups that it makes, worked out by hand.
-table Piece    | typed: Str                   | groups: Str {
+// Each stretch between spaces, and the groups that it makes, worked out by hand.
+table Stretch  | typed: Str                   | groups: Str {
   word         | "cots"                       | "COTS"
   long_word    | "{"chlorination".repeat(9)}" | "{"CHLORINATION".repeat(9)}"
   contraction  | "don’t"                      | "DON'T"
@@ -180,9 +180,9 @@ table Piece    | typed: Str                   | groups: Str {
   unnamed      | "🚑"                         | "🚑"
 }
 
-test "a text's groups are those of its pieces, in order" (pieces: List<Piece>) {
-  typed = pieces.map(piece => piece.typed).join(each(" ", "\n", " \t "))
-  expect texts(split(typed)).join("|") == pieces.map(piece => piece.groups).join("|")
+test "a text's groups are those of its stretches, in order" (stretches: List<Stretch>) {
+  typed = stretches.map(stretch => stretch.typed).join(each(" ", "\n", " \t "))
+  expect texts(split(typed)).join("|") == stretches.map(stretch => stretch.groups).join("|")
 }
 
 const keys = "aAbIx019 .,:-/'\"(?<%".char_list()

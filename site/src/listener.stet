@@ -23,7 +23,7 @@ pub spec fn writing(groups: [Group]) -> [Step?] {
 
 pub spec fn understood(parts: [Spoken]) -> Step? {
   match parts {
-    [:cue(:correction), :cue(:say_again)] => :start_over
+    [:cue(:correction), :cue(:resending_text)] => :start_over
     [:cue(:correction), :cue(:strike), ..] => {
       (size, spot) = try words_at(parts[2..])
       :strike(size, spot)

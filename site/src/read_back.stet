@@ -17,7 +17,7 @@ table Lead    | words: List<Text>  | kind: Kind {
 
 const x_ray: List<Text> = ["X", "DASH", "RAY"]
 
-// The stretches of a read-back that can be taken in two ways, to be quoted to the operator.
+// The parts of a read-back that can be taken in two ways, to be quoted to the operator.
 pub fn doubts(groups: [Group], sent: [Text]) -> List<Text> {
   claim if words_of(groups).all(word => sent.has(word)) { result.is_empty() }
 

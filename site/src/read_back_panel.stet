@@ -98,8 +98,8 @@ view Differences(found: [Fix]) {
   live lines = correction.for_fixes(desk.groups, found)
 
   <p id="comparison">
-    for i, piece in fixes.marked_up(desk.groups, found) key i {
-      match piece {
+    for i, marked in fixes.marked_up(desk.groups, found) key i {
+      match marked {
         :same(text) => <span>{text}</span>
         :wrong(text) => <del>{text}</del>
         :wanted(text) => <ins>{text}</ins>

@@ -103,7 +103,7 @@ fn heading(message: Message, groups: [Group]) -> List<List<Spoken>> {
   var lines = call(message.groups_of(message.to), message.groups_of(message.from))
   lines += number_and_precedence(message.number, message.precedence)
   lines += delivery(message.groups_of(message.deliver_to))
-  sender = call_sign(message.relayed_from(groups))
+  sender = spoken_name(message.relayed_from(groups))
   if not sender.is_empty() { lines.push([Spoken.cue(:relayed_from)] + sender) }
   lines
 }
@@ -114,8 +114,8 @@ pub fn call(their_name: [Group], own_name: [Group]) -> List<List<Spoken>> {
     not is_break(parts) and not is_relay(parts) and not is_delivery(parts)
   }
 
-  called = call_sign(their_name)
-  caller = call_sign(own_name)
+  called = spoken_name(their_name)
+  caller = spoken_name(own_name)
   var lines = List<List<Spoken>>()
   if not called.is_empty() { lines.push(called) }
   if not caller.is_empty() { lines.push([Spoken.cue(:this_is)] + caller) }
@@ -133,11 +133,12 @@ pub fn delivery(addressee: [Group]) -> List<List<Spoken>> {
   claim result.size == if addressee.is_empty() { 0 } else { 1 }
   claim every parts in result { is_delivery(parts) }
 
-  name = call_sign(addressee)
+  name = spoken_name(addressee)
   if name.is_empty() { [] } else { [[Spoken.cue(:deliver_to)] + name] }
 }
 
-fn call_sign(groups: [Group]) -> List<Spoken> {
+// A station's name, or who a message is for.
+fn spoken_name(groups: [Group]) -> List<Spoken> {
   claim not result.has(:cue(:text_break)) and not result.has(:cue(:relayed_from))
   claim not result.has(:cue(:deliver_to))
   claim result.is_empty() == groups.is_empty()

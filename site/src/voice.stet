@@ -28,7 +28,7 @@ pub table Cue    | phrase: Str {
   should_read    | "should read"
   insert         | "insert"
   strike         | "strike"
-  say_again      | "I say again the whole text"
+  resending_text | "I say again the whole text"
   ask_number     | "say again message number"
   ask_count      | "say again group count"
   ask_text       | "say again the whole text"

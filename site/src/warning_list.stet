@@ -23,30 +23,30 @@ pub view WarningList() {
     }
     <ul id="warnings" tabindex="-1">
       for warning in @in_from key warning.group.text {
-        <WarningRow warning={warning} station="From station"/>
+        <WarningRow warning={warning} field="From station"/>
       }
       for warning in @in_to key warning.group.text {
-        <WarningRow warning={warning} station="To station"/>
+        <WarningRow warning={warning} field="To station"/>
       }
       for warning in @in_deliver_to key warning.group.text {
-        <WarningRow warning={warning} station="Deliver to"/>
+        <WarningRow warning={warning} field="Deliver to"/>
       }
       for warning in @in_sender key warning.group.text {
-        <WarningRow warning={warning} station="the sender's name"/>
+        <WarningRow warning={warning} field="the sender's name"/>
       }
       for warning in @warnings key warning.group.text { <WarningRow warning={warning}/> }
     </ul>
   </section>
 }
 
-view WarningRow(warning: Warning, station: Str? = none) {
+view WarningRow(warning: Warning, field: Str? = none) {
   word = warning.group.text
 
   <li>
     <p>
       <mark>{word}</mark>
       if warning.times > 1 { <small class="muted">" ×{warning.times}"</small> }
-      if station is some(label) { " in {label}" }
+      if field is some(label) { " in {label}" }
       " {warning.hazard.warning()}"
     </p>
     // A copy's words are the other station's, so there's no offer to change them.

@@ -74,28 +74,28 @@ test "a character that can't be spoken is flagged in Deliver to, whichever way t
 }
 
 // What's typed in a field, and how it's flagged if it can't be spoken.
-table Entry | typed: Str   | flag: Str? {
-  blank     | ""           | none
-  plain     | "Camp 3"     | none
-  emoji     | "🚑 camp 🚑" | "🚑 ×2"
-  foreign   | "вода"       | "ВОДА"
+table Filling | typed: Str   | flag: Str? {
+  blank       | ""           | none
+  plain       | "Camp 3"     | none
+  emoji       | "🚑 camp 🚑" | "🚑 ×2"
+  foreign     | "вода"       | "ВОДА"
 }
 
-fn flags(entry: Entry, place: Str) -> List<Text> {
-  flag = entry.flag else return []
+fn flags(filling: Filling, place: Str) -> List<Text> {
+  flag = filling.flag else return []
   ["{flag}{place} can't be spelled on the air, so try other words"]
 }
 
 test "whichever fields have something that can't be spoken, each is flagged, and nothing else" {
   set_time_limit(120s)
   tab = open_tab("/")
-  for from in Entry.all {
+  for from in Filling.all {
     tab.type("From station", "Hotel two {from.typed}")
-    for to in Entry.all {
+    for to in Filling.all {
       tab.type("To station", to.typed)
-      for deliver_to in Entry.all {
+      for deliver_to in Filling.all {
         tab.type("Deliver to", deliver_to.typed)
-        for text in Entry.all {
+        for text in Filling.all {
           tab.type("Message", text.typed)
           expect tab.texts(css("#warnings p"))
             == flags(from, " in From station")
