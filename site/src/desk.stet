@@ -6,9 +6,10 @@ import ./example
 import ./form { Form }
 import ./gaps
 import ./group { Kind }
+import ./heading { Number, Precedence }
 import ./incoming { Count, Incoming }
 import ./logbook { Entry }
-import ./message { Message, Number, Precedence }
+import ./outgoing { Outgoing }
 import ./reply
 import ./script
 import ./traffic { Stations, Traffic }
@@ -125,7 +126,7 @@ pub fn pass_on() {
 pub fn start_message() {
   if @open_id is not none and @current is :outgoing(sent) and sent.is_unused() { return }
   Stations { own, other } = open_stations()
-  add(page.uuid(), :outgoing(Message { number: next_number(), from: own, to: other }))
+  add(page.uuid(), :outgoing(Outgoing { number: next_number(), from: own, to: other }))
 }
 
 // The open message will do if it's just what this would start.

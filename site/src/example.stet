@@ -1,7 +1,7 @@
 // What a first visit opens on.
-import ./message { Message }
+import ./outgoing { Outgoing }
 
-pub const request = Message {
+pub const request = Outgoing {
   precedence: :priority,
   from: "Relief 4",
   to: "County EOC",

@@ -1,5 +1,5 @@
 import ./desk
-import ./message { Heading }
+import ./heading { Heading }
 
 // A list item for each part of the open message's heading that isn't as it was.
 pub view HeadingChanges(earlier: Heading) {

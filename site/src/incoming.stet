@@ -4,7 +4,8 @@ import ./form { Form }
 import ./gaps { Piece, groups_in, has_gap }
 import ./group { texts }
 import ./grouping
-import ./message { Heading, Message, Number, Origin, as_read }
+import ./heading { Heading, Number }
+import ./outgoing { Outgoing, Origin }
 
 pub type Count = Int where 1 <= it <= 9999
 
@@ -18,7 +19,7 @@ pub Incoming is Json
 
 pub fn Incoming.pieces(self) -> List<Piece> {
   gaps.split(@form.text).map(piece => match piece {
-    :group(group) => Piece.group(as_read(group, @form.readings))
+    :group(group) => Piece.group(form.as_read(group, @form.readings))
     :gap => Piece.gap
   })
 }
@@ -79,7 +80,7 @@ pub fn Incoming.withdrawn(self) -> Incoming {
 }
 
 // The outgoing message that passes this one on, under the operator's own number.
-pub fn Incoming.passed_on(self, number: Number) -> Message? {
+pub fn Incoming.passed_on(self, number: Number) -> Outgoing? {
   claim (result is not none) == (is_complete(self) and is_as_confirmed(self))
 
   // What goes out is the very groups that they confirmed, and so has their count. It's for whoever
@@ -95,5 +96,5 @@ pub fn Incoming.passed_on(self, number: Number) -> Message? {
   if @standing() != :received { return none }
   Form { precedence, from, to, deliver_to, text, readings, .. } = @form
   origin = Origin { sender: from, groups: (try @confirmation).groups }
-  Message { number, precedence, from: to, deliver_to, text, readings, origin }
+  Outgoing { number, precedence, from: to, deliver_to, text, readings, origin }
 }

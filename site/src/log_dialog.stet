@@ -7,7 +7,7 @@ import ./desk
 import ./gaps
 import ./incoming { Standing }
 import ./logbook { Entry }
-import ./message { Verdict }
+import ./outgoing { Verdict }
 
 data Row {
   id: Text,

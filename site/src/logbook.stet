@@ -1,7 +1,8 @@
 // The messages that are kept on this device.
 import json { Json }
 import unicode
-import ./message { Message, Number }
+import ./heading { Number }
+import ./outgoing { Outgoing }
 import ./traffic { Traffic }
 
 pub data Entry { started: Moment, traffic: Traffic }
@@ -15,7 +16,7 @@ pub Entry is Json {
 }
 
 // This is how a message was saved when the page only sent them.
-data EntryV1 { started: Moment, message: Message }
+data EntryV1 { started: Moment, message: Outgoing }
 pub EntryV1 is Json
 
 // Other stations number their own messages, so only the outgoing ones count.

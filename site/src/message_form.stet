@@ -4,8 +4,8 @@ import widgets/toasts
 import ./characters
 import ./desk
 import ./gaps { gap_mark }
+import ./heading { Number, Precedence }
 import ./incoming { Count }
-import ./message { Number, Precedence }
 
 pub view MessageForm() {
   live is_incoming = desk.current is :incoming(_)

@@ -2,7 +2,7 @@
 import icons { Icon }
 import widgets/tabs
 import ./desk
-import ./message { Message }
+import ./outgoing { Outgoing }
 import ./prompter { Prompter, PrompterButton }
 import ./read_back_panel { ReadBackPanel }
 import ./receipt_panel { ReceiptPanel }
@@ -42,7 +42,7 @@ pub view Radio() {
   <Prompter on.finish={ask_for_read_back()}/>
 }
 
-view Sending(sent: Message, edit step: Step) {
+view Sending(sent: Outgoing, edit step: Step) {
   <tabs.Tabs
     id="steps"
     class="steps"

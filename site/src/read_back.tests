@@ -1,7 +1,7 @@
 import ./drawn { typed_from }
 import ./group { texts }
 import ./grouping
-import ./message { Message, Verdict }
+import ./outgoing { Outgoing, Verdict }
 import ./voice
 
 fn written(typed: Str, sent: Str = "") -> Text {
@@ -67,10 +67,10 @@ test "a right copy is confirmed even if the message has a cue's word" {
     ("Cold spell. I need two", "cold spell period I need two I spell tango whiskey oscar"),
     ("Mixed ages, group needs N95", "mixed ages, group needs mixed group november niner five"),
   )
-  expect Message { text, read_back }.verdict() == :confirmed
+  expect Outgoing { text, read_back }.verdict() == :confirmed
 }
 
-fn judged(text: Str, read_back: Str) -> Verdict { Message { text, read_back }.verdict() }
+fn judged(text: Str, read_back: Str) -> Verdict { Outgoing { text, read_back }.verdict() }
 
 test "a figure's last digit may be the word that's spelled next, so that's refused" {
   doubtful = "figures one five two I spell tango oscar"
@@ -198,7 +198,9 @@ const without_cue_words =
 const with_cue_words =
   "figure figures initial initials mixed group I spell 15 2.5 7 N95 X EOC to two hotel water ,"
 
-fn said_aloud(text: Str) -> Text { voice.aloud(Message { text }.groups().flat_map(voice.speak)) }
+fn said_aloud(text: Str) -> Text {
+  voice.aloud(Outgoing { text }.groups().flat_map(voice.speak))
+}
 
 test "the script, typed word for word, reads back as the message" (picks: List<u8>) {
   text = typed_from(picks, among: each(without_cue_words, with_cue_words))
@@ -214,9 +216,9 @@ test "a spoken copy is confirmed, but not with a group more or a group fewer" (
   among = each(without_cue_words, with_cue_words)
   short = "send {typed_from(start + end, among: among)}"
   long = "send {typed_from(start + [extra] + end, among: among)}"
-  expect Message { text: long, read_back: said_aloud(long) }.verdict() == :confirmed
-  expect Message { text: long, read_back: said_aloud(short) }.verdict() is :differs(_)
-  expect Message { text: short, read_back: said_aloud(long) }.verdict() is :differs(_)
+  expect Outgoing { text: long, read_back: said_aloud(long) }.verdict() == :confirmed
+  expect Outgoing { text: long, read_back: said_aloud(short) }.verdict() is :differs(_)
+  expect Outgoing { text: short, read_back: said_aloud(long) }.verdict() is :differs(_)
 }
 
 test "a spelling that comes without its word leaves what was said before it" (
@@ -257,7 +259,7 @@ table Saying      | written: Str | heard: Str {
 fn confirms_another_copy(sayings: [Saying]) -> Bool {
   read_back = sayings.map(saying => saying.heard).join(" ")
   text = written(read_back).replace("|", " ")
-  Message { text, read_back }.verdict() == :confirmed
+  Outgoing { text, read_back }.verdict() == :confirmed
     and text != sayings.map(saying => saying.written).join(" ")
 }
 

@@ -3,12 +3,13 @@ import ./correction
 import ./desk
 import ./example
 import ./fixes { Fix }
+import ./heading { Heading }
 import ./heading_changes { HeadingChanges }
-import ./message { Heading, Message, Verdict }
+import ./outgoing { Outgoing, Verdict }
 import ./prompter { PrompterButton }
 import ./spoken_lines { CopyButton, SpokenLines }
 
-pub view ReadBackPanel(sent: Message) {
+pub view ReadBackPanel(sent: Outgoing) {
   live verdict = sent.verdict()
 
   <label>

@@ -2,8 +2,8 @@
 // read-back.
 import ./gaps { Piece, groups_in, has_gap }
 import ./group { Group }
+import ./heading { Number, Precedence }
 import ./incoming { Incoming }
-import ./message { Number, Precedence }
 import ./requests { Run }
 import ./script {
   Line, count_line, cues, group_lines, is_break, is_delivery, procedure, states_count,

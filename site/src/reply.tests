@@ -2,6 +2,7 @@ import ./drawn { typed_from }
 import ./form { Form }
 import ./group { texts }
 import ./grouping
+import ./heading { Number }
 import ./incoming { Count }
 import ./other_station { Notes, take_message }
 

@@ -1,7 +1,8 @@
 // The whole script for sending a message, from the call to "over".
 import ./group { Group, texts }
 import ./grouping
-import ./message { Message, Number, Precedence }
+import ./heading { Number, Precedence }
+import ./outgoing { Outgoing }
 import ./voice { Cue, Spoken, conveys, one_by_one, speak, spells }
 
 pub type Role = procedure | count | group(number: Int)
@@ -21,7 +22,7 @@ spec fn is_relay(parts: [Spoken]) -> Bool { parts.first() == some(:cue(:relayed_
 
 pub spec fn is_delivery(parts: [Spoken]) -> Bool { parts.first() == some(:cue(:deliver_to)) }
 
-pub fn for_message(message: Message, groups: [Group]) -> List<Line> {
+pub fn for_message(message: Outgoing, groups: [Group]) -> List<Line> {
   // The count is stated once, and is the number of groups that the script goes on to read.
   claim result.count(line => line.role == :count) == 1
   claim every line in result {
@@ -85,7 +86,7 @@ pub fn procedure(parts: List<Spoken>) -> Line { Line { role: :procedure, parts }
 
 pub fn cues(said: [Cue]) -> Line { procedure(said.map(cue => Spoken.cue(cue))) }
 
-fn heading(message: Message, groups: [Group]) -> List<List<Spoken>> {
+fn heading(message: Outgoing, groups: [Group]) -> List<List<Spoken>> {
   claim every parts in result { not is_break(parts) }
   claim every i, parts in result {
     is_relay(parts) == (i == result.size - 1 and not message.relayed_from(groups).is_empty())

@@ -1,11 +1,12 @@
 import ./drawn { typed_from, vocabulary }
-import ./message { Origin, Precedence }
+import ./heading { Precedence }
 import ./other_station { Notes, take_message }
+import ./outgoing { Origin }
 
-fn said(message: Message) -> Text { as_text(for_message(message, message.groups())) }
+fn said(message: Outgoing) -> Text { as_text(for_message(message, message.groups())) }
 
 test "a message is called, counted, read and handed over" {
-  message = Message {
+  message = Outgoing {
     number: 12,
     precedence: :priority,
     from: "K7RLF",
@@ -31,12 +32,12 @@ test "a message is called, counted, read and handed over" {
 }
 
 test "blank stations are left out, and a long count is read digit by digit" {
-  expect said(Message { text: "water ".repeat(105) }).lines()[..3]
+  expect said(Outgoing { text: "water ".repeat(105) }).lines()[..3]
     == ["message number one", "routine", "group count one zero five"]
 }
 
 test "the operator's choices change how words are read, but not figures or punctuation" {
-  var message = Message { text: "to fema Okafor 15," }
+  var message = Outgoing { text: "to fema Okafor 15," }
   message.readings["TO"] = :word
   message.readings["FEMA"] = :initials
   message.readings["OKAFOR"] = :spelled
@@ -47,13 +48,13 @@ test "the operator's choices change how words are read, but not figures or punct
 }
 
 test "each precedence is said by its own name" {
-  expect Precedence.all.map(precedence => "{said(Message { precedence }).lines()[1]}")
+  expect Precedence.all.map(precedence => "{said(Outgoing { precedence }).lines()[1]}")
     == ["routine", "welfare", "priority", "emergency"]
   expect Precedence.all.all(it => it.label.lower_ascii() == it.cue.phrase)
 }
 
 fn is_taken_down(text: Str) -> Bool {
-  message = Message { from: "Camp 3", to: "EOC", text }
+  message = Outgoing { from: "Camp 3", to: "EOC", text }
   groups = group.texts(message.groups())
   take_message(said(message).lines().map(line => "{line}")) == Notes { groups, count: groups.size }
 }
@@ -78,7 +79,7 @@ test "Deliver to comes after the precedence and before the sender, and is read a
     ("\t\u{a0}\u{200b}", ""),
   )
   origin = Origin { sender: "Camp", groups: ["WATER"] }
-  var message = Message { deliver_to, text: "water", origin }
+  var message = Outgoing { deliver_to, text: "water", origin }
   message.readings["ADA"] = :spelled
   expect said(message)
     == "message number one\nroutine\n{line}relayed from CAMP\ngroup count one\nbreak\nWATER\nbreak\n"
@@ -91,11 +92,11 @@ test "the other station writes down the same text, whoever the message is for" (
 ) {
   text = typed_from(picks)
   groups = group.texts(grouping.split(text))
-  lines = said(Message { deliver_to: typed_from(name), text }).lines()
+  lines = said(Outgoing { deliver_to: typed_from(name), text }).lines()
   expect take_message(lines.map(line => "{line}")) == Notes { groups, count: groups.size }
 }
 
-test "Deliver to adds its own line, and changes no other" (message: Message) {
+test "Deliver to adds its own line, and changes no other" (message: Outgoing) {
   others = said(message).lines().filter(line => not line.starts_with("deliver to "))
-  expect others.join("\n") == said(Message { ..message, deliver_to: "" })
+  expect others.join("\n") == said(Outgoing { ..message, deliver_to: "" })
 }

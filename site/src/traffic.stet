@@ -2,15 +2,16 @@
 import json { Json }
 import ./form { Form }
 import ./gaps { Piece }
+import ./heading { Heading }
 import ./incoming { Incoming }
-import ./message { Heading, Message }
+import ./outgoing { Outgoing }
 
-pub type Traffic = outgoing(Message) | incoming(Incoming)
+pub type Traffic = outgoing(Outgoing) | incoming(Incoming)
 pub Traffic is Json
 
 pub fn Traffic.form(self) -> Form {
   match self {
-    :outgoing(Message { number, precedence, from, to, deliver_to, text, readings, .. }) => Form {
+    :outgoing(Outgoing { number, precedence, from, to, deliver_to, text, readings, .. }) => Form {
       number,
       precedence,
       from,
@@ -29,7 +30,8 @@ pub fn Traffic.with_form(self, form: Form) -> Traffic {
   match self {
     :outgoing(sent) => {
       heading = Heading { number: number else sent.number, precedence, from, to, deliver_to }
-      :outgoing(Message { ..sent, text, readings }.with_heading(heading))
+
+      :outgoing(Outgoing { ..sent, text, readings }.with_heading(heading))
     }
     :incoming(taken) => :incoming(Incoming { ..taken, form })
   }

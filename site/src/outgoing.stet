@@ -1,38 +1,19 @@
-// A message as the operator has filled it in. Its groups and its count are always worked out from
-// the text, and never stored, so they can't fall behind it.
+// A message that the operator sends, and what the other station read back. Its groups and its count
+// are always worked out from the text, and never stored, so they can't fall behind it.
 import json { Json }
 import ./fixes { Fix }
+import ./form
 import ./group { Group, Kind, texts }
 import ./grouping
-import ./hazards
+import ./heading { Heading, Number, Precedence }
 import ./read_back
 import ./transcript { says_copy }
-import ./voice { Cue }
-
-pub type Number = Int where 1 <= it <= 9999, "Use a number from 1 to 9999."
-
-pub table Precedence | label: Str  | cue: Cue {
-  routine            | "Routine"   | :routine
-  welfare            | "Welfare"   | :welfare
-  priority           | "Priority"  | :priority
-  emergency          | "Emergency" | :emergency
-}
-
-pub data Heading {
-  number: Number,
-  precedence: Precedence,
-  from: Text,
-  to: Text,
-  deliver_to: Text = "",
-}
-
-pub Heading is Json
 
 // Who sent a message that's being passed on, and the groups that were received from them.
 pub data Origin { sender: Text, groups: List<Text> }
 pub Origin is Json
 
-pub data Message {
+pub data Outgoing {
   number: Number = 1,
   precedence: Precedence = :routine,
   from: Text = "",
@@ -47,11 +28,11 @@ pub data Message {
   origin: Origin? = none,
 }
 
-pub Message is Json
+pub Outgoing is Json
 
-pub fn Message.groups(self) -> List<Group> { @groups_of(@text) }
+pub fn Outgoing.groups(self) -> List<Group> { @groups_of(@text) }
 
-pub fn Message.heading(self) -> Heading {
+pub fn Outgoing.heading(self) -> Heading {
   Heading {
     number: @number,
     precedence: @precedence,
@@ -62,18 +43,18 @@ pub fn Message.heading(self) -> Heading {
 }
 
 // The heading that the read-back belongs to.
-fn Message.typed_under(self) -> Heading { @read_back_heading else @heading() }
+fn Outgoing.typed_under(self) -> Heading { @read_back_heading else @heading() }
 
-pub fn Message.with_heading(self, heading: Heading) -> Message {
+pub fn Outgoing.with_heading(self, heading: Heading) -> Outgoing {
   // The read-back stays with its own heading, and confirms nothing under any other.
   claim result.heading() == heading and result.typed_under() == @typed_under()
   claim if heading != @typed_under() { result.verdict() != :confirmed }
 
   Heading { number, precedence, from, to, deliver_to } = heading
-  Message { ..self, number, precedence, from, to, deliver_to, read_back_heading: @typed_under() }
+  Outgoing { ..self, number, precedence, from, to, deliver_to, read_back_heading: @typed_under() }
 }
 
-pub fn Message.with_read_back(self, edited: Text) -> Message {
+pub fn Outgoing.with_read_back(self, edited: Text) -> Outgoing {
   // Spaces, capitals and cues are no change to a read-back's groups.
   spec sent = texts(@groups())
   spec before = grouping.split(@read_back)
@@ -95,11 +76,11 @@ pub fn Message.with_read_back(self, edited: Text) -> Message {
     (result.verdict() == :confirmed) == (is_changed or @typed_under() == @heading())
   }
 
-  message = Message { ..self, read_back: edited }
+  message = Outgoing { ..self, read_back: edited }
   if @typed_under() != @heading() and @changes_groups(edited) { message.kept() } else { message }
 }
 
-fn Message.changes_groups(self, edited: Str) -> Bool {
+fn Outgoing.changes_groups(self, edited: Str) -> Bool {
   sent = texts(@groups())
   before = grouping.split(@read_back)
   after = grouping.split(edited)
@@ -107,18 +88,18 @@ fn Message.changes_groups(self, edited: Str) -> Bool {
 }
 
 // The same message, with its read-back kept for the heading that it has now.
-pub fn Message.kept(self) -> Message {
+pub fn Outgoing.kept(self) -> Outgoing {
   claim result.heading() == @heading() and result.typed_under() == @heading()
   claim result.read_back == @read_back
   claim if not @groups().is_empty() and texts(grouping.split(@read_back)) == texts(@groups()) {
     result.verdict() == :confirmed
   }
 
-  Message { ..self, read_back_heading: @heading() }
+  Outgoing { ..self, read_back_heading: @heading() }
 }
 
 // Whether nothing but the number, the precedence and the stations has been filled in.
-pub fn Message.is_unused(self) -> Bool {
+pub fn Outgoing.is_unused(self) -> Bool {
   @deliver_to.is_empty()
     and @groups().is_empty()
     and @readings.is_empty()
@@ -127,30 +108,19 @@ pub fn Message.is_unused(self) -> Bool {
 }
 
 // Whether it's being passed on, but these groups of its text aren't those that were received.
-pub fn Message.is_altered(self, groups: [Group]) -> Bool {
+pub fn Outgoing.is_altered(self, groups: [Group]) -> Bool {
   @origin is some(origin) and origin.groups != texts(groups)
 }
 
 // The name that follows "relayed from". It's empty if that line is left out.
-pub fn Message.relayed_from(self, groups: [Group]) -> List<Group> {
+pub fn Outgoing.relayed_from(self, groups: [Group]) -> List<Group> {
   origin = @origin else return []
   if @is_altered(groups) { [] } else { @groups_of(origin.sender) }
 }
 
 // The groups of any part of this message, each of the kind that it's to be read as.
-pub fn Message.groups_of(self, typed: Str) -> List<Group> {
-  grouping.split(typed).map(group => as_read(group, @readings))
-}
-
-pub fn as_read(group: Group, readings: Map<Text, Kind>) -> Group {
-  // How a group is read has no effect on what's sent.
-  claim result.text == group.text
-
-  if group.is_letters() and readings.get(group.text) is some(kind) {
-    Group(group.text, kind)
-  } else {
-    hazards.with_care(group)
-  }
+pub fn Outgoing.groups_of(self, typed: Str) -> List<Group> {
+  grouping.split(typed).map(group => form.as_read(group, @readings))
 }
 
 pub type Verdict =
@@ -160,7 +130,7 @@ pub type Verdict =
   | confirmed
   | differs(List<Fix>)
 
-pub fn Message.verdict(self) -> Verdict {
+pub fn Outgoing.verdict(self) -> Verdict {
   spec sent = texts(@groups())
   spec typed = texts(grouping.split(@read_back))
   spec is_blank = sent.is_empty() or typed.is_empty()
