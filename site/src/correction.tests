@@ -1,8 +1,8 @@
 import ./drawn { Supply, listed, typed_from, vocabulary }
+import ./form { Form }
 import ./group { texts }
 import ./grouping { split }
 import ./other_station { Notes, take_correction }
-import ./outgoing { Outgoing }
 
 fn corrected(sent: Str, heard: Str) -> List<Text> {
   groups = split(sent)
@@ -65,7 +65,7 @@ test "four mistakes in a long text are fixed one by one" {
 // The rest of this file reads corrections to a station that has only its own copy.
 
 fn is_put_right(sent: Str, heard: Str) -> Bool {
-  groups = Outgoing { text: sent }.groups()
+  groups = Form {}.groups_of(sent)
   copied = texts(split(heard))
   said = for_fixes(groups, fixes.compare(groups, copied)).map(line => voice.aloud(line.parts))
   take_correction(copied, said) == Notes { groups: texts(groups), count: groups.size }

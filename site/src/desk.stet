@@ -6,7 +6,7 @@ import ./example
 import ./form { Form }
 import ./gaps
 import ./group { Kind }
-import ./heading { Number, Precedence }
+import ./heading { Heading, Number, Precedence }
 import ./incoming { Count, Incoming }
 import ./logbook { Entry }
 import ./outgoing { Outgoing }
@@ -48,6 +48,7 @@ pub live current: Traffic = if @open_id is some(id) {
 }
 
 pub live form = @current.form()
+pub live heading = @form.heading
 pub live shares_number = logbook.shares_number(@entries, @current_id)
 pub live pieces = @current.pieces()
 pub live groups = gaps.groups_in(@pieces)
@@ -66,15 +67,17 @@ task hold_open_message {
 
 pub fn open(id: Text) { @chosen.set(id) }
 
-pub fn set_number(number: Number?) { fill_in(Form { ..@form, number }) }
+pub fn set_number(number: Number?) { set_heading(Heading { ..@heading, number }) }
 
-pub fn set_precedence(precedence: Precedence) { fill_in(Form { ..@form, precedence }) }
+pub fn set_precedence(precedence: Precedence) { set_heading(Heading { ..@heading, precedence }) }
 
-pub fn set_from(from: Text) { fill_in(Form { ..@form, from }) }
+pub fn set_from(from: Text) { set_heading(Heading { ..@heading, from }) }
 
-pub fn set_to(to: Text) { fill_in(Form { ..@form, to }) }
+pub fn set_to(to: Text) { set_heading(Heading { ..@heading, to }) }
 
-pub fn set_deliver_to(deliver_to: Text) { fill_in(Form { ..@form, deliver_to }) }
+pub fn set_deliver_to(deliver_to: Text) { set_heading(Heading { ..@heading, deliver_to }) }
+
+fn set_heading(heading: Heading) { fill_in(Form { ..@form, heading }) }
 
 pub fn set_text(text: Text) { fill_in(Form { ..@form, text }) }
 
@@ -126,13 +129,15 @@ pub fn pass_on() {
 pub fn start_message() {
   if @open_id is not none and @current is :outgoing(sent) and sent.is_unused() { return }
   Stations { own, other } = open_stations()
-  add(page.uuid(), :outgoing(Outgoing { number: next_number(), from: own, to: other }))
+  blank = Form { heading: Heading { from: own, to: other } }
+  add(page.uuid(), :outgoing(Outgoing(next_number(), blank)))
 }
 
 // The open message will do if it's just what this would start.
 pub fn take_message() {
   Stations { own, other } = open_stations()
-  fresh = Traffic.incoming(Incoming { form: Form { from: other, to: own } })
+  blank = Form { heading: Heading { from: other, to: own } }
+  fresh = Traffic.incoming(Incoming { form: blank })
   if @current != fresh { add(page.uuid(), fresh) }
 }
 
@@ -148,7 +153,8 @@ pub action delete(id: Text) {
 
   entry = copy @entries.get(id) else return
   @log.remove(id)
-  name = entry.traffic.form().number.map(number => "Message {number}") else "Unnumbered message"
+  number = entry.traffic.form().heading.number
+  name = number.map(it => "Message {it}") else "Unnumbered message"
   if await toasts.show_with_button("{name} deleted.", "Undo") { @log.set(id, entry) }
 }
 

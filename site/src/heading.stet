@@ -11,11 +11,13 @@ pub table Precedence | label: Str  | cue: Cue {
   emergency          | "Emergency" | :emergency
 }
 
+// Pass one on whole, or as `Heading { ..earlier, to }`, so that no part can be forgotten.
 pub data Heading {
-  number: Number,
-  precedence: Precedence,
-  from: Text,
-  to: Text,
+  // Only an incoming message's can be blank.
+  number: Number? = none,
+  precedence: Precedence = :routine,
+  from: Text = "",
+  to: Text = "",
   deliver_to: Text = "",
 }
 

@@ -3,9 +3,9 @@ import ./heading { Heading }
 
 // A list item for each part of the open message's heading that isn't as it was.
 pub view HeadingChanges(earlier: Heading) {
-  now = desk.form
+  now = desk.heading
 
-  if earlier.number != now.number { <li>"Number was {earlier.number}."</li> }
+  if earlier.number is some(number) and number != now.number { <li>"Number was {number}."</li> }
   if earlier.precedence != now.precedence {
     <li>"Precedence was {earlier.precedence.label}."</li>
   }

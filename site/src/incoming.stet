@@ -19,7 +19,7 @@ pub Incoming is Json
 
 pub fn Incoming.pieces(self) -> List<Piece> {
   gaps.split(@form.text).map(piece => match piece {
-    :group(group) => Piece.group(form.as_read(group, @form.readings))
+    :group(group) => Piece.group(@form.as_read(group))
     :gap => Piece.gap
   })
 }
@@ -33,16 +33,16 @@ pub table Standing | label: Str {
 // Whether it has a number, no gap, and their count.
 pub spec fn is_complete(taken: Incoming) -> Bool {
   typed = gaps.split(taken.form.text)
-  taken.form.number is not none and not has_gap(typed) and taken.count == some(typed.size)
+  taken.form.heading.number is not none and not has_gap(typed) and taken.count == some(typed.size)
 }
 
 pub spec fn is_as_confirmed(taken: Incoming) -> Bool {
   taken.confirmation is some(confirmed)
-    and taken.form.number == some(confirmed.heading.number)
-    and taken.form.precedence == confirmed.heading.precedence
-    and taken.form.from == confirmed.heading.from
-    and taken.form.to == confirmed.heading.to
-    and taken.form.deliver_to == confirmed.heading.deliver_to
+    and taken.form.heading.number == confirmed.heading.number
+    and taken.form.heading.precedence == confirmed.heading.precedence
+    and taken.form.heading.from == confirmed.heading.from
+    and taken.form.heading.to == confirmed.heading.to
+    and taken.form.heading.deliver_to == confirmed.heading.deliver_to
     and taken.count == some(confirmed.groups.size)
     and texts(grouping.split(taken.form.text)) == confirmed.groups
 }
@@ -58,11 +58,9 @@ pub fn Incoming.standing(self) -> Standing {
 
 // What they would be confirming, if the message is complete.
 fn Incoming.to_confirm(self) -> Confirmation? {
-  Form { number, precedence, from, to, deliver_to, text, .. } = @form
-  typed = gaps.split(text)
-  if has_gap(typed) or @count != typed.size { return none }
-  heading = Heading { number: try number, precedence, from, to, deliver_to }
-  Confirmation { heading, groups: texts(groups_in(typed)) }
+  typed = gaps.split(@form.text)
+  if @form.heading.number is none or has_gap(typed) or @count != typed.size { return none }
+  Confirmation { heading: @form.heading, groups: texts(groups_in(typed)) }
 }
 
 pub fn Incoming.confirmed(self) -> Incoming {
@@ -89,12 +87,13 @@ pub fn Incoming.passed_on(self, number: Number) -> Outgoing? {
     @confirmation is some(confirmed)
       and texts(sent.groups()) == confirmed.groups
       and @count == some(sent.groups().size)
-      and sent.deliver_to == confirmed.heading.deliver_to
-      and sent.origin == some(Origin { sender: @form.from, groups: confirmed.groups })
+      and sent.form.heading.deliver_to == confirmed.heading.deliver_to
+      and sent.origin == some(Origin { sender: @form.heading.from, groups: confirmed.groups })
   }
 
   if @standing() != :received { return none }
-  Form { precedence, from, to, deliver_to, text, readings, .. } = @form
-  origin = Origin { sender: from, groups: (try @confirmation).groups }
-  Outgoing { number, precedence, from: to, deliver_to, text, readings, origin }
+  received = @form.heading
+  heading = Heading { ..received, number, from: received.to, to: "" }
+  origin = Origin { sender: received.from, groups: (try @confirmation).groups }
+  Outgoing { form: Form { ..@form, heading }, origin }
 }

@@ -24,16 +24,28 @@ table Wording | typed: Str            | groups: Str            | size: Int | has
 test "a message is received and passed on just while it's complete and as they confirmed it" (
   changes: List<Change>,
 ) {
-  var taken = Incoming { form: Form { number: 41, text: Wording.plain.typed }, count: 4 }
+  var taken = Incoming {
+    form: Form { heading: Heading { number: 41 }, text: Wording.plain.typed },
+    count: 4,
+  }
+
   var wording = Wording.plain, confirmed = ""
   for change in [Change.confirm] + changes {
     match change {
-      :number(is_first) => taken.form.number = is_first.map(it => if it { 41 } else { 42 })
+      :number(is_first) => taken.form.heading.number = is_first.map(it => if it { 41 } else { 42 })
       :count(is_first) => taken.count = is_first.map(it => if it { 4 } else { 5 })
-      :precedence(is_first) => taken.form.precedence = if is_first { :routine } else { :welfare }
-      :from(is_first) => taken.form.from = if is_first { "" } else { "Shelter 2" }
-      :to(is_first) => taken.form.to = if is_first { "" } else { "Shelter 2" }
-      :deliver_to(is_first) => taken.form.deliver_to = if is_first { "" } else { "Mill clinic" }
+      :precedence(is_first) => taken.form.heading.precedence = if is_first {
+        :routine
+      } else {
+        :welfare
+      }
+      :from(is_first) => taken.form.heading.from = if is_first { "" } else { "Shelter 2" }
+      :to(is_first) => taken.form.heading.to = if is_first { "" } else { "Shelter 2" }
+      :deliver_to(is_first) => taken.form.heading.deliver_to = if is_first {
+        ""
+      } else {
+        "Mill clinic"
+      }
       :text(chosen) => {
         wording = chosen
         taken.form.text = chosen.typed
@@ -43,7 +55,7 @@ test "a message is received and passed on just while it's complete and as they c
       :withdraw => taken = taken.withdrawn()
     }
 
-    Form { number, precedence, from, to, deliver_to, .. } = taken.form
+    Heading { number, precedence, from, to, deliver_to } = taken.form.heading
     heading = "{number else 0}|{precedence.name}|{from}|{to}|{deliver_to}"
     now = "{heading}|{taken.count else 0}|{wording.groups}"
     is_whole = number is not none and not wording.has_gap and taken.count == wording.size

@@ -41,12 +41,12 @@ fn row_for(id: Text, entry: Entry) -> Row {
 
   Row {
     id,
-    number: form.number,
+    number: form.heading.number,
     text: if form.text.is_blank() { "(no text yet)" } else { form.text },
     direction,
-    from: form.from,
-    to: form.to,
-    precedence: form.precedence.label,
+    from: form.heading.from,
+    to: form.heading.to,
+    precedence: form.heading.precedence.label,
     groups: gaps.groups_in(entry.traffic.pieces()).size,
     status,
     started: entry.started,

@@ -22,7 +22,7 @@ pub EntryV1 is Json
 // Other stations number their own messages, so only the outgoing ones count.
 pub fn own_numbers(entries: Map<Text, Entry>) -> List<Number> {
   entries.values().filter_map(entry => {
-    if entry.traffic is :outgoing(sent) { sent.number } else { none }
+    if entry.traffic is :outgoing(sent) { sent.number() } else { none }
   })
 }
 
@@ -44,9 +44,9 @@ expect next_number([1, 9999, 3]) == 2
 
 // Whether another message has the same number as this one, and is from the same station.
 pub fn shares_number(entries: Map<Text, Entry>, id: Text) -> Bool {
-  own = entries.get(id)?.traffic.form() else return false
+  own = entries.get(id)?.traffic.form().heading else return false
   own.number is not none and entries.any((other_id, entry) => {
-    other = entry.traffic.form()
+    other = entry.traffic.form().heading
     other_id != id
       and other.number == own.number
       and unicode.name_key(other.from) == unicode.name_key(own.from)

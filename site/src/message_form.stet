@@ -15,7 +15,7 @@ pub view MessageForm() {
       <span class="caption">"Number"</span>
       <NumberField/>
     </label>
-    if desk.shares_number and desk.form.number is some(number) {
+    if desk.shares_number and desk.heading.number is some(number) {
       <p id="number-warning" role="alert" class="warning">
         <Icon name={icons.triangle_alert}/>
         "Another saved message from this station is also number {number}."
@@ -23,7 +23,7 @@ pub view MessageForm() {
     }
     <label>
       <span class="caption">"Precedence"</span>
-      <select value={desk.form.precedence} on.change={desk.set_precedence(value)}>
+      <select value={desk.heading.precedence} on.change={desk.set_precedence(value)}>
         for precedence in Precedence.all {
           <option value={precedence.name}>{precedence.label}</option>
         }
@@ -34,7 +34,7 @@ pub view MessageForm() {
       <input
         placeholder={if @is_incoming { "Their call sign" } else { "Your call sign" }}
         spellcheck="false"
-        value={desk.form.from}
+        value={desk.heading.from}
         on.input={desk.set_from(value)}
       />
     </label>
@@ -44,7 +44,7 @@ pub view MessageForm() {
         id="to"
         placeholder={if @is_incoming { "Your call sign" } else { "Their call sign" }}
         spellcheck="false"
-        value={desk.form.to}
+        value={desk.heading.to}
         on.input={desk.set_to(value)}
       />
     </label>
@@ -54,7 +54,7 @@ pub view MessageForm() {
         id="deliver-to"
         placeholder="Who it's meant for (optional)"
         spellcheck="false"
-        value={desk.form.deliver_to}
+        value={desk.heading.deliver_to}
         on.input={desk.set_deliver_to(value)}
       />
     </label>
@@ -76,14 +76,14 @@ view NumberField() {
     :outgoing(sent) => <input
       inputmode="numeric"
       aria-describedby={warning}
-      value={sent.number}
+      value={sent.number()}
       on.change={desk.set_number(value)}
     />
     :incoming(taken) => <NumberOrBlank
       id="number"
       aria-describedby={warning}
       label="Number"
-      number={taken.form.number}
+      number={taken.form.heading.number}
       on.enter={desk.set_number(value)}
     />
   }

@@ -1,4 +1,5 @@
 import ./drawn { typed_from }
+import ./form { Form }
 import ./group { texts }
 import ./grouping
 import ./outgoing { Outgoing, Verdict }
@@ -6,6 +7,10 @@ import ./voice
 
 fn written(typed: Str, sent: Str = "") -> Text {
   copied(grouping.split(typed), texts(grouping.split(sent))).join("|")
+}
+
+fn judged(text: Str, read_back: Str) -> Verdict {
+  Outgoing { ..Outgoing(1, Form { text }), read_back }.verdict()
 }
 
 test "a read-back can be typed as it was written or as it was said" {
@@ -67,10 +72,8 @@ test "a right copy is confirmed even if the message has a cue's word" {
     ("Cold spell. I need two", "cold spell period I need two I spell tango whiskey oscar"),
     ("Mixed ages, group needs N95", "mixed ages, group needs mixed group november niner five"),
   )
-  expect Outgoing { text, read_back }.verdict() == :confirmed
+  expect judged(text, read_back) == :confirmed
 }
-
-fn judged(text: Str, read_back: Str) -> Verdict { Outgoing { text, read_back }.verdict() }
 
 test "a figure's last digit may be the word that's spelled next, so that's refused" {
   doubtful = "figures one five two I spell tango oscar"
@@ -198,9 +201,7 @@ const without_cue_words =
 const with_cue_words =
   "figure figures initial initials mixed group I spell 15 2.5 7 N95 X EOC to two hotel water ,"
 
-fn said_aloud(text: Str) -> Text {
-  voice.aloud(Outgoing { text }.groups().flat_map(voice.speak))
-}
+fn said_aloud(text: Str) -> Text { voice.aloud(Form {}.groups_of(text).flat_map(voice.speak)) }
 
 test "the script, typed word for word, reads back as the message" (picks: List<u8>) {
   text = typed_from(picks, among: each(without_cue_words, with_cue_words))
@@ -216,9 +217,9 @@ test "a spoken copy is confirmed, but not with a group more or a group fewer" (
   among = each(without_cue_words, with_cue_words)
   short = "send {typed_from(start + end, among: among)}"
   long = "send {typed_from(start + [extra] + end, among: among)}"
-  expect Outgoing { text: long, read_back: said_aloud(long) }.verdict() == :confirmed
-  expect Outgoing { text: long, read_back: said_aloud(short) }.verdict() is :differs(_)
-  expect Outgoing { text: short, read_back: said_aloud(long) }.verdict() is :differs(_)
+  expect judged(long, said_aloud(long)) == :confirmed
+  expect judged(long, said_aloud(short)) is :differs(_)
+  expect judged(short, said_aloud(long)) is :differs(_)
 }
 
 test "a spelling that comes without its word leaves what was said before it" (
@@ -259,8 +260,7 @@ table Saying      | written: Str | heard: Str {
 fn confirms_another_copy(sayings: [Saying]) -> Bool {
   read_back = sayings.map(saying => saying.heard).join(" ")
   text = written(read_back).replace("|", " ")
-  Outgoing { text, read_back }.verdict() == :confirmed
-    and text != sayings.map(saying => saying.written).join(" ")
+  judged(text, read_back) == :confirmed and text != sayings.map(saying => saying.written).join(" ")
 }
 
 test "no message is confirmed but the one that they wrote down" (sayings: List<Saying>) {

@@ -65,7 +65,7 @@ view Instructions() {
     "Type the text that you hear between the two breaks. You can write “200 cots.” or put it as "
     "they say it, “figures two zero zero cots period”. Any punctuation that you type counts."
   </p>
-  if desk.form.text == example.request.text {
+  if desk.form.text == example.request.form.text {
     <div>
       <button on.click={desk.replace_read_back(example.garbled)}>"Try a garbled read-back"</button>
     </div>

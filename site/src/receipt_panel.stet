@@ -69,7 +69,7 @@ view Summary(taken: Incoming, standing: Standing) {
 
   match standing {
     :incomplete => {
-      if taken.form.number is none { " The number is blank." }
+      if taken.form.heading.number is none { " The number is blank." }
       if has_gap(desk.pieces) { " Your copy has a gap." }
       match taken.count {
         none => " Their count is blank."

@@ -2,7 +2,7 @@
 // read-back.
 import ./gaps { Piece, groups_in, has_gap }
 import ./group { Group }
-import ./heading { Number, Precedence }
+import ./heading { Heading, Number, Precedence }
 import ./incoming { Incoming }
 import ./requests { Run }
 import ./script {
@@ -11,30 +11,31 @@ import ./script {
 import ./voice { Spoken, conveys, one_by_one, spells }
 
 pub fn for_copy(taken: Incoming, pieces: [Piece]) -> List<Line> {
-  form = taken.form
-  call = script.call(form.name_of(form.from), form.name_of(form.to)).map(procedure)
+  Heading { from, to, .. } = taken.form.heading
+  call = script.call(taken.form.groups_of(from), taken.form.groups_of(to)).map(procedure)
   call + body(taken, pieces) + [cues([:over])]
 }
 
 fn body(taken: Incoming, pieces: [Piece]) -> List<Line> {
   // With a number and a count, gaps that fit get the request for their runs, and nothing else.
-  claim if taken.form.number is not none
+  claim if taken.form.heading.number is not none
       and taken.count is some(count)
       and has_gap(pieces)
       and pieces.size <= count {
     result == requests.for_gaps(pieces, count).map(ask_for)
   }
 
-  (some(number), some(count)) = (taken.form.number, taken.count) else return ask_for_blanks(taken)
+  heading = taken.form.heading
+  (some(number), some(count)) = (heading.number, taken.count) else return ask_for_blanks(taken)
   if pieces.is_empty() or (has_gap(pieces) and pieces.size > count) { return [cues([:ask_text])] }
   if has_gap(pieces) { return requests.for_gaps(pieces, count).map(ask_for) }
-  addressee = taken.form.name_of(taken.form.deliver_to)
-  read_back(number, taken.form.precedence, addressee, groups_in(pieces))
+  addressee = taken.form.groups_of(heading.deliver_to)
+  read_back(number, heading.precedence, addressee, groups_in(pieces))
 }
 
 fn ask_for_blanks(taken: Incoming) -> List<Line> {
   var lines = List<Line>()
-  if taken.form.number is none { lines.push(cues([:ask_number])) }
+  if taken.form.heading.number is none { lines.push(cues([:ask_number])) }
   if taken.count is none { lines.push(cues([:ask_count])) }
   lines
 }

@@ -12,8 +12,8 @@ fn said(taken: Incoming) -> List<Text> {
 
 // The lines between the call and "over", parted by slashes.
 fn between(text: Str, count: Count?, number: Number? = 41, deliver_to: Str = "") -> Text {
-  form = Form { number, precedence: :priority, from: "Shelter 2", to: "Relief 4", deliver_to, text }
-  lines = said(Incoming { form, count })
+  heading = Heading { number, precedence: :priority, from: "Shelter 2", to: "Relief 4", deliver_to }
+  lines = said(Incoming { form: Form { heading, text }, count })
   expect lines[..2] == ["SHELTER figure two", "this is RELIEF figure four"]
   expect lines.last() == "over"
   lines[2..lines.size - 1].join(" / ")
@@ -67,17 +67,21 @@ test "no request says who the message is for" {
 }
 
 test "a read-back spells sound-alikes, and follows the operator's choices" {
-  var form = Form { number: 1, from: "Ada", text: "to Ada" }
+  var form = Form { heading: Heading { number: 1, from: "Ada" }, text: "to Ada" }
   form.readings["ADA"] = :initials
   lines = said(Incoming { form, count: 2 })
   expect lines[0] == "initials Alfa Delta Alfa"
   expect lines[6..8] == ["TO I spell Tango Oscar", "initials Alfa Delta Alfa"]
 }
 
+fn numbered_copy(text: Str, count: Count) -> Incoming {
+  Incoming { form: Form { heading: Heading { number: 41 }, text }, count }
+}
+
 test "the other station hears the copy's groups and their count" (picks: List<u8>, count: Count) {
   text = "send {typed_from(picks)}"
   groups = texts(grouping.split(text))
-  heard = take_message(said(Incoming { form: Form { number: 41, text }, count }))
+  heard = take_message(said(numbered_copy(text, count)))
   expect heard == Notes { groups, count: groups.size }
 }
 
@@ -106,6 +110,6 @@ test "whichever groups are missed, the other station says them all again" (sent:
     }
   }
 
-  numbers = repeated(said(Incoming { form: Form { number: 41, text }, count }))
+  numbers = repeated(said(numbered_copy(text, count)))
   expect missed.all(number => numbers.has(number))
 }

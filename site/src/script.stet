@@ -52,13 +52,17 @@ pub fn for_message(message: Outgoing, groups: [Group]) -> List<Line> {
   claim every i, line in result { is_relay(line.parts) == (names_sender and i == start - 3) }
 
   // It says who it's for just if there's a name, and nothing else follows the precedence.
-  spec names_addressee = not grouping.split(message.deliver_to).is_empty()
+  spec names_addressee = not grouping.split(message.form.heading.deliver_to).is_empty()
   spec at = start - 2 - (if names_sender { 1 } else { 0 }) - (if names_addressee { 1 } else { 0 })
-  claim at >= 2 and result[at - 1].parts == [Spoken.cue(message.precedence.cue)]
+  claim at >= 2 and result[at - 1].parts == [Spoken.cue(message.form.heading.precedence.cue)]
   claim every i, line in result { is_delivery(line.parts) == (names_addressee and i == at) }
 
   // Only the call and the number come before that, so a blank "Deliver to" adds no line anywhere.
-  claim at == call(message.groups_of(message.to), message.groups_of(message.from)).size + 2
+  claim at
+    == call(
+      message.form.groups_of(message.form.heading.to),
+      message.form.groups_of(message.form.heading.from),
+    ).size + 2
 
   opening = heading(message, groups).map(procedure) + [count_line(groups.size), cues([:text_break])]
   body = group_lines(groups, 0)
@@ -92,18 +96,24 @@ fn heading(message: Outgoing, groups: [Group]) -> List<List<Spoken>> {
     is_relay(parts) == (i == result.size - 1 and not message.relayed_from(groups).is_empty())
   }
 
-  spec at = call(message.groups_of(message.to), message.groups_of(message.from)).size + 2
-  spec names_addressee = not grouping.split(message.deliver_to).is_empty()
+  spec at = call(
+    message.form.groups_of(message.form.heading.to),
+    message.form.groups_of(message.form.heading.from),
+  ).size + 2
+  spec names_addressee = not grouping.split(message.form.heading.deliver_to).is_empty()
   claim result.size
     == at
       + (if names_addressee { 1 } else { 0 })
       + (if message.relayed_from(groups).is_empty() { 0 } else { 1 })
-  claim result[at - 1] == [Spoken.cue(message.precedence.cue)]
+  claim result[at - 1] == [Spoken.cue(message.form.heading.precedence.cue)]
   claim every i, parts in result { is_delivery(parts) == (names_addressee and i == at) }
 
-  var lines = call(message.groups_of(message.to), message.groups_of(message.from))
-  lines += number_and_precedence(message.number, message.precedence)
-  lines += delivery(message.groups_of(message.deliver_to))
+  var lines = call(
+    message.form.groups_of(message.form.heading.to),
+    message.form.groups_of(message.form.heading.from),
+  )
+  lines += number_and_precedence(message.number(), message.form.heading.precedence)
+  lines += delivery(message.form.groups_of(message.form.heading.deliver_to))
   sender = spoken_name(message.relayed_from(groups))
   if not sender.is_empty() { lines.push([Spoken.cue(:relayed_from)] + sender) }
   lines

@@ -1,19 +1,18 @@
 import ./drawn { typed_from, vocabulary }
-import ./heading { Precedence }
+import ./form { Form }
+import ./heading { Heading, Precedence }
 import ./other_station { Notes, take_message }
 import ./outgoing { Origin }
 
 fn said(message: Outgoing) -> Text { as_text(for_message(message, message.groups())) }
 
-test "a message is called, counted, read and handed over" {
-  message = Outgoing {
-    number: 12,
-    precedence: :priority,
-    from: "K7RLF",
-    to: "County EOC",
-    text: "15 cots to gym.",
-  }
+fn first_message(text: Str, heading: Heading = Heading {}) -> Outgoing {
+  Outgoing(1, Form { heading, text })
+}
 
+test "a message is called, counted, read and handed over" {
+  heading = Heading { precedence: :priority, from: "K7RLF", to: "County EOC" }
+  message = Outgoing(12, Form { heading, text: "15 cots to gym." })
   expect said(message) == """
     COUNTY initials Echo Oscar Charlie
     this is mixed group Kilo seven Romeo Lima Foxtrot
@@ -32,29 +31,30 @@ test "a message is called, counted, read and handed over" {
 }
 
 test "blank stations are left out, and a long count is read digit by digit" {
-  expect said(Outgoing { text: "water ".repeat(105) }).lines()[..3]
+  expect said(first_message("water ".repeat(105))).lines()[..3]
     == ["message number one", "routine", "group count one zero five"]
 }
 
 test "the operator's choices change how words are read, but not figures or punctuation" {
-  var message = Outgoing { text: "to fema Okafor 15," }
-  message.readings["TO"] = :word
-  message.readings["FEMA"] = :initials
-  message.readings["OKAFOR"] = :spelled
-  message.readings["15"] = :word
-  message.readings["COMMA"] = :spelled
+  var message = first_message("to fema Okafor 15,")
+  message.form.readings["TO"] = :word
+  message.form.readings["FEMA"] = :initials
+  message.form.readings["OKAFOR"] = :spelled
+  message.form.readings["15"] = :word
+  message.form.readings["COMMA"] = :spelled
   expect message.groups().map(group => group.kind)
     == [:word, :initials, :spelled, :figures, :punctuation]
 }
 
 test "each precedence is said by its own name" {
-  expect Precedence.all.map(precedence => "{said(Outgoing { precedence }).lines()[1]}")
+  messages = Precedence.all.map(precedence => first_message("", heading: Heading { precedence }))
+  expect messages.map(message => "{said(message).lines()[1]}")
     == ["routine", "welfare", "priority", "emergency"]
   expect Precedence.all.all(it => it.label.lower_ascii() == it.cue.phrase)
 }
 
 fn is_taken_down(text: Str) -> Bool {
-  message = Outgoing { from: "Camp 3", to: "EOC", text }
+  message = first_message(text, heading: Heading { from: "Camp 3", to: "EOC" })
   groups = group.texts(message.groups())
   take_message(said(message).lines().map(line => "{line}")) == Notes { groups, count: groups.size }
 }
@@ -79,8 +79,8 @@ test "Deliver to comes after the precedence and before the sender, and is read a
     ("\t\u{a0}\u{200b}", ""),
   )
   origin = Origin { sender: "Camp", groups: ["WATER"] }
-  var message = Outgoing { deliver_to, text: "water", origin }
-  message.readings["ADA"] = :spelled
+  var message = Outgoing { ..first_message("water", heading: Heading { deliver_to }), origin }
+  message.form.readings["ADA"] = :spelled
   expect said(message)
     == "message number one\nroutine\n{line}relayed from CAMP\ngroup count one\nbreak\nWATER\nbreak\n"
       + "read back, over"
@@ -92,11 +92,13 @@ test "the other station writes down the same text, whoever the message is for" (
 ) {
   text = typed_from(picks)
   groups = group.texts(grouping.split(text))
-  lines = said(Outgoing { deliver_to: typed_from(name), text }).lines()
+  lines = said(first_message(text, heading: Heading { deliver_to: typed_from(name) })).lines()
   expect take_message(lines.map(line => "{line}")) == Notes { groups, count: groups.size }
 }
 
 test "Deliver to adds its own line, and changes no other" (message: Outgoing) {
   others = said(message).lines().filter(line => not line.starts_with("deliver to "))
-  expect others.join("\n") == said(Outgoing { ..message, deliver_to: "" })
+  var for_nobody = copy message
+  for_nobody.form.heading.deliver_to = ""
+  expect others.join("\n") == said(for_nobody)
 }

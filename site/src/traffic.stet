@@ -9,30 +9,16 @@ import ./outgoing { Outgoing }
 pub type Traffic = outgoing(Outgoing) | incoming(Incoming)
 pub Traffic is Json
 
-pub fn Traffic.form(self) -> Form {
+pub fn Traffic.form(self) -> read Form {
   match self {
-    :outgoing(Outgoing { number, precedence, from, to, deliver_to, text, readings, .. }) => Form {
-      number,
-      precedence,
-      from,
-      to,
-      deliver_to,
-      text,
-      readings,
-    }
+    :outgoing(sent) => sent.form
     :incoming(taken) => taken.form
   }
 }
 
-// An outgoing message always has a number, so it turns down a blank one.
 pub fn Traffic.with_form(self, form: Form) -> Traffic {
-  Form { number, precedence, from, to, deliver_to, text, readings } = form
   match self {
-    :outgoing(sent) => {
-      heading = Heading { number: number else sent.number, precedence, from, to, deliver_to }
-
-      :outgoing(Outgoing { ..sent, text, readings }.with_heading(heading))
-    }
+    :outgoing(sent) => :outgoing(sent.with_form(form))
     :incoming(taken) => :incoming(Incoming { ..taken, form })
   }
 }
@@ -46,16 +32,18 @@ pub fn Traffic.pieces(self) -> List<Piece> {
 
 // "Deliver to" never changes a message's groups, or how they're read.
 pub proof fn redirecting_keeps_groups(traffic: Traffic, deliver_to: Text) {
-  spec redirected = traffic.with_form(Form { ..traffic.form(), deliver_to })
-  claim redirected.form().deliver_to == deliver_to
+  spec heading = Heading { ..traffic.form().heading, deliver_to }
+  spec redirected = traffic.with_form(Form { ..traffic.form(), heading })
+  claim redirected.form().heading.deliver_to == deliver_to
   claim redirected.pieces() == traffic.pieces()
 }
 
 pub data Stations { own: Text = "", other: Text = "" }
 
 pub fn Traffic.stations(self) -> Stations {
+  Heading { from, to, .. } = @form().heading
   match self {
-    :outgoing(sent) => Stations { own: sent.from, other: sent.to }
-    :incoming(taken) => Stations { own: taken.form.to, other: taken.form.from }
+    :outgoing(_) => Stations { own: from, other: to }
+    :incoming(_) => Stations { own: to, other: from }
   }
 }

@@ -4,9 +4,9 @@ import ./number_words
 
 pub view WarningList() {
   live warnings = hazards.warnings(desk.groups)
-  live in_from = unspeakable(desk.form.name_of(desk.form.from))
-  live in_to = unspeakable(desk.form.name_of(desk.form.to))
-  live in_deliver_to = unspeakable(desk.form.name_of(desk.form.deliver_to))
+  live in_from = unspeakable(desk.form.groups_of(desk.heading.from))
+  live in_to = unspeakable(desk.form.groups_of(desk.heading.to))
+  live in_deliver_to = unspeakable(desk.form.groups_of(desk.heading.deliver_to))
   live in_sender =
     unspeakable(if desk.current is :outgoing(sent) { sent.relayed_from(desk.groups) } else { [] })
   live has_none = @warnings.is_empty()
