@@ -158,7 +158,7 @@ pub fn Outgoing.verdict(self) -> Verdict {
   if groups.is_empty() or said.is_empty() { return :unchecked }
   if @typed_under() != @form.heading { return :other_heading(@typed_under()) }
   doubts = read_back.doubts(said, texts(groups))
-  if not doubts.is_empty() { return :refused(doubts) }
+  if not doubts.is_empty() { return :refused(doubts.map(read_back.quotation)) }
   found = fixes.compare(groups, read_back.copied(said, texts(groups)))
   if found.is_empty() { :confirmed } else { :differs(found) }
 }

@@ -1,74 +1,119 @@
 // Works out what the other station wrote down. A read-back may be typed as it was written, "15
 // cots", or as it was said, "figures one five cots".
-import ./group { Group, Kind, texts }
+import ./group { Group, Kind }
 import ./hazards { sounds_the_same }
 import ./phonetics
 import ./transcript { cue_size, is_cued, names, names_one, says_copy, says_group }
 
 // The cues that come before a run of letters or digits.
-table Lead    | words: List<Text>  | kind: Kind {
-  figure      | ["FIGURE"]         | :figures
-  figures     | ["FIGURES"]        | :figures
-  initial     | ["INITIAL"]        | :initials
-  initials    | ["INITIALS"]       | :initials
-  mixed_group | ["MIXED", "GROUP"] | :mixed
-  i_spell     | ["I", "SPELL"]     | :spelled
+table Lead    | words: List<Text>  | kind: Kind | takes_digits: Bool | takes_letters: Bool {
+  figure      | ["FIGURE"]         | :figures   | true               | false
+  figures     | ["FIGURES"]        | :figures   | true               | false
+  initial     | ["INITIAL"]        | :initials  | false              | true
+  initials    | ["INITIALS"]       | :initials  | false              | true
+  mixed_group | ["MIXED", "GROUP"] | :mixed     | true               | true
+  i_spell     | ["I", "SPELL"]     | :spelled   | false              | true
+}
+
+fn Lead.takes(self, c: Char) -> Bool {
+  match c {
+    '0'..='9' => @takes_digits
+    'A'..='Z' => @takes_letters
+    else => false
+  }
 }
 
 const x_ray: List<Text> = ["X", "DASH", "RAY"]
 
-// The parts of a read-back that can be taken in two ways, to be quoted to the operator.
-pub fn doubts(groups: [Group], sent: [Text]) -> List<Text> {
+// Characters that are named one after another, and how many typed groups it took to name them.
+type NamedRun { characters: Text, size: Int }
+
+// A cue as it was typed. It has no run if no character is named after it, or if it and those names
+// are all the message's own words.
+type Cued { lead: Lead, run: NamedRun? }
+
+// The cue that these groups start with. Both `doubts` and `copied` go by this.
+fn cue_in(said: [Group], sent: [Text]) -> Cued? {
+  lead = try lead_of(said)
+  run = run_of_characters(said[lead.words.size..], lead)
+  is_run = run.size > 0 and not are_in_message(said[..lead.words.size + run.size], sent)
+  Cued { lead, run: if is_run { run } else { none } }
+}
+
+// The parts of a read-back that can be taken in two ways.
+pub fn doubts(groups: [Group], sent: [Text]) -> List<List<Group>> {
   claim if words_of(groups).all(word => sent.has(word)) { result.is_empty() }
 
-  var found = List<Text>()
+  var found = List<List<Group>>()
   for at in 0..groups.size {
-    size = doubtful_size(groups[at..], sent) else continue
-    words = texts(groups[at..at + size]).join(" ").lower_ascii()
-    found.push(words.replace("x dash ray", "x-ray").replace("i spell", "I spell"))
+    if doubtful_size(groups[at..], sent) is some(size) { found.push(groups[at..at + size]) }
   }
 
   found
 }
 
-// How many of these groups are in doubt, if they start with a cue whose run has no clear end.
+// How many of these groups are in doubt, if they start with a cue whose run has no clear end. Each
+// of the three kinds of doubt gives that number, counting the cue.
 fn doubtful_size(said: [Group], sent: [Text]) -> Int? {
   claim if words_of(said).all(word => sent.has(word)) { result is none }
 
-  lead = try lead_of(said)
-
-  // "Figures 2 5" is 25, or else 2 and 5.
-  lone = lone_characters(said[lead.words.size..], lead.kind)
-  if lone > 1 and not are_in_message(said[..lead.words.size + lone], sent) {
-    return lead.words.size + lone
-  }
-
-  run = run_of_characters(said[lead.words.size..], lead.kind)
-  size = lead.words.size + run.size
-  if run.size == 0 or are_in_message(said[..size], sent) { return none }
-
-  // "Figures one five two I spell tango oscar" is 15 TO, or else 152 TO.
-  if after_i_spell(said[size..]) is some(rest) {
-    spelling = run_of_characters(rest, :spelled)
-    if sounds_the_same(said[size - 1].text, spelling.text) {
-      return size + Lead.i_spell.words.size + spelling.size
-    }
-  }
-
-  // "Figure five seven" is 57, or else 5 SEVEN.
-  if lead is :figure | :initial and run.text.size > 1 { size } else { none }
+  cued = try cue_in(said, sent)
+  doubt_of_lone_characters(cued.lead, said, sent)
+    else doubt_before_spelling(cued, said)
+    else doubt_after_singular(cued)
 }
 
-// How many of these groups, from the first on, are single digits or letters that suit this kind.
-fn lone_characters(said: [Group], kind: Kind) -> Int {
+// "Figures 2 5" is 25, or else 2 and 5.
+fn doubt_of_lone_characters(lead: Lead, said: [Group], sent: [Text]) -> Int? {
+  lone = lone_characters(said[lead.words.size..], lead)
+  size = lead.words.size + lone
+  if lone > 1 and not are_in_message(said[..size], sent) { size } else { none }
+}
+
+// "Figures one five two I spell tango oscar" is 15 TO, or else 152 TO.
+fn doubt_before_spelling(cued: Cued, said: [Group]) -> Int? {
+  size = cued.lead.words.size + (try cued.run).size
+  spelling = run_of_characters(try after_i_spell(said[size..]), :i_spell)
+  if not sounds_the_same(said[size - 1].text, spelling.characters) { return none }
+  size + Lead.i_spell.words.size + spelling.size
+}
+
+// "Figure five seven" is 57, or else 5 SEVEN.
+fn doubt_after_singular(cued: Cued) -> Int? {
+  run = try cued.run
+  if cued.lead is not :figure | :initial or run.characters.size == 1 { return none }
+  cued.lead.words.size + run.size
+}
+
+// How many of these groups, from the first on, are single digits or letters that this cue takes.
+fn lone_characters(said: [Group], lead: Lead) -> Int {
   claim 0 <= result <= said.size
 
   for at, group in said {
     starts_phrase = starts_with(said[at..], Lead.i_spell.words) or starts_with(said[at..], x_ray)
-    if starts_phrase or not (group.text.char_list() is [c] and fits(c, kind)) { return at }
+    if starts_phrase or not (group.text.char_list() is [c] and lead.takes(c)) { return at }
   }
 
   said.size
+}
+
+// One of the `doubts`, as it's quoted to the operator.
+pub fn quotation(said: [Group]) -> Text {
+  var words = List<Text>(), at = 0
+  while at < said.size {
+    (word, size): (Text, Int) = if starts_with(said[at..], x_ray) {
+      ("x-ray", x_ray.size)
+    } else if starts_with(said[at..], Lead.i_spell.words) {
+      ("I spell", Lead.i_spell.words.size)
+    } else {
+      (said[at].text.lower_ascii(), 1)
+    }
+
+    words.push(word)
+    at += size
+  }
+
+  words.join(" ")
 }
 
 // This is only a guess if the read-back has `doubts`.
@@ -122,16 +167,13 @@ fn cued_group(said: [Group], sent: [Text]) -> Phrase? {
     2 <= found.size <= said.size and is_cued(words_of(said)[..found.size], found.text, sent)
   }
 
-  lead = try lead_of(said)
-  rest = said[lead.words.size..]
-  run = run_of_characters(rest, lead.kind)
-  if run.size > 0 {
-    size = lead.words.size + run.size
-    return if are_in_message(said[..size], sent) { none } else { Phrase { text: run.text, size } }
+  Cued { lead, run } = try cue_in(said, sent)
+  if run is some(named) {
+    return Phrase { text: named.characters, size: lead.words.size + named.size }
   }
 
   // "Casualty figures 50" is how a copy is written, if the message has FIGURES.
-  whole = try rest.first()
+  whole = try said.get(lead.words.size)
   if not can_follow(lead, whole) or are_in_message(said[..lead.words.size], sent) { return none }
   Phrase { text: whole.text, size: lead.words.size + 1 }
 }
@@ -155,13 +197,13 @@ fn lead_of(said: [Group]) -> Lead? {
   Lead.all.first_where(it => starts_with(said, it.words))
 }
 
-fn run_of_characters(said: [Group], kind: Kind) -> Phrase {
-  claim 0 <= result.size <= said.size and names(words_of(said)[..result.size], result.text)
+fn run_of_characters(said: [Group], lead: Lead) -> NamedRun {
+  claim 0 <= result.size <= said.size and names(words_of(said)[..result.size], result.characters)
 
   // In "figure five, two, I spell tango whiskey oscar", the two is a word of its own.
-  run = longest_run(said, kind)
+  run = longest_run(said, lead)
   if run.size > 0 and starts_with_spelled_word(said[run.size - 1..]) {
-    longest_run(said[..run.size - 1], kind)
+    longest_run(said[..run.size - 1], lead)
   } else {
     run
   }
@@ -170,26 +212,26 @@ fn run_of_characters(said: [Group], kind: Kind) -> Phrase {
 // Whether the first word is followed by its own exact spelling.
 fn starts_with_spelled_word(said: [Group]) -> Bool {
   rest = after_i_spell(said[1..]) else return false
-  letters = longest_run(rest, :spelled)
-  if letters.text == said[0].text { return true }
+  letters = longest_run(rest, :i_spell)
+  if letters.characters == said[0].text { return true }
 
   // The last of these is the next word, and not a letter, if it's then spelled itself.
   letters.size > 0
     and after_i_spell(rest[letters.size..]) is some(next)
-    and longest_run(next, :spelled).text.starts_with(rest[letters.size - 1].text)
-    and longest_run(rest[..letters.size - 1], :spelled).text == said[0].text
+    and longest_run(next, :i_spell).characters.starts_with(rest[letters.size - 1].text)
+    and longest_run(rest[..letters.size - 1], :i_spell).characters == said[0].text
 }
 
 fn after_i_spell(said: [Group]) -> [Group]? {
   if starts_with(said, Lead.i_spell.words) { said[Lead.i_spell.words.size..] } else { none }
 }
 
-fn longest_run(said: [Group], kind: Kind) -> Phrase {
-  claim 0 <= result.size <= said.size and names(words_of(said)[..result.size], result.text)
+fn longest_run(said: [Group], lead: Lead) -> NamedRun {
+  claim 0 <= result.size <= said.size and names(words_of(said)[..result.size], result.characters)
 
-  var run = Phrase { text: "", size: 0 }
-  while next_character(said[run.size..], kind) is some((c, size)) {
-    run.text.push_char(c)
+  var run = NamedRun { characters: "", size: 0 }
+  while next_character(said[run.size..], lead) is some((c, size)) {
+    run.characters.push_char(c)
     run.size += size
   }
 
@@ -197,28 +239,20 @@ fn longest_run(said: [Group], kind: Kind) -> Phrase {
 }
 
 // A sign is only part of a group if more of the group follows, as in "two decimal five".
-fn next_character(said: [Group], kind: Kind) -> (Char, Int)? {
+fn next_character(said: [Group], lead: Lead) -> (Char, Int)? {
   claim if result is some((c, size)) {
     1 <= size <= said.size and Int(c) < 128 and names_one(words_of(said)[..size], c)
   }
 
   (c, size) = try named_character(said)
   is_joining = if c == '\'' {
-    kind != :figures
+    lead.takes_letters
   } else {
-    group.is_figure_sign(c) and fits('0', kind)
+    group.is_figure_sign(c) and lead.takes_digits
   }
 
   deciding = if is_joining { (try named_character(said[size..])).0 } else { c }
-  if fits(deciding, kind) { (c, size) } else { none }
-}
-
-fn fits(c: Char, kind: Kind) -> Bool {
-  match c {
-    '0'..='9' => kind is :figures | :mixed
-    'A'..='Z' => kind != :figures
-    else => false
-  }
+  if lead.takes(deciding) { (c, size) } else { none }
 }
 
 fn named_character(said: [Group]) -> (Char, Int)? {
