@@ -1,19 +1,23 @@
 import ./desk
-import ./hazards { Warning, unspeakable }
+import ./group { Group }
+import ./hazards { Warning }
 import ./number_words
 
+// Something in a name that can't be spoken, and what the page calls that name's field.
+data NameWarning { field: Text, warning: Warning }
+
+fn warnings_in(field: Str, name: [Group]) -> List<NameWarning> {
+  hazards.unspeakable(name).map(warning => NameWarning { field, warning })
+}
+
 pub view WarningList() {
-  live warnings = hazards.warnings(desk.groups)
-  live in_from = unspeakable(desk.form.groups_of(desk.heading.from))
-  live in_to = unspeakable(desk.form.groups_of(desk.heading.to))
-  live in_deliver_to = unspeakable(desk.form.groups_of(desk.heading.deliver_to))
-  live in_sender =
-    unspeakable(if desk.current is :outgoing(sent) { sent.relayed_from(desk.groups) } else { [] })
-  live has_none = @warnings.is_empty()
-    and @in_from.is_empty()
-    and @in_to.is_empty()
-    and @in_deliver_to.is_empty()
-    and @in_sender.is_empty()
+  live sender = if desk.current is :outgoing(sent) { sent.relayed_from(desk.groups) } else { [] }
+  live in_names = warnings_in("From station", desk.form.groups_of(desk.heading.from))
+    + warnings_in("To station", desk.form.groups_of(desk.heading.to))
+    + warnings_in("Deliver to", desk.form.groups_of(desk.heading.deliver_to))
+    + warnings_in("the sender's name", @sender)
+  live in_text = hazards.warnings(desk.groups)
+  live has_none = @in_names.is_empty() and @in_text.is_empty()
 
   if desk.groups.is_empty() and @has_none { return }
   <section aria-labelledby="warnings-title">
@@ -22,19 +26,10 @@ pub view WarningList() {
       <p class="hint">"No known sound-alikes. Names and unusual words are still worth spelling."</p>
     }
     <ul id="warnings" tabindex="-1">
-      for warning in @in_from key warning.group.text {
-        <WarningRow warning={warning} field="From station"/>
+      for named in @in_names key (named.field, named.warning.group.text) {
+        <WarningRow warning={named.warning} field={named.field}/>
       }
-      for warning in @in_to key warning.group.text {
-        <WarningRow warning={warning} field="To station"/>
-      }
-      for warning in @in_deliver_to key warning.group.text {
-        <WarningRow warning={warning} field="Deliver to"/>
-      }
-      for warning in @in_sender key warning.group.text {
-        <WarningRow warning={warning} field="the sender's name"/>
-      }
-      for warning in @warnings key warning.group.text { <WarningRow warning={warning}/> }
+      for warning in @in_text key warning.group.text { <WarningRow warning={warning}/> }
     </ul>
   </section>
 }
