@@ -9,6 +9,9 @@ import ./incoming { Standing }
 import ./logbook { Entry }
 import ./outgoing { Verdict }
 
+// The color of a status.
+type Tone = plain | success | warning | danger
+
 data Row {
   id: Text,
   number: Int?,
@@ -19,24 +22,29 @@ data Row {
   precedence: Text,
   groups: Int,
   status: Text,
+  tone: Tone,
   started: Moment,
 }
 
 Row is fields.Fields
 
-table status_of(verdict: Verdict) -> Str {
-  :unchecked        => "Not read back"
-  :other_heading(_) => "Heading changed"
-  :refused(_)       => "Read-back unclear"
-  :differs(_)       => "Needs correction"
-  :confirmed        => "Confirmed"
+table outgoing_status(verdict: Verdict) -> (Str, Tone) {
+  :unchecked        => ("Not read back", :plain)
+  :other_heading(_) => ("Heading changed", :plain)
+  :refused(_)       => ("Read-back unclear", :warning)
+  :differs(_)       => ("Needs correction", :danger)
+  :confirmed        => ("Confirmed", :success)
+}
+
+fn incoming_status(standing: Standing) -> (Str, Tone) {
+  (standing.label, if standing == :received { :success } else { :plain })
 }
 
 fn row_for(id: Text, entry: Entry) -> Row {
   form = entry.traffic.form()
-  (direction, status) = match entry.traffic {
-    :outgoing(sent) => ("Outgoing", status_of(sent.verdict()))
-    :incoming(taken) => ("Incoming", taken.standing().label)
+  (direction, (status, tone)) = match entry.traffic {
+    :outgoing(sent) => ("Outgoing", outgoing_status(sent.verdict()))
+    :incoming(taken) => ("Incoming", incoming_status(taken.standing()))
   }
 
   Row {
@@ -49,6 +57,7 @@ fn row_for(id: Text, entry: Entry) -> Row {
     precedence: form.heading.precedence.label,
     groups: gaps.groups_in(entry.traffic.pieces()).size,
     status,
+    tone,
     started: entry.started,
   }
 }
@@ -91,7 +100,7 @@ pub view LogDialog(on.close) {
           >
             {row.text}
           </button>
-          "status" => <Status status={row.status}/>
+          "status" => <Status status={row.status} tone={row.tone}/>
           "started" => "{locale.date_time(row.started)}"
           "actions" => <DeleteButton row={row}/>
           else => "{@table.cell_text(row, field)}"
@@ -101,12 +110,12 @@ pub view LogDialog(on.close) {
   </dialog.Dialog>
 }
 
-view Status(status: Str) {
+view Status(status: Str, tone: Tone) {
   <span
     class="badge"
-    class.success={status == status_of(:confirmed) or status == Standing.received.label}
-    class.warning={status == status_of(:refused([]))}
-    class.danger={status == status_of(:differs([]))}
+    class.success={tone == :success}
+    class.warning={tone == :warning}
+    class.danger={tone == :danger}
   >
     {status}
   </span>
