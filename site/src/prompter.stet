@@ -3,6 +3,7 @@
 import browser
 import icons { Icon }
 import widgets/dialog
+import ./prompter_frame { fitting, scrolling }
 import ./script { Line }
 import ./spoken_lines { Phrase }
 
@@ -31,71 +32,17 @@ pub view Prompter(on.finish) {
   }
 }
 
-// The type has this many sizes above its smallest.
-const largest_size = 8
-
-// The element that the lines are seen through, and that scrolls if the current one can't fit.
-fn frame() -> Element {
-  document.get_element_by_id("lines") else panic("the prompter isn't open")
-}
-
-fn row_height() -> F64 {
-  pixels = window.get_computed_style(frame()).get_property_value("line-height")
-  pixels.strip_suffix("px")?.to_float() else panic("prompter.css gives the frame a line height")
-}
-
-fn overflows(element: Element) -> Bool { element.scroll_height > element.client_height }
-
 view LineByLine(said: [Line], total: Int, on.close: Bool) {
   var at = 0
-  var resizes = 0
-  var shows_neighbors = true
-  var type_size = largest_size
-  var is_too_long = false
-  var has_more_above = false
-  var has_more_below = false
-  live is_first = @at == 0 and not @has_more_above
-  live is_last = @at == said.size - 1 and not @has_more_below
-
-  // The lines on either side make way first, and then the type shrinks. None of the tries is shown.
-  task fit_line {
-    restart on @at, @resizes
-
-    @shows_neighbors = true
-    @type_size = largest_size
-    @is_too_long = false
-    await next_draw()
-    while not @is_too_long and overflows(frame()) {
-      if @shows_neighbors {
-        @shows_neighbors = false
-      } else if @type_size > 0 {
-        @type_size -= 1
-      } else {
-        @is_too_long = true
-      }
-
-      await next_draw()
-    }
-
-    scroll_to(0.0)
-  }
-
-  fn scroll_to(top: F64) {
-    frame().scroll_top = top
-    note_scroll()
-  }
-
-  // A scroll can stop a fraction of a pixel short of the end.
-  fn note_scroll() {
-    lines = frame()
-    @has_more_above = lines.scroll_top > 1.0
-    @has_more_below = lines.scroll_top < F64(lines.scroll_height - lines.client_height) - 1.0
-  }
+  live scroll = scrolling()
+  live fit = fitting(@at, on.fitted: @scroll.to_top())
+  live is_first = @at == 0 and not @scroll.has_more_above
+  live is_last = @at == said.size - 1 and not @scroll.has_more_below
 
   // A line that's too long goes by a row at a time, so that the operator keeps their place in it.
   fn move(by: Int) {
-    if (by > 0 and @has_more_below) or (by < 0 and @has_more_above) {
-      scroll_to(frame().scroll_top + F64(by) * row_height())
+    if (by > 0 and @scroll.has_more_below) or (by < 0 and @scroll.has_more_above) {
+      @scroll.by_rows(by)
     } else {
       @at = (@at + by).clamp(0, said.size - 1)
     }
@@ -123,14 +70,14 @@ view LineByLine(said: [Line], total: Int, on.close: Bool) {
         <Icon name={icons.x}/>
       </button>
     </div>
-    <div class="stage" on.mount={ResizeObserver(_ => @resizes += 1).observe(element)}>
+    <div class="stage" on.mount={ResizeObserver(_ => @fit.note_resize()).observe(element)}>
       <div
         id="lines"
         class="lines"
-        class.alone={not @shows_neighbors}
-        style.--growth={F64(@type_size) / F64(largest_size)}
+        class.alone={not @fit.shows_neighbors}
+        style.--growth={@fit.growth}
         on.pointerup={Window.focus("next")}
-        on.scroll={note_scroll()}
+        on.scroll={@scroll.note_position()}
       >
         <p id="previous-line">
           if said.get(@at - 1) is some(line) { <Phrase parts={line.parts}/> }
@@ -140,9 +87,9 @@ view LineByLine(said: [Line], total: Int, on.close: Bool) {
           if said.get(@at + 1) is some(line) { <Phrase parts={line.parts}/> }
         </p>
       </div>
-      if @is_too_long {
+      if @fit.is_too_long {
         <p id="more" role="status">
-          if @has_more_above and not @has_more_below {
+          if @scroll.has_more_above and not @scroll.has_more_below {
             "End of line. There's more above."
           } else {
             "There's more of this line. Press Next or scroll."
