@@ -4,6 +4,7 @@ import ./gaps { Piece, groups_in, has_gap }
 import ./group { Group }
 import ./heading { Heading, Number, Precedence }
 import ./incoming { Incoming }
+import ./layout { layout }
 import ./requests { Run }
 import ./script {
   Line, count_line, cues, group_lines, is_break, is_delivery, procedure, states_count,
@@ -63,17 +64,22 @@ fn read_back(
   addressee: [Group],
   groups: [Group],
 ) -> List<Line> {
-  // The count that's read back is the number of groups between the breaks, whatever theirs is.
-  spec start = if addressee.is_empty() { 5 } else { 6 }
-  claim result.size == start + groups.size + 1 and states_count(result[start - 2], groups.size)
-  claim is_break(result[start - 1].parts) and is_break(result[result.size - 1].parts)
-  claim every i, group in groups { conveys(result[start + i].parts, group.text) }
+  // It opens with the one line "I read back", and never names a sender.
+  spec at = layout(
+    opening: 1,
+    has_addressee: not addressee.is_empty(),
+    has_sender: false,
+    groups: groups.size,
+  )
 
-  // It says who it's for just if there's a name, straight after the precedence.
-  claim result[2].parts == [Spoken.cue(precedence.cue)]
-  claim every i, line in result {
-    is_delivery(line.parts) == (not addressee.is_empty() and i == 3)
-  }
+  // The count that's read back is the number of groups between the breaks, whatever theirs is.
+  claim at.second_break == result.size - 1 and states_count(result[at.count], groups.size)
+  claim is_break(result[at.first_break].parts) and is_break(result[at.second_break].parts)
+  claim every i, group in groups { conveys(result[at.first_group + i].parts, group.text) }
+
+  // The precedence is in its place. "Deliver to" is in its own, and nowhere else.
+  claim result[at.precedence].parts == [Spoken.cue(precedence.cue)]
+  claim every i, line in result { is_delivery(line.parts) == (at.deliver_to == some(i)) }
 
   heading = script.number_and_precedence(number, precedence) + script.delivery(addressee)
   [cues([:i_read_back])]

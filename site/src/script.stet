@@ -2,6 +2,7 @@
 import ./group { Group, texts }
 import ./grouping
 import ./heading { Number, Precedence }
+import ./layout { Layout, layout }
 import ./outgoing { Outgoing }
 import ./voice { Cue, Spoken, conveys, one_by_one, speak, spells }
 
@@ -22,6 +23,18 @@ spec fn is_relay(parts: [Spoken]) -> Bool { parts.first() == some(:cue(:relayed_
 
 pub spec fn is_delivery(parts: [Spoken]) -> Bool { parts.first() == some(:cue(:deliver_to)) }
 
+// A script opens with the call. It says who the message is for just if there's a name, and names a
+// sender just while the groups are those that were received.
+spec fn layout_of(message: Outgoing, groups: [Group]) -> Layout {
+  form = message.form
+  calling = call(form.groups_of(form.heading.to), form.groups_of(form.heading.from))
+  has_addressee = not grouping.split(form.heading.deliver_to).is_empty()
+  has_sender = message.origin is some(origin)
+    and origin.groups == texts(groups)
+    and not grouping.split(origin.sender).is_empty()
+  layout(calling.size, has_addressee, has_sender, groups.size)
+}
+
 pub fn for_message(message: Outgoing, groups: [Group]) -> List<Line> {
   // The count is stated once, and is the number of groups that the script goes on to read.
   claim result.count(line => line.role == :count) == 1
@@ -38,33 +51,23 @@ pub fn for_message(message: Outgoing, groups: [Group]) -> List<Line> {
   }
 
   // The other station can't see roles. It hears the count, and then only groups between two breaks.
-  spec start = result.size - groups.size - 2
-  claim start >= 2 and states_count(result[start - 2], groups.size)
-  claim every i in 0..start { is_break(result[i].parts) == (i == start - 1) }
-  claim every i, group in groups { conveys(result[start + i].parts, group.text) }
-  claim is_break(result[start + groups.size].parts)
-  claim result[result.size - 1].parts == [Spoken.cue(:read_back)]
+  spec at = layout_of(message, groups)
+  claim states_count(result[at.count], groups.size)
+  claim every i in 0..at.first_group { is_break(result[i].parts) == (i == at.first_break) }
+  claim every i, group in groups { conveys(result[at.first_group + i].parts, group.text) }
+  claim is_break(result[at.second_break].parts)
 
-  // It names a sender just while the groups are those that were received, right before the count.
-  spec names_sender = message.origin is some(origin)
-    and origin.groups == texts(groups)
-    and not grouping.split(origin.sender).is_empty()
-  claim every i, line in result { is_relay(line.parts) == (names_sender and i == start - 3) }
+  // All that follows is the request for a read-back.
+  spec last = at.second_break + 1
+  claim last == result.size - 1 and result[last].parts == [Spoken.cue(:read_back)]
 
-  // It says who it's for just if there's a name, and nothing else follows the precedence.
-  spec names_addressee = not grouping.split(message.form.heading.deliver_to).is_empty()
-  spec at = start - 2 - (if names_sender { 1 } else { 0 }) - (if names_addressee { 1 } else { 0 })
-  claim at >= 2 and result[at - 1].parts == [Spoken.cue(message.form.heading.precedence.cue)]
-  claim every i, line in result { is_delivery(line.parts) == (names_addressee and i == at) }
+  // The precedence is in its place. "Deliver to" and "relayed from" are only in theirs.
+  claim result[at.precedence].parts == [Spoken.cue(message.form.heading.precedence.cue)]
+  claim every i, line in result { is_delivery(line.parts) == (at.deliver_to == some(i)) }
+  claim every i, line in result { is_relay(line.parts) == (at.relayed_from == some(i)) }
 
-  // Only the call and the number come before that, so a blank "Deliver to" adds no line anywhere.
-  claim at
-    == call(
-      message.form.groups_of(message.form.heading.to),
-      message.form.groups_of(message.form.heading.from),
-    ).size + 2
-
-  opening = heading(message, groups).map(procedure) + [count_line(groups.size), cues([:text_break])]
+  opening =
+    heading_lines(message, groups).map(procedure) + [count_line(groups.size), cues([:text_break])]
   body = group_lines(groups, 0)
   closing: List<Line> = [cues([:text_break]), cues([:read_back])]
 
@@ -90,30 +93,18 @@ pub fn procedure(parts: List<Spoken>) -> Line { Line { role: :procedure, parts }
 
 pub fn cues(said: [Cue]) -> Line { procedure(said.map(cue => Spoken.cue(cue))) }
 
-fn heading(message: Outgoing, groups: [Group]) -> List<List<Spoken>> {
-  claim every parts in result { not is_break(parts) }
-  claim every i, parts in result {
-    is_relay(parts) == (i == result.size - 1 and not message.relayed_from(groups).is_empty())
-  }
+fn heading_lines(message: Outgoing, groups: [Group]) -> List<List<Spoken>> {
+  // These are all the lines before the count, and none of them is a break.
+  spec at = layout_of(message, groups)
+  claim result.size == at.count and every parts in result { not is_break(parts) }
+  claim result[at.precedence] == [Spoken.cue(message.form.heading.precedence.cue)]
+  claim every i, parts in result { is_delivery(parts) == (at.deliver_to == some(i)) }
+  claim every i, parts in result { is_relay(parts) == (at.relayed_from == some(i)) }
 
-  spec at = call(
-    message.form.groups_of(message.form.heading.to),
-    message.form.groups_of(message.form.heading.from),
-  ).size + 2
-  spec names_addressee = not grouping.split(message.form.heading.deliver_to).is_empty()
-  claim result.size
-    == at
-      + (if names_addressee { 1 } else { 0 })
-      + (if message.relayed_from(groups).is_empty() { 0 } else { 1 })
-  claim result[at - 1] == [Spoken.cue(message.form.heading.precedence.cue)]
-  claim every i, parts in result { is_delivery(parts) == (names_addressee and i == at) }
-
-  var lines = call(
-    message.form.groups_of(message.form.heading.to),
-    message.form.groups_of(message.form.heading.from),
-  )
-  lines += number_and_precedence(message.number(), message.form.heading.precedence)
-  lines += delivery(message.form.groups_of(message.form.heading.deliver_to))
+  form = message.form
+  var lines = call(form.groups_of(form.heading.to), form.groups_of(form.heading.from))
+  lines += number_and_precedence(message.number(), form.heading.precedence)
+  lines += delivery(form.groups_of(form.heading.deliver_to))
   sender = spoken_name(message.relayed_from(groups))
   if not sender.is_empty() { lines.push([Spoken.cue(:relayed_from)] + sender) }
   lines
